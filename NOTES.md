@@ -1,0 +1,16 @@
+# Notes
+
+## Open questions about the spec
+- Should a search for changes of spread ignore changes of level? Here each segment has its own mean,
+  so that its fitted deviation is the real one, and a shift of level is a split too.
+- Is an event rate given as counts or as times? Here it's counts, one for each equal interval.
+- What of a series that's shorter than the minimum, or empty? It's refused, since any segment of it
+  would break the minimum.
+
+## Rules that must always hold
+1. My segments cover every index once, in order, and none is shorter than my minimum.
+2. Pruning never gives me a costlier answer than the unpruned calculation, apart from rounding.
+3. A constant series is never split, even at a penalty of 0.
+4. Of two answers that cost the same, I get the one with fewer segments.
+5. Over a range of penalties I get each distinct answer once, with the penalties that give it.
+6. Input that has no meaning is refused, and never turned into an answer.
