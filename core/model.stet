@@ -1,0 +1,158 @@
+// What each kind of change fits to a stretch of the series, and what that fit costs.
+//
+// The search relies on two things. No cost is negative, and cutting a stretch in two never raises
+// its cost. Both hold because a cost is the misfit of the best parameters from a fixed set.
+
+pub type Change = level | spread | slope | rate
+
+pub type Fit =
+  | level(F64)  // The mean.
+  | spread(Scatter)
+  | slope(Line)
+  | rate(F64)  // The events per interval.
+
+// The standard deviation is that of the values themselves, so it divides by n and not by n - 1.
+pub data Scatter { mean: F64, deviation: F64 }
+
+// `first` is the line's value at the segment's first index, and `slope` is its rise per index.
+pub data Line { first: F64, slope: F64 }
+
+// All that's needed of a stretch to fit it, or to join it to the next one. Differences of running
+// sums would be simpler, but they lose the noise when the values are large or the trend is steep.
+pub type Summary {
+  pub readonly size: Int,
+  first: F64,
+  // The mean less `first`, so that a large offset in the series takes none of its digits.
+  mean_offset: F64,
+  // This stays 0 unless the change is one of slope.
+  slope: F64,
+  // The squared distances from the mean or the line, or for a rate the Poisson deviance.
+  misfit: F64,
+}
+
+pub fn Summary.of(value: F64) -> Summary {
+  Summary { size: 1, first: value, mean_offset: 0.0, slope: 0.0, misfit: 0.0 }
+}
+
+fn Summary.mean(self) -> F64 { @first + @mean_offset }
+
+pub type Model { change: Change, least_variance: F64 }
+
+pub fn Model.new(change: Change, series: [F64]) -> Model {
+  Model { change, least_variance: least_variance(series) }
+}
+
+// A run of equal values has no variance, which would make it infinitely likely. But a reading
+// that's rounded to steps of q hides a variance of q * q / 12, so no segment is credited with less.
+// The smallest step between neighbors stands in for q.
+fn least_variance(series: [F64]) -> F64 {
+  var smallest = F64.infinity()
+  for at in 1..series.size {
+    step = (series[at] - series[at - 1]).abs()
+    if 0.0 < step < smallest { smallest = step }
+  }
+
+  // The square of a tiny step can underflow to 0.
+  max(smallest * smallest / 12.0, F64.smallest_normal())
+}
+
+pub fn Model.summarize(self, values: [F64]) -> Summary {
+  require not values.is_empty()
+
+  var summary = Summary.of(values[0])
+  for value in values[1..] { summary = @join(summary, Summary.of(value)) }
+  summary
+}
+
+// Summarizes `left` followed by `right`. The misfit only gains terms that can't be negative.
+pub inline fn Model.join(self, left: Summary, right: Summary) -> Summary {
+  size = left.size + right.size
+  (left_size, right_size) = (F64(left.size), F64(right.size))
+  step = (right.first - left.first) + (right.mean_offset - left.mean_offset)
+  mean_shift = step * right_size / F64(size)
+  mean_offset = left.mean_offset + mean_shift
+
+  (slope, added) = match @change {
+    :level | :spread => (0.0, step * mean_shift * left_size)
+    :slope => join_lines(left, right, step)
+    :rate => {
+      rate = left.first + mean_offset
+      (
+        0.0,
+        left_size * deviance(rate, -mean_shift) + right_size * deviance(rate, step - mean_shift),
+      )
+    }
+  }
+
+  Summary {
+    size,
+    first: left.first,
+    mean_offset,
+    slope,
+    misfit: left.misfit + right.misfit + added,
+  }
+}
+
+// Returns the slope of one line through both stretches, and how much worse it fits than their own.
+// It's a weighted mean of three slopes: the left's, the right's, and the one between their means.
+inline fn join_lines(left: Summary, right: Summary, step: F64) -> (F64, F64) {
+  (left_size, right_size) = (F64(left.size), F64(right.size))
+  size = left_size + right_size
+  between = 2.0 * step / size
+  (left_bend, right_bend) = (left.slope - between, right.slope - between)
+
+  // Each weight is 12 times a sum of squared distances between indexes.
+  left_weight = left_size * (left_size * left_size - 1.0)
+  right_weight = right_size * (right_size * right_size - 1.0)
+  between_weight = 3.0 * left_size * right_size * size
+  bend = (left_weight * left_bend + right_weight * right_bend)
+    / (left_weight + right_weight + between_weight)
+
+  added = left_weight * square(left_bend - bend)
+    + right_weight * square(right_bend - bend)
+    + between_weight * square(bend)
+
+  (between + bend, added / 12.0)
+}
+
+fn square(x: F64) -> F64 { x * x }
+
+// The Poisson deviance of a count of `rate + excess`, where `rate` was expected.
+inline fn deviance(rate: F64, excess: F64) -> F64 {
+  if rate <= 0.0 { return 0.0 }
+  count = rate + excess
+  if count <= 0.0 { return 2.0 * rate }
+
+  ratio = excess / (count + rate)
+  if ratio.abs() > 0.05 { return 2.0 * (count * (count / rate).ln() - excess) }
+
+  // Near the rate those two terms cancel, so this sums the series of their difference (Loader,
+  // 2000).
+  r2 = ratio * ratio
+  rest = 1.0 / 3.0 + r2 * (1.0 / 5.0 + r2 * (1.0 / 7.0 + r2 * (1.0 / 9.0 + r2 * (1.0 / 11.0))))
+  2.0 * ratio * (excess + 2.0 * count * r2 * rest)
+}
+
+pub inline fn Model.cost(self, summary: Summary) -> F64 {
+  if @change is not :spread { return summary.misfit }
+
+  // This is twice the negative log-likelihood of a normal distribution, less that of a constant
+  // run.
+  size = F64(summary.size)
+  variance = summary.misfit / size
+  if variance <= @least_variance { return summary.misfit / @least_variance }
+  ratio = variance / @least_variance
+  size * (1.0 + if ratio.is_finite() { ratio.ln() } else { variance.ln() - @least_variance.ln() })
+}
+
+pub fn Model.fit(self, summary: Summary) -> Fit {
+  size = F64(summary.size)
+  mean = summary.mean()
+  match @change {
+    :level => :level(mean)
+    :spread => :spread(Scatter { mean, deviation: (summary.misfit / size).sqrt() })
+    :slope =>
+      :slope(Line { first: mean - summary.slope * (size - 1.0) / 2.0, slope: summary.slope })
+    :rate => :rate(mean)
+  }
+}
