@@ -17,10 +17,12 @@ pub data Scatter { mean: F64, deviation: F64 }
 // `first` is the line's value at the segment's first index, and `slope` is its rise per index.
 pub data Line { first: F64, slope: F64 }
 
+type Count = Int where it >= 1
+
 // All that's needed of a stretch to fit it, or to join it to the next one. Differences of running
 // sums would be simpler, but they lose the noise when the values are large or the trend is steep.
 pub type Summary {
-  pub readonly size: Int,
+  pub readonly size: Count,
   first: F64,
   // The mean less `first`, so that a large offset in the series takes none of its digits.
   mean_offset: F64,
