@@ -14,3 +14,9 @@
 4. Of two answers that cost the same, I get the one with fewer segments.
 5. Over a range of penalties I get each distinct answer once, with the penalties that give it.
 6. Input that has no meaning is refused, and never turned into an answer.
+
+## Other rules
+- Of tied answers with equally many segments, the one whose last split is earliest wins, and so on
+  backward.
+- If a call has several faults, the penalty's is reported first, then the minimum's, and then that
+  of the first bad value.

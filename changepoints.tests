@@ -1,0 +1,63 @@
+test "a change of level" {
+  found = segment([1.0, 3.0, 2.0, 9.0, 11.0, 10.0, 10.0], :level, 2, 5.0)
+  expect found.splits() == [3]
+  expect found.cost() == 4.0
+  expect found.segments == [
+    Segment { start: 0, end: 3, fit: :level(2.0), cost: 2.0 },
+    Segment { start: 3, end: 7, fit: :level(10.0), cost: 2.0 },
+  ]
+}
+
+test "a change of spread" {
+  series = List.filled_by(40, at => 50.0 + (if at < 20 { 1.0 } else { 8.0 }) * F64(at % 2 * 2 - 1))
+  [calm, wild] = segment(series, :spread, 5, 12.0).segments else panic("expected two segments")
+  expect wild.start == 20
+  expect calm.fit is :spread(a) and a.mean.is_near(50.0, 1e-12) and a.deviation.is_near(1.0, 1e-12)
+  expect wild.fit is :spread(b) and b.mean.is_near(50.0, 1e-12) and b.deviation.is_near(8.0, 1e-12)
+}
+
+test "a change of slope" {
+  expect segment([0.0, 1.0, 2.0, 3.0, 9.0, 6.0, 3.0], :slope, 3, 1.0).segments == [
+    Segment { start: 0, end: 4, fit: :slope(Line { first: 0.0, slope: 1.0 }), cost: 0.0 },
+    Segment { start: 4, end: 7, fit: :slope(Line { first: 9.0, slope: -3.0 }), cost: 0.0 },
+  ]
+}
+
+test "a change of rate" {
+  found = segment([0.0, 0.0, 0.0, 0.0, 5.0, 7.0, 6.0], :rate, 1, 4.0)
+  expect found.segments.map(part => (part.start, part.fit)) == [(0, :rate(0.0)), (4, :rate(6.0))]
+}
+
+test "a spike can't have a segment shorter than the minimum" {
+  series = [0.0, 0.0, 0.0, 9.0, 1.0, 0.0, 0.0]
+  expect segment(series, :level, 1, 1.0).splits() == [3, 4]
+  expect segment(series, :level, 2, 1.0).splits() == [3, 5]
+  expect segment(series, :level, each(4, 7), 1.0).splits() == []
+}
+
+test "a constant series is never split" {
+  series = List.filled(30, each(0.0, 0.1, 1e100))
+  expect segment(series, each(Change.all), each(1, 4), each(0.0, 1.0)).segments.size == 1
+}
+
+test "a huge penalty allows no split" {
+  penalty = each(F64.max_value(), F64.infinity())
+  expect segment([0.0, 0.0, 1e100, 1e100], each(Change.all), 1, penalty).splits() == []
+}
+
+test "a wild value doesn't hide the changes after it" {
+  var series = List.filled_by(60, at => if at < 40 { 1.0 } else { 2.0 })
+  series[0] = each(4294967295.0, 3.4e38)
+  expect segment(series, :level, 5, 1.0).splits() == [5, 40]
+}
+
+test "input with no meaning is refused" {
+  expect segment([1.0], :level, each(0, Int.min_value()), 1.0) fails :bad_min_size
+  expect segment([1.0], :level, each(2, Int.max_value()), 1.0) fails :series_too_short
+  expect segment([], :level, 1, 1.0) fails :series_too_short
+  expect segment([1.0], :level, 1, each(-1.0, F64.nan())) fails :bad_penalty
+  expect segment([1.0, each(F64.nan(), F64.infinity())], :level, 1, 1.0) fails :not_finite(1)
+  expect segment([1.0, -1e101], :slope, 1, 1.0) fails :too_large(1)
+  expect segment([1.0, 0.0, -1.0], :rate, 1, 1.0) fails :negative_count(2)
+  expect "{Problem.too_large(3)}" == "the value at index 3 is further from 0 than 1e+100"
+}

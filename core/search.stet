@@ -1,0 +1,88 @@
+// Finds the cheapest segmentation by dynamic programming. The best way to cut the first `end`
+// values is some last segment, after the best way to cut the values before it.
+import ./model { Model }
+import ./tails { Tails }
+import ./total { Total }
+
+// Two totals are tied if they differ by less than this share of the costs that set them apart.
+const tie_share = 1e-12
+
+// One way to cut the values so far, whose last segment begins at `start`.
+type Choice { start: Int, segments: Int, total: Total, last_cost: F64 }
+
+fn Choice.extended(self, cost: F64) -> Choice {
+  Choice { ..self, total: @total.plus(cost), last_cost: @last_cost + cost }
+}
+
+// A tie goes to fewer segments, and then to the earlier start. The margin isn't a share of the
+// whole total, since one wild value long ago would then make everything a tie.
+fn Choice.beats(self, other: Choice, least_margin: F64) -> Bool {
+  margin = least_margin + tie_share * (@last_cost + other.last_cost)
+  excess = @total.minus(other.total)
+  if excess.abs() > margin { return excess < 0.0 }
+  (@segments, @start) < (other.segments, other.start)
+}
+
+type Search {
+  min_size: Int,
+  penalty: F64,
+  least_margin: F64,
+  tails: Tails,
+  // The best choice for each number of values. Those for fewer than `min_size` are never followed.
+  best: List<Choice>,
+}
+
+// The choice to start a segment at `start`, with the split paid for but none of its values yet.
+fn Search.opening(self, start: Int) -> Choice {
+  before = @best[start]
+  Choice {
+    start,
+    segments: before.segments + 1,
+    total: before.total.plus(@penalty),
+    last_cost: 0.0,
+  }
+}
+
+fn Search.starting_at(edit self, start: Int) -> Choice {
+  @opening(start).extended(@tails.cost_from(start))
+}
+
+fn unsplit(cost: F64) -> Choice {
+  Choice { start: 0, segments: 1, total: Total.zero().plus(cost), last_cost: cost }
+}
+
+fn Search.push(edit self, value: F64) {
+  @tails.push(value)
+  end = @best.size
+  var winner = unsplit(@tails.cost_from(0))
+  for start in @min_size..end - @min_size + 1 {
+    choice = @starting_at(start)
+    if choice.beats(winner, @least_margin) { winner = choice }
+  }
+
+  @best.push(winner)
+}
+
+// Returns 0, then each split, and then the size of the series.
+pub fn cheapest_borders(model: Model, series: [F64], min_size: Int, penalty: F64) -> List<Int> {
+  require 1 <= min_size <= series.size
+
+  var search = Search {
+    min_size,
+    penalty,
+    least_margin: tie_share * penalty,
+    tails: Tails(model),
+    best: [unsplit(0.0)],
+  }
+
+  for value in series { search.push(value) }
+
+  var borders: List<Int> = [series.size], end = series.size
+  while end > 0 {
+    end = search.best[end].start
+    borders.push(end)
+  }
+
+  borders.reverse()
+  borders
+}
