@@ -147,6 +147,18 @@ pub inline fn Model.cost(self, summary: Summary) -> F64 {
   size * (1.0 + if ratio.is_finite() { ratio.ln() } else { variance.ln() - @least_variance.ln() })
 }
 
+// The least that three neighbors cost, of those that cost anything. It's a scale for the series'
+// fine detail that no wild value can move.
+pub fn Model.finest_cost(self, series: [F64]) -> F64 {
+  var finest = F64.infinity()
+  for at in 3..=series.size {
+    cost = @cost(@summarize(series[at - 3..at]))
+    if 0.0 < cost < finest { finest = cost }
+  }
+
+  finest
+}
+
 pub fn Model.fit(self, summary: Summary) -> Fit {
   size = F64(summary.size)
   mean = summary.mean()

@@ -4,7 +4,7 @@ import ./model { Model }
 import ./tails { Tails }
 import ./total { Total }
 
-// Two totals are tied if they differ by less than this share of the costs that set them apart.
+// Two totals are tied if they differ by less than this share of their size.
 const tie_share = 1e-12
 
 // One way to cut the values so far, whose last segment begins at `start`.
@@ -14,10 +14,15 @@ fn Choice.extended(self, cost: F64) -> Choice {
   Choice { ..self, total: @total.plus(cost), last_cost: @last_cost + cost }
 }
 
-// A tie goes to fewer segments, and then to the earlier start. The margin isn't a share of the
-// whole total, since one wild value long ago would then make everything a tie.
-fn Choice.beats(self, other: Choice, least_margin: F64) -> Bool {
-  margin = least_margin + tie_share * (@last_cost + other.last_cost)
+// How far rounding may have moved the total. Earlier segments count only up to `history_cap`, or
+// one wild value long ago, which the rivals share, would make everything a tie.
+fn Choice.margin(self, history_cap: F64) -> F64 {
+  tie_share * (@last_cost + min(@total.value(), history_cap))
+}
+
+// A tie goes to fewer segments, and then to the earlier start.
+fn Choice.beats(self, other: Choice, history_cap: F64) -> Bool {
+  margin = max(@margin(history_cap), other.margin(history_cap))
   excess = @total.minus(other.total)
   if excess.abs() > margin { return excess < 0.0 }
   (@segments, @start) < (other.segments, other.start)
@@ -26,7 +31,7 @@ fn Choice.beats(self, other: Choice, least_margin: F64) -> Bool {
 type Search {
   min_size: Int,
   penalty: F64,
-  least_margin: F64,
+  history_cap: F64,
   tails: Tails,
   // The best choice for each number of values. Those for fewer than `min_size` are never followed.
   best: List<Choice>,
@@ -57,7 +62,7 @@ fn Search.push(edit self, value: F64) {
   var winner = unsplit(@tails.cost_from(0))
   for start in @min_size..end - @min_size + 1 {
     choice = @starting_at(start)
-    if choice.beats(winner, @least_margin) { winner = choice }
+    if choice.beats(winner, @history_cap) { winner = choice }
   }
 
   @best.push(winner)
@@ -70,7 +75,7 @@ pub fn cheapest_borders(model: Model, series: [F64], min_size: Int, penalty: F64
   var search = Search {
     min_size,
     penalty,
-    least_margin: tie_share * penalty,
+    history_cap: 1e6 * (penalty + model.finest_cost(series)),
     tails: Tails(model),
     best: [unsplit(0.0)],
   }
