@@ -20,11 +20,15 @@ fn Choice.margin(self, history_cap: F64) -> F64 {
   tie_share * (@last_cost + min(@total.value(), history_cap))
 }
 
+// Whether this costs more than `other` by more than a tie.
+fn Choice.is_behind(self, other: Choice, history_cap: F64) -> Bool {
+  @total.minus(other.total) > max(@margin(history_cap), other.margin(history_cap))
+}
+
 // A tie goes to fewer segments, and then to the earlier start.
 fn Choice.beats(self, other: Choice, history_cap: F64) -> Bool {
-  margin = max(@margin(history_cap), other.margin(history_cap))
-  excess = @total.minus(other.total)
-  if excess.abs() > margin { return excess < 0.0 }
+  if @is_behind(other, history_cap) { return false }
+  if other.is_behind(self, history_cap) { return true }
   (@segments, @start) < (other.segments, other.start)
 }
 
@@ -35,6 +39,8 @@ type Search {
   tails: Tails,
   // The best choice for each number of values. Those for fewer than `min_size` are never followed.
   best: List<Choice>,
+  // For each number of values, the first start after 0 that hadn't yet been overtaken.
+  first_hopeful: List<Int>,
 }
 
 // The choice to start a segment at `start`, with the split paid for but none of its values yet.
@@ -60,12 +66,29 @@ fn Search.push(edit self, value: F64) {
   @tails.push(value)
   end = @best.size
   var winner = unsplit(@tails.cost_from(0))
-  for start in @min_size..end - @min_size + 1 {
-    choice = @starting_at(start)
-    if choice.beats(winner, @history_cap) { winner = choice }
+  if end >= 2 * @min_size {
+    // A start that was overtaken at some split can still win until that split is allowed.
+    newest = end - @min_size
+    for start in @first_hopeful[newest]..=newest {
+      choice = @starting_at(start)
+      if choice.beats(winner, @history_cap) { winner = choice }
+    }
   }
 
   @best.push(winner)
+  @discard_overtaken(end)
+}
+
+// A start that costs more than a fresh split at `end` can never catch up with that split, since
+// cutting its segment there wouldn't raise its cost. This is the rule of PELT (Killick, 2012).
+fn Search.discard_overtaken(edit self, end: Int) {
+  fresh = @opening(end)
+  var first = @first_hopeful[end - 1]
+  while first <= end - @min_size and @starting_at(first).is_behind(fresh, @history_cap) {
+    first += 1
+  }
+
+  @first_hopeful.push(first)
 }
 
 // Returns 0, then each split, and then the size of the series.
@@ -78,6 +101,7 @@ pub fn cheapest_borders(model: Model, series: [F64], min_size: Int, penalty: F64
     history_cap: 1e6 * (penalty + model.finest_cost(series)),
     tails: Tails(model),
     best: [unsplit(0.0)],
+    first_hopeful: [min_size],
   }
 
   for value in series { search.push(value) }

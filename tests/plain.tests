@@ -38,3 +38,29 @@ fn cost_of(values: [F64], change: Change, least: F64) -> F64 {
     :rate => values.sum(x => if x == 0.0 { 0.0 } else { 2.0 * x * (x / mean).ln() })
   }
 }
+
+// The cost of the cheapest segmentation with its penalties, from trying every start for every end.
+pub fn unpruned_total(series: [F64], change: Change, min_size: Int, penalty: F64) -> F64 {
+  least = least_variance(series)
+  var totals = List.filled(series.size + 1, F64.infinity())
+  for end in min_size..=series.size {
+    totals[end] = cost_of(series[..end], change, least)
+    for start in min_size..end - min_size + 1 {
+      split = totals[start] + penalty + cost_of(series[start..end], change, least)
+      totals[end] = min(totals[end], split)
+    }
+  }
+
+  totals[series.size]
+}
+
+// What a segmentation costs with its penalties.
+pub fn total(series: [F64], change: Change, splits: [Int], penalty: F64) -> F64 {
+  var sum = 0.0, start = 0
+  for end in splits {
+    sum += cost(series, change, start, end) + penalty
+    start = end
+  }
+
+  sum + cost(series, change, start, series.size)
+}

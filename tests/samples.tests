@@ -1,0 +1,19 @@
+import random
+
+// A series of values of 0 or more, whose level, noise and trend jump now and then. Some are rounded
+// to whole numbers, which makes runs of equal values and ties.
+pub fn shifting(seed: Int, size: Size) -> List<F64> {
+  var rng = random.new(seed), series = List<F64>(), level = 5.0, noise = 1.0, trend = 0.0
+  is_whole = rng.chance(0.5)
+  jump_chance = 0.15 * rng.float() * rng.float()
+  for _ in 0..size {
+    if rng.chance(jump_chance) { level += 2.0 * rng.normal() }
+    if rng.chance(jump_chance) { noise = 2.0 * rng.float() }
+    if rng.chance(jump_chance) { trend = 0.2 * rng.normal() }
+    level += trend
+    value = (level + noise * rng.normal()).abs()
+    series.push(if is_whole { value.round() } else { value })
+  }
+
+  series
+}
