@@ -1,36 +1,15 @@
 // Finds the cheapest segmentation by dynamic programming. The best way to cut the first `end`
 // values is some last segment, after the best way to cut the values before it.
+//
+// Cutting a segment never raises its cost, and that prunes the starts to try in two ways:
+// - A start that has been overtaken by a later one is discarded for good.
+// - That discards little until the series changes, so alone it takes quadratic time on a quiet
+//   stretch. The starts are therefore grouped in blocks of 2, 4, 8 and so on, and each block
+//   records its best total once. That floor, plus the cost of the values since, is a lower bound
+//   for all of its starts, and a block whose bound loses is skipped.
+import ./choice { Choice }
 import ./model { Model }
 import ./tails { Tails }
-import ./total { Total }
-
-// Two totals are tied if they differ by less than this share of their size.
-const tie_share = 1e-12
-
-// One way to cut the values so far, whose last segment begins at `start`.
-type Choice { start: Int, segments: Int, total: Total, last_cost: F64 }
-
-fn Choice.extended(self, cost: F64) -> Choice {
-  Choice { ..self, total: @total.plus(cost), last_cost: @last_cost + cost }
-}
-
-// How far rounding may have moved the total. Earlier segments count only up to `history_cap`, or
-// one wild value long ago, which the rivals share, would make everything a tie.
-fn Choice.margin(self, history_cap: F64) -> F64 {
-  tie_share * (@last_cost + min(@total.value(), history_cap))
-}
-
-// Whether this costs more than `other` by more than a tie.
-fn Choice.is_behind(self, other: Choice, history_cap: F64) -> Bool {
-  @total.minus(other.total) > max(@margin(history_cap), other.margin(history_cap))
-}
-
-// A tie goes to fewer segments, and then to the earlier start.
-fn Choice.beats(self, other: Choice, history_cap: F64) -> Bool {
-  if @is_behind(other, history_cap) { return false }
-  if other.is_behind(self, history_cap) { return true }
-  (@segments, @start) < (other.segments, other.start)
-}
 
 type Search {
   min_size: Int,
@@ -41,37 +20,52 @@ type Search {
   best: List<Choice>,
   // For each number of values, the first start after 0 that hadn't yet been overtaken.
   first_hopeful: List<Int>,
+  // Each block's floor, from when its last start was first allowed. The index is the block's
+  // middle, which no other block shares, since a block begins at a multiple of its size.
+  floors: List<Choice>,
+}
+
+fn Search.new(model: Model, series: [F64], min_size: Int, penalty: F64) -> Search {
+  Search {
+    min_size,
+    penalty,
+    history_cap: 1e6 * (penalty + model.finest_cost(series)),
+    tails: Tails(model),
+    best: [Choice.unsplit(0.0)],
+    first_hopeful: [min_size],
+    floors: List.filled(series.size, Choice.unsplit(0.0)),
+  }
 }
 
 // The choice to start a segment at `start`, with the split paid for but none of its values yet.
 fn Search.opening(self, start: Int) -> Choice {
   before = @best[start]
-  Choice {
-    start,
-    segments: before.segments + 1,
-    total: before.total.plus(@penalty),
-    last_cost: 0.0,
-  }
+  total = before.total.plus(@penalty)
+  Choice { start, segments: before.segments + 1, total, last_cost: 0.0 }
 }
 
 fn Search.starting_at(edit self, start: Int) -> Choice {
   @opening(start).extended(@tails.cost_from(start))
 }
 
-fn unsplit(cost: F64) -> Choice {
-  Choice { start: 0, segments: 1, total: Total.zero().plus(cost), last_cost: cost }
-}
-
 fn Search.push(edit self, value: F64) {
   @tails.push(value)
   end = @best.size
-  var winner = unsplit(@tails.cost_from(0))
+  var winner = Choice.unsplit(@tails.cost_from(0))
   if end >= 2 * @min_size {
     // A start that was overtaken at some split can still win until that split is allowed.
     newest = end - @min_size
-    for start in @first_hopeful[newest]..=newest {
-      choice = @starting_at(start)
-      if choice.beats(winner, @history_cap) { winner = choice }
+    first = @first_hopeful[newest]
+    @record_floors(first, newest + 1)
+
+    // The last winner usually wins again, and a good winner lets the most blocks be skipped.
+    if @best[end - 1].start > 0 { @try_start(@best[end - 1].start, edit winner) }
+
+    var to = newest + 1
+    while to > first {
+      from = to - (1 << to.trailing_zeros())
+      @try_block(first, from, to, edit winner)
+      to = from
     }
   }
 
@@ -79,8 +73,54 @@ fn Search.push(edit self, value: F64) {
   @discard_overtaken(end)
 }
 
-// A start that costs more than a fresh split at `end` can never catch up with that split, since
-// cutting its segment there wouldn't raise its cost. This is the rule of PELT (Killick, 2012).
+fn Search.try_start(edit self, start: Int, edit winner: Choice) {
+  rival = @starting_at(start)
+  if rival.beats(winner, @history_cap) { winner = rival }
+}
+
+// Tries the starts in `from..to`, apart from those before `first`.
+fn Search.try_block(edit self, first: Int, from: Int, to: Int, edit winner: Choice) {
+  decreases to - from
+
+  if to - from == 1 {
+    if from != winner.start { @try_start(from, edit winner) }
+    return
+  }
+
+  // A block whose older half has been discarded has no floor, and the winner's own can't lose.
+  middle = from + (to - from) / 2
+  has_floor = first < middle
+  if has_floor and not (from <= winner.start < to) {
+    if not @lower_bound(middle, to).beats(winner, @history_cap) { return }
+  }
+
+  @try_block(first, middle, to, edit winner)
+  if has_floor { @try_block(first, from, middle, edit winner) }
+}
+
+fn Search.lower_bound(edit self, middle: Int, to: Int) -> Choice {
+  recorded_at = to - 1 + @min_size
+  floor = @floors[middle]
+  if recorded_at == @best.size { floor } else { floor.extended(@tails.cost_from(recorded_at)) }
+}
+
+// Records the floor of each block that ends at `to`, whose last start has just been allowed.
+fn Search.record_floors(edit self, first: Int, to: Int) {
+  if to % 2 == 1 { return }
+  var floor = @starting_at(to - 1), half = 1
+  while to % (2 * half) == 0 and first < to - half {
+    middle = to - half
+    for start in reverse max(first, middle - half)..middle {
+      floor = floor.best_of_both(@starting_at(start))
+    }
+
+    @floors[middle] = floor
+    half *= 2
+  }
+}
+
+// A start that costs more than a fresh split at `end` can never catch up with that split. This is
+// the rule of PELT (Killick, 2012), applied to the oldest starts.
 fn Search.discard_overtaken(edit self, end: Int) {
   fresh = @opening(end)
   var first = @first_hopeful[end - 1]
@@ -95,15 +135,7 @@ fn Search.discard_overtaken(edit self, end: Int) {
 pub fn cheapest_borders(model: Model, series: [F64], min_size: Int, penalty: F64) -> List<Int> {
   require 1 <= min_size <= series.size
 
-  var search = Search {
-    min_size,
-    penalty,
-    history_cap: 1e6 * (penalty + model.finest_cost(series)),
-    tails: Tails(model),
-    best: [unsplit(0.0)],
-    first_hopeful: [min_size],
-  }
-
+  var search = Search(model, series, min_size, penalty)
   for value in series { search.push(value) }
 
   var borders: List<Int> = [series.size], end = series.size

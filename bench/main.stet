@@ -1,0 +1,49 @@
+// Times the search on long series, and fails if it misses a change that was planted in one.
+// Usage: bench SIZE
+import changepoints { Change }
+import random
+
+data WrongAnswer { splits: Text }
+
+// Noisy values that alternate between two behaviors, in `parts` stretches of equal length.
+fn planted(change: Change, size: Size, parts: Int) -> List<F64> {
+  var rng = random.new(1)
+  length = size.ceil_div(parts)
+  List.filled_by(size, at => {
+    shift = F64(at / length % 2)
+    match change {
+      :level => 2.0 * shift + rng.normal()
+      :spread => (1.0 + 3.0 * shift) * rng.normal()
+      :slope => shift * (5.0 + 0.01 * F64(at % length)) + rng.normal()
+      :rate => (100.0 + 20.0 * shift + 10.0 * rng.normal()).round()
+    }
+  })
+}
+
+fn time_search(change: Change, size: Size, parts: Int) {
+  series = planted(change, size, parts)
+  started = Clock.monotonic()
+  splits = changepoints.segment(series, change, 10, 4.0 * F64(size).ln()).splits()
+  Console.print("{change}, {parts} segments: {(Clock.monotonic() - started).ms()} ms")
+
+  if splits.size != parts - 1 { fail WrongAnswer { splits: "{splits}" } }
+  for i, split in splits {
+    if (split - (i + 1) * size.ceil_div(parts)).abs() > 30 {
+      fail WrongAnswer { splits: "{splits}" }
+    }
+  }
+}
+
+fn main() -> u8 {
+  size = Env.args().first()?.to_int() else 0
+  if size < 10_000 or size % 1000 != 0 {
+    Log.line("give a size of at least 10000, in whole thousands")
+    return 2
+  }
+
+  for change in Change.all {
+    for parts in [1, 10, size / 1000] { time_search(change, size, parts) }
+  }
+
+  0
+}
