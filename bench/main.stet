@@ -34,6 +34,15 @@ fn time_search(change: Change, size: Size, parts: Int) {
   }
 }
 
+// A steady drift has no clear place to split, so it's the hardest shape to prune.
+fn time_drift(size: Size) {
+  var rng = random.new(1)
+  series = List.filled_by(size, at => 5.0 * F64(at) / F64(size) + rng.normal())
+  started = Clock.monotonic()
+  count = changepoints.segment(series, :level, 1440, 4.0 * F64(size).ln()).segments.size
+  Console.print("drift, {count} segments: {(Clock.monotonic() - started).ms()} ms")
+}
+
 fn main() -> u8 {
   size = Env.args().first()?.to_int() else 0
   if size < 10_000 or size % 1000 != 0 {
@@ -45,5 +54,6 @@ fn main() -> u8 {
     for parts in [1, 10, size / 1000] { time_search(change, size, parts) }
   }
 
+  time_drift(size)
   0
 }

@@ -11,17 +11,24 @@ import ./choice { Choice }
 import ./model { Model }
 import ./tails { Tails }
 
+// A floor covers this many values from its block's last start, or `min_size` if that's less. The
+// bound gets a free cut there, which gains a lot if it's far from the block and the series drifts.
+// Right at the block it would gain a lot too, since one or two values have almost no spread.
+const floor_reach = 8
+
 type Search {
   min_size: Int,
   penalty: F64,
   history_cap: F64,
   tails: Tails,
+  // The same costs, but only as far as the newest floors reach.
+  floor_tails: Tails,
   // The best choice for each number of values. Those for fewer than `min_size` are never followed.
   best: List<Choice>,
   // For each number of values, the first start after 0 that hadn't yet been overtaken.
   first_hopeful: List<Int>,
-  // Each block's floor, from when its last start was first allowed. The index is the block's
-  // middle, which no other block shares, since a block begins at a multiple of its size.
+  // Each block's floor. The index is the block's middle, which no other block shares, since a block
+  // begins at a multiple of its size.
   floors: List<Choice>,
 }
 
@@ -31,6 +38,7 @@ fn Search.new(model: Model, series: [F64], min_size: Int, penalty: F64) -> Searc
     penalty,
     history_cap: 1e6 * (penalty + model.finest_cost(series)),
     tails: Tails(model),
+    floor_tails: Tails(model),
     best: [Choice.unsplit(0.0)],
     first_hopeful: [min_size],
     floors: List.filled(series.size, Choice.unsplit(0.0)),
@@ -48,9 +56,13 @@ fn Search.starting_at(edit self, start: Int) -> Choice {
   @opening(start).extended(@tails.cost_from(start))
 }
 
-fn Search.push(edit self, value: F64) {
-  @tails.push(value)
+// Finds the best choice for one more of the series' values.
+fn Search.advance(edit self, series: [F64]) {
   end = @best.size
+  @tails.push(series[end - 1])
+  floor_end = @floor_end(end - @min_size)
+  if floor_end > 0 { @floor_tails.push(series[floor_end - 1]) }
+
   var winner = Choice.unsplit(@tails.cost_from(0))
   if end >= 2 * @min_size {
     // A start that was overtaken at some split can still win until that split is allowed.
@@ -98,20 +110,27 @@ fn Search.try_block(edit self, first: Int, from: Int, to: Int, edit winner: Choi
   if has_floor { @try_block(first, from, middle, edit winner) }
 }
 
+// Where the floor of a block with this last start stops counting values.
+fn Search.floor_end(self, last_start: Int) -> Int { last_start + min(@min_size, floor_reach) }
+
+fn Search.floor_from(edit self, start: Int) -> Choice {
+  @opening(start).extended(@floor_tails.cost_from(start))
+}
+
 fn Search.lower_bound(edit self, middle: Int, to: Int) -> Choice {
-  recorded_at = to - 1 + @min_size
+  floor_end = @floor_end(to - 1)
   floor = @floors[middle]
-  if recorded_at == @best.size { floor } else { floor.extended(@tails.cost_from(recorded_at)) }
+  if floor_end == @best.size { floor } else { floor.extended(@tails.cost_from(floor_end)) }
 }
 
 // Records the floor of each block that ends at `to`, whose last start has just been allowed.
 fn Search.record_floors(edit self, first: Int, to: Int) {
   if to % 2 == 1 { return }
-  var floor = @starting_at(to - 1), half = 1
+  var floor = @floor_from(to - 1), half = 1
   while to % (2 * half) == 0 and first < to - half {
     middle = to - half
     for start in reverse max(first, middle - half)..middle {
-      floor = floor.best_of_both(@starting_at(start))
+      floor = floor.best_of_both(@floor_from(start))
     }
 
     @floors[middle] = floor
@@ -136,7 +155,7 @@ pub fn cheapest_borders(model: Model, series: [F64], min_size: Int, penalty: F64
   require 1 <= min_size <= series.size
 
   var search = Search(model, series, min_size, penalty)
-  for value in series { search.push(value) }
+  for _ in series { search.advance(series) }
 
   var borders: List<Int> = [series.size], end = series.size
   while end > 0 {

@@ -36,6 +36,6 @@ test "skipping large blocks costs nothing" {
 test "the starts before a clear change are discarded" {
   series = List.filled_by(200, at => F64(at / 100 * 10 + at % 2))
   var search = Search(Model(:level, series), series, 5, 10.0)
-  for value in series { search.push(value) }
+  for _ in series { search.advance(series) }
   expect search.first_hopeful.last() == 100
 }
