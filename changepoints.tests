@@ -51,6 +51,12 @@ test "a wild value doesn't hide the changes after it" {
   expect segment(series, :level, 5, 1.0).splits() == [5, 40]
 }
 
+test "many fill values don't hide the changes after them" {
+  var series = List.filled_by(600, at => if at < 550 { 1.0 } else { 2.0 })
+  for at in 0..500 by 10 { series[at] = 3.4e38 }
+  expect segment(series, each(Change.level, Change.slope), 5, 0.5).splits().last() == 550
+}
+
 test "input with no meaning is refused" {
   expect segment([1.0], :level, each(0, Int.min_value()), 1.0) fails :bad_min_size
   expect segment([1.0], :level, each(2, Int.max_value()), 1.0) fails :series_too_short
