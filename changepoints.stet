@@ -62,6 +62,10 @@ Problem is Shown {
 // fewer than `min_size` values. A tie goes to fewer segments.
 pub fn segment(series: [F64], change: Change, min_size: Int, penalty: F64) -> Segmentation
     fails Problem {
+  claim succeeds == (penalty >= 0.0 and is_usable(series, change, min_size))
+  claim if succeeds { result.covers(series.size, min_size) }
+  claim if succeeds and is_constant(series) { result.segments.size == 1 }
+
   check_penalty(penalty)
   check_series(series, change, min_size)
   cheapest(Model(change, series), series, min_size, penalty)
@@ -82,6 +86,10 @@ fn check_series(series: [F64], change: Change, min_size: Int) fails Problem {
 }
 
 fn cheapest(fitter: Model, series: [F64], min_size: Int, penalty: F64) -> Segmentation {
+  require 1 <= min_size <= series.size
+  claim result.covers(series.size, min_size)
+  claim if is_constant(series) { result.segments.size == 1 }
+
   // No split can save more than the whole cost. This also keeps a huge penalty out of the sums.
   whole = fitted(fitter, series, 0, series.size)
   if series.all(value => value == series[0]) or penalty >= whole.cost {
@@ -100,4 +108,25 @@ fn cheapest(fitter: Model, series: [F64], min_size: Int, penalty: F64) -> Segmen
 fn fitted(fitter: Model, series: [F64], start: Int, end: Int) -> Segment {
   summary = fitter.summarize(series[start..end])
   Segment { start, end, fit: fitter.fit(summary), cost: fitter.cost(summary) }
+}
+
+// The claims above are written in terms of these definitions, which are never compiled.
+
+// The segments run end to end from 0 to `size`, and each has at least `min_size` values.
+pub spec fn Segmentation.covers(self, size: Int, min_size: Int) -> Bool {
+  @segments.size >= 1
+    and @segments[0].start == 0
+    and @segments[@segments.size - 1].end == size
+    and (every i in 1..@segments.size { @segments[i].start == @segments[i - 1].end })
+    and every piece in @segments { piece.end - piece.start >= min_size }
+}
+
+pub spec fn is_constant(series: [F64]) -> Bool {
+  every value in series { value == series[0] }
+}
+
+pub spec fn is_usable(series: [F64], change: Change, min_size: Int) -> Bool {
+  1 <= min_size <= series.size and every value in series {
+    -1e100 <= value <= 1e100 and (change is not :rate or value >= 0.0)
+  }
 }

@@ -31,8 +31,18 @@ type Search {
   // begins at a multiple of its size.
   floors: List<Choice>,
 }
+  claim @min_size >= 1
+  claim every end, chosen in @best { is_allowed(chosen.start, end, @min_size) }
+  claim every first in @first_hopeful { first >= @min_size }
+
+// Whether a last segment may run from `start` to `end`. It has to leave room for one before it.
+spec fn is_allowed(start: Int, end: Int, min_size: Int) -> Bool {
+  start == 0 or min_size <= start <= end - min_size
+}
 
 fn Search.new(model: Model, series: [F64], min_size: Int, penalty: F64) -> Search {
+  require min_size >= 1
+
   Search {
     min_size,
     penalty,
@@ -58,6 +68,8 @@ fn Search.starting_at(edit self, start: Int) -> Choice {
 
 // Finds the best choice for one more of the series' values.
 fn Search.advance(edit self, series: [F64]) {
+  claim @min_size == old @min_size and @best.size == old @best.size + 1
+
   end = @best.size
   @tails.push(series[end - 1])
   floor_end = @floor_end(end - @min_size)
@@ -92,6 +104,9 @@ fn Search.try_start(edit self, start: Int, edit winner: Choice) {
 
 // Tries the starts in `from..to`, apart from those before `first`.
 fn Search.try_block(edit self, first: Int, from: Int, to: Int, edit winner: Choice) {
+  require first < to, from < to
+  claim winner.start == old winner.start or first <= winner.start < to
+  claim @min_size == old @min_size and @best.size == old @best.size
   decreases to - from
 
   if to - from == 1 {
@@ -153,12 +168,23 @@ fn Search.discard_overtaken(edit self, end: Int) {
 // Returns 0, then each split, and then the size of the series.
 pub fn cheapest_borders(model: Model, series: [F64], min_size: Int, penalty: F64) -> List<Int> {
   require 1 <= min_size <= series.size
+  claim result.size >= 2 and result[0] == 0 and result[result.size - 1] == series.size
+  claim every i in 1..result.size { result[i] - result[i - 1] >= min_size }
 
   var search = Search(model, series, min_size, penalty)
-  for _ in series { search.advance(series) }
+  for _ in series {
+    invariant search.min_size == min_size
+
+    search.advance(series)
+  }
 
   var borders: List<Int> = [series.size], end = series.size
   while end > 0 {
+    invariant borders.size >= 1 and borders[0] == series.size and borders[borders.size - 1] == end
+    invariant end == 0 or min_size <= end <= series.size
+    invariant every i in 1..borders.size { borders[i - 1] - borders[i] >= min_size }
+    decreases end
+
     end = search.best[end].start
     borders.push(end)
   }
