@@ -33,6 +33,12 @@ fn Segmentation.total(self) -> Total {
   sum
 }
 
+// The penalties from `from` up to, but not including, `to`. A range that ends a sweep includes it.
+pub data Penalties { from: F64, to: F64 }
+
+// What `segment` returns for each of these penalties.
+pub data Answer { penalties: Penalties, segmentation: Segmentation }
+
 // Costs are sums of squares, which much larger values would overflow.
 pub const largest_value = 1e100
 
@@ -41,6 +47,7 @@ pub type Problem =
   | bad_min_size
   | series_too_short
   | bad_penalty
+  | penalties_reversed
   | not_finite(Int)
   | too_large(Int)
   | negative_count(Int)
@@ -51,6 +58,7 @@ Problem is Shown {
       :bad_min_size => "the shortest allowed segment must be at least 1"
       :series_too_short => "the series is shorter than the shortest allowed segment"
       :bad_penalty => "a penalty must be 0 or more"
+      :penalties_reversed => "the lowest penalty is above the highest"
       :not_finite(at) => "the value at index {at} isn't finite"
       :too_large(at) => "the value at index {at} is further from 0 than {largest_value}"
       :negative_count(at) => "the count at index {at} is negative"
@@ -69,6 +77,69 @@ pub fn segment(series: [F64], change: Change, min_size: Int, penalty: F64) -> Se
   check_penalty(penalty)
   check_series(series, change, min_size)
   cheapest(Model(change, series), series, min_size, penalty)
+}
+
+// Returns each distinct answer for the penalties from `lowest` to `highest`, weakest penalty first.
+// `highest` may be infinite. It takes up to two searches for each answer, by the method of CROPS
+// (Haynes, Eckley and Fearnhead, 2017).
+pub fn sweep(
+  series: [F64],
+  change: Change,
+  min_size: Int,
+  lowest: F64,
+  highest: F64,
+) -> List<Answer> fails Problem {
+  claim succeeds == (0.0 <= lowest <= highest and is_usable(series, change, min_size))
+  claim if succeeds { spans(result, lowest, highest) }
+  claim if succeeds {
+    every answer in result { answer.segmentation.covers(series.size, min_size) }
+  }
+
+  claim if succeeds and is_constant(series) {
+    result.size == 1 and result[0].segmentation.segments.size == 1
+  }
+
+  check_penalty(lowest)
+  check_penalty(highest)
+  if lowest > highest { fail :penalties_reversed }
+  check_series(series, change, min_size)
+
+  fitter = Model(change, series)
+  var answers = List<Answer>(), from = lowest
+  var current = cheapest(fitter, series, min_size, lowest)
+
+  // Answers for stronger penalties than the current one's, with the nearest on top.
+  var ahead: List<Segmentation> = [cheapest(fitter, series, min_size, highest)]
+  while ahead.pop() is some(next) {
+    invariant current.covers(series.size, min_size)
+    invariant every waiting in ahead { waiting.covers(series.size, min_size) }
+    invariant every answer in answers { answer.segmentation.covers(series.size, min_size) }
+
+    extra_splits = current.segments.size - next.segments.size
+    if extra_splits <= 0 { continue }
+
+    // The two cost the same at this penalty, so any answer between them has to win there. A tie at
+    // either end of the range can put it a rounding error outside.
+    crossing = (next.total().minus(current.total()) / F64(extra_splits)).clamp(from, highest)
+    if extra_splits > 1 {
+      between = cheapest(fitter, series, min_size, crossing)
+      if next.segments.size < between.segments.size < current.segments.size {
+        ahead.push(next)
+        ahead.push(between)
+        continue
+      }
+    }
+
+    if from < crossing {
+      answers.push(Answer { penalties: Penalties { from, to: crossing }, segmentation: current })
+      from = crossing
+    }
+
+    current = next
+  }
+
+  answers.push(Answer { penalties: Penalties { from, to: highest }, segmentation: current })
+  answers
 }
 
 fn check_penalty(penalty: F64) fails Problem {
@@ -119,6 +190,24 @@ pub spec fn Segmentation.covers(self, size: Int, min_size: Int) -> Bool {
     and @segments[@segments.size - 1].end == size
     and (every i in 1..@segments.size { @segments[i].start == @segments[i - 1].end })
     and every piece in @segments { piece.end - piece.start >= min_size }
+}
+
+// The answers' penalties run end to end over the range, and each answer has fewer segments than
+// the one before it.
+pub spec fn spans(answers: [Answer], lowest: F64, highest: F64) -> Bool {
+  answers.size >= 1
+    and answers[0].penalties.from == lowest
+    and answers[answers.size - 1].penalties.from <= highest
+    and answers[answers.size - 1].penalties.to == highest
+    and every i in 1..answers.size {
+      follows(answers[i - 1], answers[i].penalties.from, answers[i].segmentation)
+    }
+}
+
+pub spec fn follows(before: Answer, from: F64, after: Segmentation) -> Bool {
+  before.penalties.from < from
+    and before.penalties.to == from
+    and after.segments.size < before.segmentation.segments.size
 }
 
 pub spec fn is_constant(series: [F64]) -> Bool {

@@ -67,3 +67,38 @@ test "input with no meaning is refused" {
   expect segment([1.0, 0.0, -1.0], :rate, 1, 1.0) fails :negative_count(2)
   expect "{Problem.too_large(3)}" == "the value at index 3 is further from 0 than 1e+100"
 }
+
+fn outline(answers: [Answer]) -> List<(F64, F64, List<Int>)> {
+  answers.map(answer => (answer.penalties.from, answer.penalties.to, answer.segmentation.splits()))
+}
+
+// Its first split saves 4, and its second 162.
+const stairs = [0.0, 0.0, 2.0, 2.0, 10.0, 10.0, 10.0, 10.0]
+
+test "a sweep gives each answer with its penalties" {
+  expect outline(sweep(stairs, :level, 1, 0.0, F64.infinity()))
+    == [(0.0, 4.0, [2, 4]), (4.0, 162.0, [4]), (162.0, F64.infinity(), [])]
+}
+
+test "a tie at either end of a sweep goes to fewer segments" {
+  expect outline(sweep(stairs, :level, 1, 4.0, 162.0)) == [(4.0, 162.0, [4]), (162.0, 162.0, [])]
+  expect outline(sweep(stairs, :level, 1, 4.0, 4.0)) == [(4.0, 4.0, [4])]
+}
+
+test "an answer that only ever ties is left out of a sweep" {
+  series = [0.0, 2.0, 100.0, 102.0]
+  expect outline(sweep(series, :level, 1, 0.0, 9.0)) == [(0.0, 2.0, [1, 2, 3]), (2.0, 9.0, [2])]
+}
+
+test "a wild value doesn't blur the penalties of a sweep" {
+  series = [3.4e38, 0.0, 0.0, 0.0, 2.0, 2.0, 10.0, 10.0, 10.0, 10.0]
+  expect outline(sweep(series, :level, 2, 1.0, 200.0))
+    == [(1.0, 4.0, [2, 4, 6]), (4.0, 162.0, [2, 6]), (162.0, 200.0, [2])]
+}
+
+test "a sweep refuses a range with no meaning" {
+  expect sweep(stairs, :level, 1, 2.0, 1.0) fails :penalties_reversed
+  expect sweep(stairs, :level, 1, -1.0, 1.0) fails :bad_penalty
+  expect sweep(stairs, :level, 1, 0.0, F64.nan()) fails :bad_penalty
+  expect sweep(stairs, :level, 9, 0.0, 1.0) fails :series_too_short
+}

@@ -1,0 +1,36 @@
+import changepoints { Change }
+import ./plain
+import ./samples
+
+// An answer's total is a line in the penalty, and the least total is concave. So an answer that's
+// cheapest at both ends of its range is cheapest all through it, and none can have been missed.
+fn expect_complete(series: [F64], change: Change, min_size: Int) {
+  for answer in changepoints.sweep(series, change, min_size, 0.0, 1e7) {
+    (from, to) = (answer.penalties.from, answer.penalties.to)
+    splits = answer.segmentation.splits()
+    for penalty in [from, to] {
+      least = plain.unpruned_total(series, change, min_size, penalty)
+      expect plain.is_close(plain.total(series, change, splits, penalty), least)
+    }
+
+    for penalty in [from, (from + to) / 2.0] {
+      expect changepoints.segment(series, change, min_size, penalty) == answer.segmentation
+    }
+  }
+}
+
+test "a sweep misses no answer on series that shift" {
+  set_time_limit(120s)
+  (change, min_size) = (each(Change.all), each(1, 2, 5))
+  for seed in 0..15 {
+    expect_complete(samples.shifting(seed, 40), change, min_size)
+  }
+}
+
+// Few values make many ties, and the plain version is too slow for a long series.
+type Count = u8 where it <= 4
+type Counts = List<Count> where 1 <= it.size <= 30
+
+test "a sweep misses no answer on any small counts" (counts: Counts, change: Change, pick: u8) {
+  expect_complete(counts.map(n => F64(n)), change, 1 + Int(pick) % min(counts.size, 4))
+}
