@@ -39,6 +39,10 @@ pub data Penalties { from: F64, to: F64 }
 // What `segment` returns for each of these penalties.
 pub data Answer { penalties: Penalties, segmentation: Segmentation }
 
+// A split, and the penalties whose answers have it. There may be several ranges, since a split can
+// drop out and come back as the penalty rises. `strongest` is where the last of them ends.
+pub data Survivor { at: Int, strongest: F64, ranges: List<Penalties> }
+
 // Costs are sums of squares, which much larger values would overflow.
 pub const largest_value = 1e100
 
@@ -140,6 +144,26 @@ pub fn sweep(
 
   answers.push(Answer { penalties: Penalties { from, to: highest }, segmentation: current })
   answers
+}
+
+// Lists each split in the answers of a `sweep`, with those that survive the strongest penalties
+// first, and otherwise in the order of the series.
+pub fn survivors(answers: [Answer]) -> List<Survivor> {
+  var found = Map<Int, Survivor>()
+  for answer in answers {
+    penalties = answer.penalties
+    for at in answer.segmentation.splits() {
+      edit survivor = found.get_or_insert(at, Survivor { at, strongest: penalties.to, ranges: [] })
+      survivor.strongest = penalties.to
+      if edit survivor.ranges.last() is some(range) and range.to == penalties.from {
+        range.to = penalties.to
+      } else {
+        survivor.ranges.push(penalties)
+      }
+    }
+  }
+
+  found.values().sorted_by(survivor => (-survivor.strongest, survivor.at))
 }
 
 fn check_penalty(penalty: F64) fails Problem {

@@ -102,3 +102,20 @@ test "a sweep refuses a range with no meaning" {
   expect sweep(stairs, :level, 1, 0.0, F64.nan()) fails :bad_penalty
   expect sweep(stairs, :level, 9, 0.0, 1.0) fails :series_too_short
 }
+
+test "the split that survives longest comes first" {
+  expect survivors(sweep(stairs, :level, 1, 1.0, 100.0)) == [
+    Survivor { at: 4, strongest: 100.0, ranges: [Penalties { from: 1.0, to: 100.0 }] },
+    Survivor { at: 2, strongest: 4.0, ranges: [Penalties { from: 1.0, to: 4.0 }] },
+  ]
+
+  expect survivors(sweep(stairs, :level, 1, 200.0, 300.0)) == []
+}
+
+test "a split can drop out and come back" {
+  // The middle of a ramp is a split of four parts or of two, but not of three.
+  ramp = List.filled_by(12, at => F64(at))
+  middle = survivors(sweep(ramp, :level, 3, 0.0, 200.0))[0]
+  expect middle.at == 6 and middle.strongest == 108.0
+  expect middle.ranges == [Penalties { from: 0.0, to: 7.0 }, Penalties { from: 20.0, to: 108.0 }]
+}

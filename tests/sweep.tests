@@ -34,3 +34,14 @@ type Counts = List<Count> where 1 <= it.size <= 30
 test "a sweep misses no answer on any small counts" (counts: Counts, change: Change, pick: u8) {
   expect_complete(counts.map(n => F64(n)), change, 1 + Int(pick) % min(counts.size, 4))
 }
+
+test "a split's ranges are the penalties that give it" (counts: Counts, change: Change) {
+  series = counts.map(n => F64(n))
+  found = changepoints.survivors(changepoints.sweep(series, change, 1, 0.0, F64.infinity()))
+  for quarters in 0..40 {
+    penalty = F64(quarters) / 4.0 + 0.001
+    alive = found.filter(split => split.ranges.any(range => range.from <= penalty < range.to))
+    expect alive.map(split => split.at).sorted()
+      == changepoints.segment(series, change, 1, penalty).splits()
+  }
+}
