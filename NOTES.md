@@ -20,3 +20,10 @@
   backward.
 - If a call has several faults, the penalty's is reported first, then the minimum's, and then that
   of the first bad value.
+- Counts needn't be whole, so weighted counts work.
+- Segments before the last add at most about a millionth of the penalty to the margin for a tie (or
+  of the least cost of three neighbors, at a penalty near 0). So one wild value doesn't turn every
+  later comparison into a tie.
+- An answer that never does better than tie with one of fewer segments isn't in a sweep. If `highest`
+  is exactly where an answer takes over, that answer is listed, from `highest` to `highest`.
+- Survivors that last equally long are listed in the order of the series.

@@ -43,6 +43,13 @@ fn time_drift(size: Size) {
   Console.print("drift, {count} segments: {(Clock.monotonic() - started).ms()} ms")
 }
 
+fn time_sweep(size: Size) {
+  series = planted(:level, size, 10)
+  started = Clock.monotonic()
+  answers = changepoints.sweep(series, :level, 10, 4.0 * F64(size).ln(), F64.infinity())
+  Console.print("sweep, {answers.size} answers: {(Clock.monotonic() - started).ms()} ms")
+}
+
 fn main() -> u8 {
   size = Env.args().first()?.to_int() else 0
   if size < 10_000 or size % 1000 != 0 {
@@ -55,5 +62,6 @@ fn main() -> u8 {
   }
 
   time_drift(size)
+  time_sweep(size)
   0
 }
