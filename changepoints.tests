@@ -119,3 +119,16 @@ test "a split can drop out and come back" {
   expect middle.at == 6 and middle.strongest == 108.0
   expect middle.ranges == [Penalties { from: 0.0, to: 7.0 }, Penalties { from: 20.0, to: 108.0 }]
 }
+
+type Reading = F64 where it.abs() <= largest_value
+type Readings = List<Reading> where 1 <= it.size <= 40
+
+test "any values that are accepted give finite costs" (values: Readings, change: Change, pick: u8) {
+  series = values.map(x => if change is :rate { x.abs() } else { x })
+  answers = sweep(series, change, 1 + Int(pick) % min(series.size, 4), 0.0, F64.infinity())
+  for answer in answers {
+    expect answer.segmentation.segments.all(piece => 0.0 <= piece.cost < F64.infinity())
+  }
+
+  expect answers.last()?.segmentation.segments.size == 1
+}
