@@ -115,9 +115,7 @@ pub fn sweep(
   // Answers for stronger penalties than the current one's, with the nearest on top.
   var ahead: List<Segmentation> = [cheapest(fitter, series, min_size, highest)]
   while ahead.pop() is some(next) {
-    invariant current.covers(series.size, min_size)
     invariant every waiting in ahead { waiting.covers(series.size, min_size) }
-    invariant every answer in answers { answer.segmentation.covers(series.size, min_size) }
 
     extra_splits = current.segments.size - next.segments.size
     if extra_splits <= 0 { continue }

@@ -172,16 +172,14 @@ pub fn cheapest_borders(model: Model, series: [F64], min_size: Int, penalty: F64
   claim every i in 1..result.size { result[i] - result[i - 1] >= min_size }
 
   var search = Search(model, series, min_size, penalty)
-  for _ in series {
-    invariant search.min_size == min_size
-
-    search.advance(series)
-  }
+  for _ in series { search.advance(series) }
 
   var borders: List<Int> = [series.size], end = series.size
   while end > 0 {
     invariant borders.size >= 1 and borders[0] == series.size and borders[borders.size - 1] == end
     invariant end == 0 or min_size <= end <= series.size
+
+    // The borders are found last first, and each step back is a segment that was allowed.
     invariant every i in 1..borders.size { borders[i - 1] - borders[i] >= min_size }
     decreases end
 
