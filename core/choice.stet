@@ -35,6 +35,10 @@ pub fn Choice.beats(self, other: Choice, history_cap: F64) -> Bool {
 
 // A made-up choice that's at least as good as these two in every way.
 pub fn Choice.best_of_both(self, other: Choice) -> Choice {
+  // A floor with the cheaper one's count of segments would lose a tie that the other one wins.
+  claim result.segments <= @segments and result.segments <= other.segments
+  claim result.start <= @start and result.start <= other.start
+
   cheaper = if @total.minus(other.total) <= 0.0 { self } else { other }
   Choice { ..cheaper, start: min(@start, other.start), segments: min(@segments, other.segments) }
 }
