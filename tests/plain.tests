@@ -13,7 +13,9 @@ fn least_variance(series: [F64]) -> F64 {
   (steps.filter(step => step > 0.0).min() else 1.0).powi(2) / 12.0
 }
 
-fn cost_of(values: [F64], change: Change, least: F64) -> F64 {
+fn cost_of(stretch: [F64], change: Change, least: F64) -> F64 {
+  // Measuring from the first value keeps a large offset out of the sums.
+  values = stretch.map(x => x - stretch[0])
   size = F64(values.size)
   mean = values.sum() / size
   match change {
@@ -35,23 +37,42 @@ fn cost_of(values: [F64], change: Change, least: F64) -> F64 {
       for at, x in values { squares += (x - mean - slope * (F64(at) - middle)).powi(2) }
       squares
     }
-    :rate => values.sum(x => if x == 0.0 { 0.0 } else { 2.0 * x * (x / mean).ln() })
+    :rate => stretch.sum(count => deviance(count, stretch[0] + mean))
   }
+}
+
+fn deviance(count: F64, rate: F64) -> F64 {
+  if count == 0.0 { return 2.0 * rate }
+  excess = count - rate
+  log_ratio = if count > rate / 2.0 { (excess / rate).log1p() } else { (count / rate).ln() }
+  2.0 * (count * log_ratio - excess)
 }
 
 // The cost of the cheapest segmentation with its penalties, from trying every start for every end.
 pub fn unpruned_total(series: [F64], change: Change, min_size: Int, penalty: F64) -> F64 {
+  unpruned_part(series, 0, series.size, change, min_size, penalty)
+}
+
+// The same for `series[from..to]` alone, though the floor of a spread is still the whole series'.
+pub fn unpruned_part(
+  series: [F64],
+  from: Int,
+  to: Int,
+  change: Change,
+  min_size: Int,
+  penalty: F64,
+) -> F64 {
   least = least_variance(series)
-  var totals = List.filled(series.size + 1, F64.infinity())
-  for end in min_size..=series.size {
-    totals[end] = cost_of(series[..end], change, least)
-    for start in min_size..end - min_size + 1 {
+  var totals = List.filled(to + 1, F64.infinity())
+  for end in from + min_size..=to {
+    totals[end] = cost_of(series[from..end], change, least)
+    for start in from + min_size..end - min_size + 1 {
       split = totals[start] + penalty + cost_of(series[start..end], change, least)
       totals[end] = min(totals[end], split)
     }
   }
 
-  totals[series.size]
+  totals[to]
 }
 
 // What a segmentation costs with its penalties.

@@ -1,5 +1,6 @@
 // Checks the pruned search against the unpruned calculation.
 import changepoints { Change }
+import random
 import ./plain
 import ./samples
 
@@ -27,6 +28,79 @@ test "pruning costs nothing on series that shift" {
     series = samples.shifting(100 * min_size + seed, 60 + 5 * seed)
     for penalty in [0.0, 0.7, 4.0, 15.0, 80.0] {
       expect_cheapest(series, change, min_size, penalty)
+    }
+  }
+}
+
+test "pruning costs nothing under a large offset" {
+  set_time_limit(120s)
+  (change, min_size) = (each(Change.all), each(1, 2, 7))
+  for seed in 0..14 {
+    // Large counts have a noise of about their square root.
+    offset = 10.0.powi(if change is :rate { 4 + seed / 2 } else { 9 + seed / 2 })
+    scale = if change is :rate { offset.sqrt() } else { 1.0 }
+    series = samples.shifting(seed, 70).map(x => offset + scale * x)
+    for penalty in [0.0, 4.0, 20.0] { expect_cheapest(series, change, min_size, penalty) }
+  }
+}
+
+test "pruning costs nothing when the offset jumps" {
+  set_time_limit(120s)
+  (change, min_size) = (each(Change.all), each(1, 2, 7))
+  for seed in 0..14 {
+    var series = samples.shifting(seed, 70)
+    for edit x in series[15 + 3 * seed..] { x += 10.0.powi(2 + seed) }
+    for penalty in [0.0, 4.0, 20.0] { expect_cheapest(series, change, min_size, penalty) }
+  }
+}
+
+fn is_wild(value: F64) -> Bool { value > 1e3 }
+
+// A wild value's cost would hide any error in the total. But an answer that's the cheapest is also
+// the cheapest between any two of its splits, so this checks each run of segments that has none.
+fn expect_cheapest_around_wild(series: [F64], change: Change, min_size: Int, penalty: F64) {
+  found = changepoints.segment(series, change, min_size, penalty)
+  least = plain.unpruned_total(series, change, min_size, penalty)
+  expect plain.is_close(plain.total(series, change, found.splits(), penalty), least)
+
+  for run in found.segments.split_where(piece => series[piece.start..piece.end].any(is_wild)) {
+    if run.is_empty() { continue }
+    (from, to) = (run[0].start, run[run.size - 1].end)
+    costs = run.sum(piece => plain.cost(series, change, piece.start, piece.end))
+    least_there = plain.unpruned_part(series, from, to, change, min_size, penalty)
+    total_there = costs + penalty * F64(run.size - 1)
+
+    // A total has three parts, and three wild values that aren't all equal can fill them.
+    earlier = series[..from].filter(is_wild)
+    is_blurred = earlier.size >= 3 and earlier.any(x => x != earlier[0])
+    expect plain.is_close(total_there, least_there)
+      or (is_blurred and total_there - least_there <= 1e-46 * least)
+  }
+}
+
+test "pruning costs nothing around fill values" {
+  set_time_limit(120s)
+  (change, min_size) = (each(Change.all), each(1, 3, 7))
+  for seed in 0..16 {
+    var rng = random.new(seed), series = samples.shifting(seed, 80)
+    for _ in 0..=rng.below(4) {
+      series[rng.below(80)] = [65535.0, 4294967295.0, 3.4e38, 1e100][seed % 4]
+    }
+
+    for penalty in [0.0, 4.0, 20.0] {
+      expect_cheapest_around_wild(series, change, min_size, penalty)
+    }
+  }
+}
+
+test "pruning costs nothing around wild values of different sizes" {
+  set_time_limit(120s)
+  (change, min_size) = (each(Change.all), each(1, 3, 7))
+  for seed in 0..40 {
+    var rng = random.new(seed), series = samples.shifting(seed, 80)
+    for _ in 0..=rng.below(6) { series[rng.below(80)] = 10.0.powi(4 + rng.below(96)) }
+    for penalty in [0.0, 4.0, 20.0] {
+      expect_cheapest_around_wild(series, change, min_size, penalty)
     }
   }
 }
