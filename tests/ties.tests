@@ -71,3 +71,20 @@ test "a tie is still a tie after thousands of roundings" {
   expect changepoints.segment(series, :level, 900, 6000.0).splits() == []
   expect changepoints.segment(series, :level, 900, 5999.99999).splits() == [1000]
 }
+
+test "totals that agree to 13 digits are a tie, and those that differ in the 12th aren't" {
+  (change, scale) = (each(Change.all), each(1e-30, 1.0, 1e30))
+  series = [5.0, 5.0, 5.0, 9.0, 9.0, 9.0].map(x => scale * x)
+
+  // The halves cost nothing, so the two totals are the penalty and this.
+  whole = changepoints.segment(series, change, 6, 0.0).cost()
+  expect changepoints.segment(series, change, 3, whole * (1.0 - 5e-13)).splits() == []
+  expect changepoints.segment(series, change, 3, whole * (1.0 - 5e-12)).splits() == [3]
+}
+
+test "a wild value widens later ties only to about a millionth of the penalty" {
+  // The split at 4 saves 4.
+  series = [each(1e6, 3.4e38), 0.0, 0.0, 0.0, 2.0, 2.0]
+  expect changepoints.segment(series, :level, 2, 4.0 * (1.0 - 5e-6)).splits() == [2, 4]
+  expect changepoints.segment(series, :level, 2, 4.0).splits() == [2]
+}
