@@ -75,6 +75,14 @@ Problem is Shown {
 pub fn segment(series: [F64], change: Change, min_size: Int, penalty: F64) -> Segmentation
     fails Problem {
   claim succeeds == (penalty >= 0.0 and is_usable(series, change, min_size))
+  claim if fails problem {
+    if penalty >= 0.0 {
+      is_first_fault(problem, series, change, min_size)
+    } else {
+      problem is :bad_penalty
+    }
+  }
+
   claim if succeeds { result.covers(series.size, min_size) }
   claim if succeeds and is_constant(series) { result.segments.size == 1 }
 
@@ -94,6 +102,16 @@ pub fn sweep(
   highest: F64,
 ) -> List<Answer> fails Problem {
   claim succeeds == (0.0 <= lowest <= highest and is_usable(series, change, min_size))
+  claim if fails problem {
+    if not (lowest >= 0.0 and highest >= 0.0) {
+      problem is :bad_penalty
+    } else if lowest > highest {
+      problem is :penalties_reversed
+    } else {
+      is_first_fault(problem, series, change, min_size)
+    }
+  }
+
   claim if succeeds { spans(result, lowest, highest) }
   claim if succeeds {
     every answer in result { answer.segmentation.covers(series.size, min_size) }
@@ -237,7 +255,28 @@ pub spec fn is_constant(series: [F64]) -> Bool {
 }
 
 pub spec fn is_usable(series: [F64], change: Change, min_size: Int) -> Bool {
-  1 <= min_size <= series.size and every value in series {
-    -1e100 <= value <= 1e100 and (change is not :rate or value >= 0.0)
+  1 <= min_size <= series.size and every value in series { is_usable_value(value, change) }
+}
+
+pub spec fn is_usable_value(value: F64, change: Change) -> Bool {
+  -1e100 <= value <= 1e100 and (change is not :rate or value >= 0.0)
+}
+
+// A bad minimum comes before a bad value, and an earlier value before a later one.
+pub spec fn is_first_fault(problem: Problem, series: [F64], change: Change, min_size: Int) -> Bool {
+  if min_size < 1 { return problem is :bad_min_size }
+  if series.size < min_size { return problem is :series_too_short }
+  match problem {
+    :not_finite(at) => is_first_bad(at, series, change) and not series[at].is_finite()
+    :too_large(at) =>
+      is_first_bad(at, series, change) and series[at].is_finite() and series[at].abs() > 1e100
+    :negative_count(at) => is_first_bad(at, series, change) and -1e100 <= series[at] < 0.0
+    else => false
   }
+}
+
+pub spec fn is_first_bad(at: Int, series: [F64], change: Change) -> Bool {
+  0 <= at < series.size
+    and not is_usable_value(series[at], change)
+    and every i in 0..at { is_usable_value(series[i], change) }
 }

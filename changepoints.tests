@@ -68,6 +68,18 @@ test "input with no meaning is refused" {
   expect "{Problem.too_large(3)}" == "the value at index 3 is further from 0 than 1e+100"
 }
 
+test "of several faults, the penalty's comes first, then the minimum's, and then the first value's" {
+  series = [1.0, -1.0, 1e101, F64.nan()]
+  expect segment(series, :rate, 0, -1.0) fails :bad_penalty
+  expect segment(series, :rate, 0, 1.0) fails :bad_min_size
+  expect segment(series, :rate, 5, 1.0) fails :series_too_short
+  expect segment(series, :rate, 1, 1.0) fails :negative_count(1)
+  expect segment(series, :level, 1, 1.0) fails :too_large(2)
+  expect sweep(series, :rate, 0, 2.0, -1.0) fails :bad_penalty
+  expect sweep(series, :rate, 0, 2.0, 1.0) fails :penalties_reversed
+  expect sweep(series, :rate, 0, 1.0, 2.0) fails :bad_min_size
+}
+
 fn outline(answers: [Answer]) -> List<(F64, F64, List<Int>)> {
   answers.map(answer => (answer.penalties.from, answer.penalties.to, answer.segmentation.splits()))
 }
