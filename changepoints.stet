@@ -84,6 +84,7 @@ pub fn segment(series: [F64], change: Change, min_size: Int, penalty: F64) -> Se
   }
 
   claim if succeeds { result.covers(series.size, min_size) }
+  claim if succeeds { result.is_fitted(series, change) }
   claim if succeeds and is_constant(series) { result.segments.size == 1 }
 
   check_penalty(penalty)
@@ -117,6 +118,10 @@ pub fn sweep(
     every answer in result { answer.segmentation.covers(series.size, min_size) }
   }
 
+  claim if succeeds {
+    every answer in result { answer.segmentation.is_fitted(series, change) }
+  }
+
   claim if succeeds and is_constant(series) {
     result.size == 1 and result[0].segmentation.segments.size == 1
   }
@@ -134,6 +139,9 @@ pub fn sweep(
   var ahead: List<Segmentation> = [cheapest(fitter, series, min_size, highest)]
   while ahead.pop() is some(next) {
     invariant every waiting in ahead { waiting.covers(series.size, min_size) }
+    invariant every waiting in ahead { waiting.is_fitted_by(fitter, series) }
+    invariant current.is_fitted_by(fitter, series)
+    invariant every answer in answers { answer.segmentation.is_fitted_by(fitter, series) }
 
     extra_splits = current.segments.size - next.segments.size
     if extra_splits <= 0 { continue }
@@ -199,6 +207,7 @@ fn check_series(series: [F64], change: Change, min_size: Int) fails Problem {
 fn cheapest(fitter: Model, series: [F64], min_size: Int, penalty: F64) -> Segmentation {
   require 1 <= min_size <= series.size
   claim result.covers(series.size, min_size)
+  claim result.is_fitted_by(fitter, series)
   claim if is_constant(series) { result.segments.size == 1 }
 
   // No split can save more than the whole cost. This also keeps a huge penalty out of the sums.
@@ -230,6 +239,19 @@ pub spec fn Segmentation.covers(self, size: Int, min_size: Int) -> Bool {
     and @segments[@segments.size - 1].end == size
     and (every i in 1..@segments.size { @segments[i].start == @segments[i - 1].end })
     and every piece in @segments { piece.end - piece.start >= min_size }
+}
+
+// Each segment has the fit and the cost of its own values, whatever the search worked out for it.
+pub spec fn Segmentation.is_fitted(self, series: [F64], change: Change) -> Bool {
+  @is_fitted_by(Model(change, series), series)
+}
+
+spec fn Segmentation.is_fitted_by(self, fitter: Model, series: [F64]) -> Bool {
+  every piece in @segments {
+    0 <= piece.start < piece.end <= series.size
+      and identical(piece.fit, fitter.fit(fitter.summarize(series[piece.start..piece.end])))
+      and identical(piece.cost, fitter.cost(fitter.summarize(series[piece.start..piece.end])))
+  }
 }
 
 // The answers' penalties run end to end over the range, and each answer has fewer segments than

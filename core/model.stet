@@ -60,6 +60,7 @@ fn least_variance(series: [F64]) -> F64 {
 
 pub fn Model.summarize(self, values: [F64]) -> Summary {
   require not values.is_empty()
+  claim result.size == values.size
 
   var summary = Summary.of(values[0])
   for value in values[1..] { summary = @join(summary, Summary.of(value)) }

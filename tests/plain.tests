@@ -26,19 +26,25 @@ fn cost_of(stretch: [F64], change: Change, least: F64) -> F64 {
       size * (variance / least).ln() + squares / variance
     }
     :slope => {
-      middle = (size - 1.0) / 2.0
-      var across = 0.0, along = 0.0, squares = 0.0
-      for at, x in values {
-        across += (F64(at) - middle) * (x - mean)
-        along += (F64(at) - middle) * (F64(at) - middle)
-      }
-
-      slope = if values.size == 1 { 0.0 } else { across / along }
+      (middle, slope) = ((size - 1.0) / 2.0, slope_of(values))
+      var squares = 0.0
       for at, x in values { squares += (x - mean - slope * (F64(at) - middle)).powi(2) }
       squares
     }
     :rate => stretch.sum(count => deviance(count, stretch[0] + mean))
   }
+}
+
+// The slope of the least-squares line.
+pub fn slope_of(values: [F64]) -> F64 {
+  (middle, mean) = (F64(values.size - 1) / 2.0, values.sum() / F64(values.size))
+  var across = 0.0, along = 0.0
+  for at, x in values {
+    across += (F64(at) - middle) * (x - mean)
+    along += (F64(at) - middle) * (F64(at) - middle)
+  }
+
+  if values.size == 1 { 0.0 } else { across / along }
 }
 
 fn deviance(count: F64, rate: F64) -> F64 {

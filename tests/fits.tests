@@ -1,0 +1,31 @@
+// The claims say that a segment is fitted to its own values, and this checks the formulas.
+import changepoints { Change }
+import ./plain
+import ./samples
+
+test "each segment has the textbook's fit and cost" {
+  (change, min_size) = (each(Change.all), each(1, 4))
+  for seed in 0..10 {
+    series = samples.shifting(seed, 80)
+    for piece in changepoints.segment(series, change, min_size, 4.0).segments {
+      expect plain.is_close(piece.cost, plain.cost(series, change, piece.start, piece.end))
+
+      values = series[piece.start..piece.end]
+      size = F64(values.size)
+      mean = values.sum() / size
+      match piece.fit {
+        :level(level) => expect change is :level and plain.is_close(level, mean)
+        :rate(rate) => expect change is :rate and plain.is_close(rate, mean)
+        :spread(scatter) => {
+          deviation = (values.sum(x => (x - mean) * (x - mean)) / size).sqrt()
+          expect change is :spread and plain.is_close(scatter.mean, mean)
+          expect plain.is_close(scatter.deviation, deviation)
+        }
+        :slope(line) => {
+          expect change is :slope and plain.is_close(line.slope, plain.slope_of(values))
+          expect plain.is_close(line.first + line.slope * (size - 1.0) / 2.0, mean)
+        }
+      }
+    }
+  }
+}
