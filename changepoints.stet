@@ -21,6 +21,10 @@ pub data Segmentation { segments: List<Segment> }
 
 // The index at which each segment but the first begins.
 pub fn Segmentation.splits(self) -> List<Int> {
+  claim every at: Int {
+    result.has(at) == (at > 0 and any piece in @segments { piece.start == at })
+  }
+
   @segments.map(segment => segment.start).filter(start => start > 0)
 }
 
@@ -113,7 +117,7 @@ pub fn sweep(
     }
   }
 
-  claim if succeeds { spans(result, lowest, highest) }
+  claim if succeeds { spans(result, lowest, highest) and has_ranges(result) }
   claim if succeeds {
     every answer in result { answer.segmentation.covers(series.size, min_size) }
   }
@@ -173,21 +177,74 @@ pub fn sweep(
 // Lists each split in the answers of a `sweep`, with those that survive the strongest penalties
 // first, and otherwise in the order of the series.
 pub fn survivors(answers: [Answer]) -> List<Survivor> {
+  // Every split is listed, and only once.
+  claim every answer in answers {
+    every at in answer.segmentation.splits() {
+      any survivor in result { survivor.at == at }
+    }
+  }
+
+  claim every j in 0..result.size {
+    every i in 0..j { result[i].at != result[j].at }
+  }
+
+  claim if has_ranges(answers) {
+    every survivor in result { survivor.sums_up(answers, answers.size) }
+  }
+
+  claim if has_ranges(answers) {
+    every i in 1..result.size { result[i - 1].outranks(result[i]) }
+  }
+
   var found = Map<Int, Survivor>()
-  for answer in answers {
+  for done, answer in answers {
+    invariant every at, survivor in found { survivor.at == at }
+    invariant every i in 0..done {
+      every at in answers[i].segmentation.splits() { found.has(at) }
+    }
+
+    invariant if has_ranges(answers) {
+      every _, survivor in found { survivor.sums_up(answers, done) }
+    }
+
     penalties = answer.penalties
-    for at in answer.segmentation.splits() {
-      edit survivor = found.get_or_insert(at, Survivor { at, strongest: penalties.to, ranges: [] })
-      survivor.strongest = penalties.to
-      if edit survivor.ranges.last() is some(range) and range.to == penalties.from {
-        range.to = penalties.to
-      } else {
-        survivor.ranges.push(penalties)
+    splits = answer.segmentation.splits()
+    for seen, at in splits {
+      invariant every key, survivor in found { survivor.at == key }
+      invariant every i in 0..done {
+        every key in answers[i].segmentation.splits() { found.has(key) }
       }
+
+      invariant every key in splits[..seen] { found.has(key) }
+      invariant if has_ranges(answers) {
+        every key, survivor in found {
+          survivor.sums_up(answers, if splits[..seen].has(key) { done + 1 } else { done })
+        }
+      }
+
+      edit survivor = found.get_or_insert(at, Survivor { at, strongest: penalties.to, ranges: [] })
+      survivor.add(penalties)
     }
   }
 
   found.values().sorted_by(survivor => (-survivor.strongest, survivor.at))
+}
+
+fn Survivor.add(edit self, penalties: Penalties) {
+  claim @at == old @at and identical(@strongest, penalties.to)
+  claim if penalties.from <= penalties.to
+      and every range in old @ranges { range.from <= range.to } {
+    (every range in @ranges { range.from <= range.to }) and every penalty: F64 {
+      @survives(penalty) == ((old self).survives(penalty) or penalties.includes(penalty))
+    }
+  }
+
+  @strongest = penalties.to
+  if edit @ranges.last() is some(range) and range.to == penalties.from {
+    range.to = penalties.to
+  } else {
+    @ranges.push(penalties)
+  }
 }
 
 fn check_penalty(penalty: F64) fails Problem {
@@ -270,6 +327,40 @@ pub spec fn follows(before: Answer, from: F64, after: Segmentation) -> Bool {
   before.penalties.from < from
     and before.penalties.to == from
     and after.segments.size < before.segmentation.segments.size
+}
+
+// No answer's penalties are reversed or NaN, which is so of any sweep.
+pub spec fn has_ranges(answers: [Answer]) -> Bool {
+  every answer in answers { answer.penalties.from <= answer.penalties.to }
+}
+
+pub spec fn Penalties.includes(self, penalty: F64) -> Bool { @from <= penalty < @to }
+
+pub spec fn Answer.splits_at(self, at: Int) -> Bool { @segmentation.splits().has(at) }
+
+pub spec fn Survivor.survives(self, penalty: F64) -> Bool {
+  any range in @ranges { range.includes(penalty) }
+}
+
+// Among the first `count` answers, some have this split. `strongest` is where the last of them
+// ends, and the ranges have just the penalties that they have.
+pub spec fn Survivor.sums_up(self, answers: [Answer], count: Int) -> Bool {
+  0 <= count <= answers.size
+    and (any last in 0..count {
+      answers[last].splits_at(@at)
+        and @strongest == answers[last].penalties.to
+        and every i in last + 1..count { not answers[i].splits_at(@at) }
+    })
+    and (every range in @ranges { range.from <= range.to })
+    and every penalty: F64 {
+      @survives(penalty) == any i in 0..count {
+        answers[i].splits_at(@at) and answers[i].penalties.includes(penalty)
+      }
+    }
+}
+
+pub spec fn Survivor.outranks(self, next: Survivor) -> Bool {
+  @strongest > next.strongest or (@strongest == next.strongest and @at < next.at)
 }
 
 pub spec fn is_constant(series: [F64]) -> Bool {

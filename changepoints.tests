@@ -124,6 +124,18 @@ test "the split that survives longest comes first" {
   expect survivors(sweep(stairs, :level, 1, 200.0, 300.0)) == []
 }
 
+test "splits that last equally long are in the order of the series" {
+  ramp = List.filled_by(12, at => F64(at))
+  expect survivors(sweep(ramp, :level, 3, 0.0, 1.0)).map(split => split.at) == [3, 6, 9]
+  expect survivors(sweep(ramp, :level, 3, 0.0, 200.0)).map(split => split.at) == [6, 4, 8, 3, 9]
+
+  // Here the earlier split is met second, in the answer for the stronger penalties.
+  series = [0.0, 0.0, 1.0, 2.0, 3.0, 3.0, 50.0, 50.0]
+  answers = sweep(series, :level, 2, 0.0, 5.0)
+  expect answers.map(answer => answer.segmentation.splits()) == [[2, 4, 6], [3, 6]]
+  expect survivors(answers).map(split => split.at) == [3, 6, 2, 4]
+}
+
 test "a split can drop out and come back" {
   // The middle of a ramp is a split of four parts or of two, but not of three.
   ramp = List.filled_by(12, at => F64(at))
