@@ -2,6 +2,9 @@
 
 pub module
 
+must not panic
+must terminate
+
 import ./core/model { Model }
 import ./core/search
 import ./core/total { Total }
@@ -147,6 +150,11 @@ pub fn sweep(
     invariant current.is_fitted_by(fitter, series)
     invariant every answer in answers { answer.segmentation.is_fitted_by(fitter, series) }
 
+    // Each pass moves to an answer with fewer segments, or finds a nearer one, or drops the last.
+    invariant every i in 1..ahead.size { ahead[i - 1].segments.size < ahead[i].segments.size }
+    invariant ahead.size <= 1 or gap(current, ahead) > 0
+    decreases (current.segments.size, gap(current, ahead), ahead.size)
+
     extra_splits = current.segments.size - next.segments.size
     if extra_splits <= 0 { continue }
 
@@ -252,6 +260,9 @@ fn check_penalty(penalty: F64) fails Problem {
 }
 
 fn check_series(series: [F64], change: Change, min_size: Int) fails Problem {
+  claim succeeds == is_usable(series, change, min_size)
+  claim if fails problem { is_first_fault(problem, series, change, min_size) }
+
   if min_size < 1 { fail :bad_min_size }
   if series.size < min_size { fail :series_too_short }
   for at, value in series {
@@ -262,7 +273,7 @@ fn check_series(series: [F64], change: Change, min_size: Int) fails Problem {
 }
 
 fn cheapest(fitter: Model, series: [F64], min_size: Int, penalty: F64) -> Segmentation {
-  require 1 <= min_size <= series.size
+  proved require 1 <= min_size <= series.size
   claim result.covers(series.size, min_size)
   claim result.is_fitted_by(fitter, series)
   claim if is_constant(series) { result.segments.size == 1 }
@@ -283,6 +294,8 @@ fn cheapest(fitter: Model, series: [F64], min_size: Int, penalty: F64) -> Segmen
 }
 
 fn fitted(fitter: Model, series: [F64], start: Int, end: Int) -> Segment {
+  proved require 0 <= start < end <= series.size
+
   summary = fitter.summarize(series[start..end])
   Segment { start, end, fit: fitter.fit(summary), cost: fitter.cost(summary) }
 }
@@ -392,4 +405,10 @@ pub spec fn is_first_bad(at: Int, series: [F64], change: Change) -> Bool {
   0 <= at < series.size
     and not is_usable_value(series[at], change)
     and every i in 0..at { is_usable_value(series[i], change) }
+}
+
+// How many fewer segments the nearest of the answers ahead has.
+spec fn gap(current: Segmentation, ahead: [Segmentation]) -> Int {
+  nearest = ahead.last() else return 0
+  max(current.segments.size - nearest.segments.size, 0)
 }

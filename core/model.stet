@@ -69,6 +69,8 @@ pub fn Model.summarize(self, values: [F64]) -> Summary {
 
 // Summarizes `left` followed by `right`. The misfit only gains terms that can't be negative.
 pub inline fn Model.join(self, left: Summary, right: Summary) -> Summary {
+  proved require left.size + right.size <= Int.max_value()
+
   size = left.size + right.size
   (left_size, right_size) = (F64(left.size), F64(right.size))
   step = (right.first - left.first) + (right.mean_offset - left.mean_offset)

@@ -17,7 +17,7 @@ import ./tails { Tails }
 const floor_reach = 8
 
 type Search {
-  min_size: Int,
+  min_size: Size,
   penalty: F64,
   history_cap: F64,
   tails: Tails,
@@ -26,22 +26,43 @@ type Search {
   // The best choice for each number of values. Those for fewer than `min_size` are never followed.
   best: List<Choice>,
   // For each number of values, the first start after 0 that hadn't yet been overtaken.
-  first_hopeful: List<Int>,
+  first_hopeful: List<Size>,
   // Each block's floor. The index is the block's middle, which no other block shares, since a block
   // begins at a multiple of its size.
   floors: List<Choice>,
 }
-  claim @min_size >= 1
-  claim every end, chosen in @best { is_allowed(chosen.start, end, @min_size) }
-  claim every first in @first_hopeful { first >= @min_size }
+  claim 1 <= @min_size <= @floors.size
+  claim every end, chosen in @best { is_allowed(chosen, end, @min_size) }
+  claim every end, first in @first_hopeful {
+    @min_size <= first <= max(@min_size, end - @min_size + 1)
+  }
 
-// Whether a last segment may run from `start` to `end`. It has to leave room for one before it.
-spec fn is_allowed(start: Int, end: Int, min_size: Int) -> Bool {
-  start == 0 or min_size <= start <= end - min_size
+// A block has 2 to the power of its level starts.
+type Level = Int where 0 <= it <= 56
+
+// Whether this can be a way to cut `end` values. Its last segment has to leave room for one before
+// it.
+spec fn is_allowed(chosen: Choice, end: Int, min_size: Int) -> Bool {
+  (chosen.start == 0 or min_size <= chosen.start <= end - min_size)
+    and chosen.segments <= chosen.start + 1
 }
 
+// The costs reach to `end`, and the best choices for `done` values and fewer are known.
+spec fn Search.is_at(self, end: Int, done: Int) -> Bool {
+  0 <= done <= end <= @floors.size
+    and @best.size == done + 1
+    and @tails.size() == end
+    and @floor_tails.size() == max(0, end - @min_size + min(@min_size, floor_reach))
+}
+
+// The search is choosing the last segment of `@best.size` values.
+spec fn Search.is_choosing(self) -> Bool { @is_at(@best.size, @best.size - 1) }
+
+// Whether a last segment of the values so far may begin at a split here.
+spec fn Search.allows(self, start: Int) -> Bool { @min_size <= start <= @best.size - @min_size }
+
 fn Search.new(model: Model, series: [F64], min_size: Int, penalty: F64) -> Search {
-  require min_size >= 1
+  proved require 1 <= min_size <= series.size
 
   Search {
     min_size,
@@ -57,18 +78,28 @@ fn Search.new(model: Model, series: [F64], min_size: Int, penalty: F64) -> Searc
 
 // The choice to start a segment at `start`, with the split paid for but none of its values yet.
 fn Search.opening(self, start: Int) -> Choice {
+  proved require 0 <= start < @best.size
+
   before = @best[start]
   total = before.total.plus(@penalty)
   Choice { start, segments: before.segments + 1, total, last_cost: 0.0 }
 }
 
 fn Search.starting_at(edit self, start: Int) -> Choice {
+  proved require 0 <= start < @best.size and start < @tails.size()
+  claim @tails.size() == old @tails.size()
+
   @opening(start).extended(@tails.cost_from(start))
 }
 
 // Finds the best choice for one more of the series' values.
 fn Search.advance(edit self, series: [F64]) {
-  claim @min_size == old @min_size and @best.size == old @best.size + 1
+  spec done = old @best.size - 1
+  proved require @is_at(done, done)
+    and @first_hopeful.size == done + 1
+    and done < series.size == @floors.size
+  claim @is_at(done + 1, done + 1) and @first_hopeful.size == done + 2
+  claim @min_size == old @min_size and @floors.size == series.size
 
   end = @best.size
   @tails.push(series[end - 1])
@@ -87,9 +118,12 @@ fn Search.advance(edit self, series: [F64]) {
 
     var to = newest + 1
     while to > first {
-      from = to - (1 << to.trailing_zeros())
-      @try_block(first, from, to, edit winner)
-      to = from
+      invariant @is_choosing() and to <= newest + 1 and is_allowed(winner, end, @min_size)
+      decreases to
+
+      level = to.trailing_zeros()
+      @try_block(first, to, level, edit winner)
+      to -= 1 << level
     }
   }
 
@@ -98,41 +132,55 @@ fn Search.advance(edit self, series: [F64]) {
 }
 
 fn Search.try_start(edit self, start: Int, edit winner: Choice) {
+  proved require @is_choosing() and @allows(start) and is_allowed(winner, @best.size, @min_size)
+  claim @is_choosing() and is_allowed(winner, @best.size, @min_size)
+
   rival = @starting_at(start)
   if rival.beats(winner, @history_cap) { winner = rival }
 }
 
-// Tries the starts in `from..to`, apart from those before `first`.
-fn Search.try_block(edit self, first: Int, from: Int, to: Int, edit winner: Choice) {
-  require first < to, from < to
-  claim winner.start == old winner.start or first <= winner.start < to
-  claim @min_size == old @min_size and @best.size == old @best.size
-  decreases to - from
+// Tries the starts in the block that ends before `to`, apart from those before `first`.
+fn Search.try_block(edit self, first: Int, to: Int, level: Level, edit winner: Choice) {
+  proved require @is_choosing() and @min_size <= first < to and @allows(to - 1)
+  proved require is_allowed(winner, @best.size, @min_size)
+  claim @is_choosing() and is_allowed(winner, @best.size, @min_size)
+  decreases level
 
-  if to - from == 1 {
+  from = to - (1 << level)
+  if level == 0 {
     if from != winner.start { @try_start(from, edit winner) }
     return
   }
 
   // A block whose older half has been discarded has no floor, and the winner's own can't lose.
-  middle = from + (to - from) / 2
+  middle = to - (1 << (level - 1))
   has_floor = first < middle
   if has_floor and not (from <= winner.start < to) {
     if not @lower_bound(middle, to).beats(winner, @history_cap) { return }
   }
 
-  @try_block(first, middle, to, edit winner)
-  if has_floor { @try_block(first, from, middle, edit winner) }
+  @try_block(first, to, level - 1, edit winner)
+  if has_floor { @try_block(first, middle, level - 1, edit winner) }
 }
 
 // Where the floor of a block with this last start stops counting values.
-fn Search.floor_end(self, last_start: Int) -> Int { last_start + min(@min_size, floor_reach) }
+fn Search.floor_end(self, last_start: Int) -> Int {
+  proved require last_start <= @floors.size
+
+  last_start + min(@min_size, floor_reach)
+}
 
 fn Search.floor_from(edit self, start: Int) -> Choice {
+  proved require @is_choosing() and @allows(start)
+  claim @is_choosing()
+
   @opening(start).extended(@floor_tails.cost_from(start))
 }
 
 fn Search.lower_bound(edit self, middle: Int, to: Int) -> Choice {
+  proved require @is_choosing() and 0 <= middle < to and @allows(to - 1)
+  claim @is_choosing()
+
   floor_end = @floor_end(to - 1)
   floor = @floors[middle]
   if floor_end == @best.size { floor } else { floor.extended(@tails.cost_from(floor_end)) }
@@ -140,25 +188,38 @@ fn Search.lower_bound(edit self, middle: Int, to: Int) -> Choice {
 
 // Records the floor of each block that ends at `to`, whose last start has just been allowed.
 fn Search.record_floors(edit self, first: Int, to: Int) {
+  proved require @is_choosing() and @min_size <= first < to == @best.size - @min_size + 1
+  claim @is_choosing() and @floors.size == old @floors.size
+
   if to % 2 == 1 { return }
-  var floor = @floor_from(to - 1), half = 1
-  while to % (2 * half) == 0 and first < to - half {
+  var floor = @floor_from(to - 1)
+  for level in 0..to.trailing_zeros() {
+    invariant @is_choosing() and @floors.size == old @floors.size
+
+    half = 1 << level
     middle = to - half
+    if middle <= first { return }
     for start in reverse max(first, middle - half)..middle {
+      invariant @is_choosing()
+
       floor = floor.best_of_both(@floor_from(start))
     }
 
     @floors[middle] = floor
-    half *= 2
   }
 }
 
 // A start that costs more than a fresh split at `end` can never catch up with that split. This is
 // the rule of PELT (Killick, 2012), applied to the oldest starts.
 fn Search.discard_overtaken(edit self, end: Int) {
+  proved require @is_at(end, end) and 1 <= end == @first_hopeful.size
+  claim @is_at(end, end) and @first_hopeful.size == end + 1
+
   fresh = @opening(end)
   var first = @first_hopeful[end - 1]
   while first <= end - @min_size and @starting_at(first).is_behind(fresh, @history_cap) {
+    invariant @is_at(end, end)
+
     first += 1
   }
 
@@ -167,24 +228,31 @@ fn Search.discard_overtaken(edit self, end: Int) {
 
 // Returns 0, then each split, and then the size of the series.
 pub fn cheapest_borders(model: Model, series: [F64], min_size: Int, penalty: F64) -> List<Int> {
-  require 1 <= min_size <= series.size
+  proved require 1 <= min_size <= series.size
   claim result.size >= 2 and result[0] == 0 and result[result.size - 1] == series.size
   claim every i in 1..result.size { result[i] - result[i - 1] >= min_size }
 
   var search = Search(model, series, min_size, penalty)
-  for _ in series { search.advance(series) }
+  for done in 0..series.size {
+    invariant search.is_at(done, done) and search.first_hopeful.size == done + 1
+    invariant search.min_size == min_size and search.floors.size == series.size
+
+    search.advance(series)
+  }
 
   var borders: List<Int> = [series.size], end = series.size
-  while end > 0 {
+  for at in reverse 0..series.size {
     invariant borders.size >= 1 and borders[0] == series.size and borders[borders.size - 1] == end
-    invariant end == 0 or min_size <= end <= series.size
+    invariant at <= end <= series.size
+    invariant end == 0 or (min_size <= end and search.best[end].start < at)
 
     // The borders are found last first, and each step back is a segment that was allowed.
     invariant every i in 1..borders.size { borders[i - 1] - borders[i] >= min_size }
-    decreases end
 
-    end = search.best[end].start
-    borders.push(end)
+    if at == search.best[end].start {
+      borders.push(at)
+      end = at
+    }
   }
 
   borders.reverse()

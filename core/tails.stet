@@ -8,14 +8,35 @@ pub type Tails {
   summaries: List<Summary> = [],
   chain: List<Int> = [],  // Scratch space, which is empty between calls.
 }
+  claim @chain.is_empty()
+  claim every at, summary in @summaries { at + summary.size <= @summaries.size }
 
-pub fn Tails.new(model: Model) -> Tails { Tails { model } }
+// How many values have been pushed.
+pub spec fn Tails.size(self) -> Int { @summaries.size }
 
-pub fn Tails.push(edit self, value: F64) { @summaries.push(Summary.of(value)) }
+pub fn Tails.new(model: Model) -> Tails {
+  claim result.size() == 0
+
+  Tails { model }
+}
+
+pub fn Tails.push(edit self, value: F64) {
+  claim @size() == (old self).size() + 1
+
+  @summaries.push(Summary.of(value))
+}
 
 pub fn Tails.cost_from(edit self, start: Int) -> F64 {
+  proved require 0 <= start < @size()
+  claim @size() == (old self).size()
+
+  // The cost is that of a summary of just as many values as there are from `start` on.
+  claim @summaries[start].size == @size() - start
+    and identical(result, @model.cost(@summaries[start]))
+
   var at = start
   while at + @summaries[at].size < @summaries.size {
+    invariant 0 <= at < @summaries.size and leads(@chain, @summaries, start, at)
     decreases @summaries.size - at
 
     @chain.push(at)
@@ -24,9 +45,27 @@ pub fn Tails.cost_from(edit self, start: Int) -> F64 {
 
   var tail = @summaries[at]
   while @chain.pop() is some(link) {
+    spec reached = @summaries.size - tail.size
+
+    invariant @summaries.size == old @summaries.size
+    invariant every i, summary in @summaries { i + summary.size <= @summaries.size }
+    invariant 0 <= reached
+      and identical(tail, @summaries[reached])
+      and leads(@chain, @summaries, start, reached)
+
     tail = @model.join(@summaries[link], tail)
     @summaries[link] = tail
   }
 
   @model.cost(tail)
+}
+
+// The links' summaries run end to end from `from` to `to`.
+spec fn leads(chain: [Int], summaries: [Summary], from: Int, to: Int) -> Bool {
+  from == (chain.first() else to) and every i, link in chain {
+    0 <= link < to
+      and link < summaries.size
+      and link + summaries[link].size == (chain.get(i + 1) else to)
+      and every j in 0..i { chain[j] < link }
+  }
 }
