@@ -8,6 +8,7 @@
 //   records its best total once. That floor, plus the cost of the values since, is a lower bound
 //   for all of its starts, and a block whose bound loses is skipped.
 import ./choice { Choice }
+import ./costs { Costs }
 import ./model { Model }
 import ./tails { Tails }
 
@@ -16,13 +17,13 @@ import ./tails { Tails }
 // Right at the block it would gain a lot too, since one or two values have almost no spread.
 const floor_reach = 8
 
-type Search {
+type Search<C: Costs + Copy + Owned> {
   min_size: Size,
   penalty: F64,
   history_cap: F64,
-  tails: Tails,
+  tails: C,
   // The same costs, but only as far as the newest floors reach.
-  floor_tails: Tails,
+  floor_tails: C,
   // The best choice for each number of values. Those for fewer than `min_size` are never followed.
   best: List<Choice>,
   // For each number of values, the first start after 0 that hadn't yet been overtaken.
@@ -61,18 +62,18 @@ spec fn Search.is_choosing(self) -> Bool { @is_at(@best.size, @best.size - 1) }
 // Whether a last segment of the values so far may begin at a split here.
 spec fn Search.allows(self, start: Int) -> Bool { @min_size <= start <= @best.size - @min_size }
 
-fn Search.new(model: Model, series: [F64], min_size: Int, penalty: F64) -> Search {
-  proved require 1 <= min_size <= series.size
+fn Search.new(costs: C, size: Size, min_size: Int, penalty: F64, history_cap: F64) -> Search<C> {
+  proved require 1 <= min_size <= size
 
   Search {
     min_size,
     penalty,
-    history_cap: 1e6 * (penalty + model.finest_cost(series)),
-    tails: Tails(model),
-    floor_tails: Tails(model),
+    history_cap,
+    tails: costs,
+    floor_tails: costs,
     best: [Choice.unsplit(0.0)],
     first_hopeful: [min_size],
-    floors: List.filled(series.size, Choice.unsplit(0.0)),
+    floors: List.filled(size, Choice.unsplit(0.0)),
   }
 }
 
@@ -232,7 +233,23 @@ pub fn cheapest_borders(model: Model, series: [F64], min_size: Int, penalty: F64
   claim result.size >= 2 and result[0] == 0 and result[result.size - 1] == series.size
   claim every i in 1..result.size { result[i] - result[i - 1] >= min_size }
 
-  var search = Search(model, series, min_size, penalty)
+  history_cap = 1e6 * (penalty + model.finest_cost(series))
+  pruned_borders(Tails(model), series, min_size, penalty, history_cap)
+}
+
+// The same for any costs, which mustn't have been given a value yet.
+internal fn pruned_borders<C: Costs + Copy + Owned>(
+  costs: C,
+  series: [F64],
+  min_size: Int,
+  penalty: F64,
+  history_cap: F64,
+) -> List<Int> {
+  proved require 1 <= min_size <= series.size and costs.size() == 0
+  claim result.size >= 2 and result[0] == 0 and result[result.size - 1] == series.size
+  claim every i in 1..result.size { result[i] - result[i - 1] >= min_size }
+
+  var search = Search<C>(costs, series.size, min_size, penalty, history_cap)
   for done in 0..series.size {
     invariant search.is_at(done, done) and search.first_hopeful.size == done + 1
     invariant search.min_size == min_size and search.floors.size == series.size

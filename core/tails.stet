@@ -1,4 +1,5 @@
 // The cost from any start to the end of the values that have been pushed so far.
+import ./costs { Costs, Table }
 import ./model { Model, Summary }
 
 // Each start keeps the summary that it was last asked for, which ends where another's begins. A
@@ -11,53 +12,48 @@ pub type Tails {
   claim @chain.is_empty()
   claim every at, summary in @summaries { at + summary.size <= @summaries.size }
 
-// How many values have been pushed.
-pub spec fn Tails.size(self) -> Int { @summaries.size }
-
 pub fn Tails.new(model: Model) -> Tails {
   claim result.size() == 0
 
   Tails { model }
 }
 
-pub fn Tails.push(edit self, value: F64) {
-  claim @size() == (old self).size() + 1
+pub Tails is Costs {
+  spec fn size(self) -> Int { @summaries.size }
+  spec fn table(self) -> Table? { none }
 
-  @summaries.push(Summary.of(value))
-}
+  fn push(edit self, value: F64) { @summaries.push(Summary.of(value)) }
 
-pub fn Tails.cost_from(edit self, start: Int) -> F64 {
-  proved require 0 <= start < @size()
-  claim @size() == (old self).size()
+  fn cost_from(edit self, start: Int) -> F64 {
+    // The cost is that of a summary of just as many values as there are from `start` on.
+    claim @summaries[start].size == @size() - start
+      and identical(result, @model.cost(@summaries[start]))
 
-  // The cost is that of a summary of just as many values as there are from `start` on.
-  claim @summaries[start].size == @size() - start
-    and identical(result, @model.cost(@summaries[start]))
+    var at = start
+    while at + @summaries[at].size < @summaries.size {
+      invariant 0 <= at < @summaries.size and leads(@chain, @summaries, start, at)
+      decreases @summaries.size - at
 
-  var at = start
-  while at + @summaries[at].size < @summaries.size {
-    invariant 0 <= at < @summaries.size and leads(@chain, @summaries, start, at)
-    decreases @summaries.size - at
+      @chain.push(at)
+      at += @summaries[at].size
+    }
 
-    @chain.push(at)
-    at += @summaries[at].size
+    var tail = @summaries[at]
+    while @chain.pop() is some(link) {
+      spec reached = @summaries.size - tail.size
+
+      invariant @summaries.size == old @summaries.size
+      invariant every i, summary in @summaries { i + summary.size <= @summaries.size }
+      invariant 0 <= reached
+        and identical(tail, @summaries[reached])
+        and leads(@chain, @summaries, start, reached)
+
+      tail = @model.join(@summaries[link], tail)
+      @summaries[link] = tail
+    }
+
+    @model.cost(tail)
   }
-
-  var tail = @summaries[at]
-  while @chain.pop() is some(link) {
-    spec reached = @summaries.size - tail.size
-
-    invariant @summaries.size == old @summaries.size
-    invariant every i, summary in @summaries { i + summary.size <= @summaries.size }
-    invariant 0 <= reached
-      and identical(tail, @summaries[reached])
-      and leads(@chain, @summaries, start, reached)
-
-    tail = @model.join(@summaries[link], tail)
-    @summaries[link] = tail
-  }
-
-  @model.cost(tail)
 }
 
 // The links' summaries run end to end from `from` to `to`.

@@ -1,0 +1,47 @@
+import random
+
+// Any costs will do if cutting never raises them. These rise by little, so they're full of ties.
+fn random_table(edit rng: random.Rng, size: Size) -> Table {
+  var rows = List.filled(size, List.filled(size + 1, Whole(0)))
+  rise_chance = rng.float() * rng.float()
+  for start in reverse 0..size {
+    for end in start + 1..=size {
+      var cost = 0
+      for cut in start + 1..end { cost = max(cost, rows[start][cut] + rows[cut][end]) }
+      rows[start][end] = cost + if rng.chance(rise_chance) { 1 + rng.below(2) } else { 0 }
+    }
+  }
+
+  Table { rows }
+}
+
+// Tries every start. The borders come last first, so that comparing them follows the rule for ties.
+fn unpruned_borders(table: Table, size: Size, min_size: Int, penalty: Int) -> List<Int> {
+  var best = List<(Int, Int, List<Int>)>()
+  for end in 0..=size {
+    var winner: (Int, Int, List<Int>) = (table.cost(0, end), 1, [end, 0])
+    for start in min_size..end - min_size + 1 {
+      (total, segments, borders) = best[start]
+      rival = (total + penalty + table.cost(start, end), segments + 1, [end].list() + borders)
+      if rival < winner { winner = rival }
+    }
+
+    best.push(winner)
+  }
+
+  best[size].2.reversed()
+}
+
+test "on exact costs, the search gives the unpruned calculation's answer" {
+  set_time_limit(120s)
+  min_size = each(1, 2, 3, 9)
+  var rng = random.new(min_size)
+  for round in 0..200 {
+    size = 20 + round % 30
+    table = random_table(edit rng, size)
+    for penalty in 0..4 {
+      expect exact_borders(table, size, min_size, penalty)
+        == unpruned_borders(table, size, min_size, penalty)
+    }
+  }
+}
