@@ -1,0 +1,118 @@
+// The unpruned calculation in exact arithmetic, and why it finds the cheapest segmentation. Its
+// functions are only for proofs.
+import ./choice { Score }
+import ./costs { Table, Whole, largest_whole }
+
+// A series of `size` values to cut, of which only the costs matter.
+pub data Puzzle { table: Table, size: Size, min_size: Size, penalty: Whole }
+  where 1 <= min_size <= size
+
+pub spec fn Puzzle.cost(self, start: Int, end: Int) -> Int {
+  claim 0 <= result <= largest_whole and (start < end or result == 0)
+
+  if 0 <= start < end <= @size { @table.cost(start, end) } else { 0 }
+}
+
+// Whether a last segment may run from `start` to `end`. It has to leave room for one before it.
+pub spec fn Puzzle.allows(self, start: Int, end: Int) -> Bool {
+  start == 0 or @min_size <= start <= end - @min_size
+}
+
+// The best way to cut the first `end` values.
+pub spec fn Puzzle.best(self, end: Int) -> Score {
+  decreases (max(end, 0), max(end, 0) + 2)
+
+  @best_up_to(max(end - @min_size, 0), end)
+}
+
+// The best of those whose last segment starts at `last` or before.
+spec fn Puzzle.best_up_to(self, last: Int, end: Int) -> Score {
+  require 0 <= last <= max(end - @min_size, 0)
+  decreases (max(end, 0), last + 1)
+
+  if last < @min_size { return @starting_at(0, end) }
+  (rival, winner) = (@starting_at(last, end), @best_up_to(last - 1, end))
+  if rival.beats(winner) { rival } else { winner }
+}
+
+// The best of those whose last segment starts at `start`.
+pub spec fn Puzzle.starting_at(self, start: Int, end: Int) -> Score {
+  require start == 0 or 0 < start < end
+  decreases (max(end, 0), 0)
+
+  if start == 0 { return Score { total: @cost(0, end), segments: 1, start: 0 } }
+  before = @best(start)
+  Score { total: before.total + @penalty + @cost(start, end), segments: before.segments + 1, start }
+}
+
+// No allowed start beats the best one, and the best is one of them.
+pub proof fn best_is_best(puzzle: Puzzle, start: Int, end: Int) {
+  require puzzle.allows(start, end)
+
+  spec best = puzzle.best(end)
+  claim puzzle.allows(best.start, end) and best == puzzle.starting_at(best.start, end)
+  claim best.start == start or best.beats(puzzle.starting_at(start, end))
+
+  best_so_far(puzzle, start, max(end - puzzle.min_size, 0), end)
+}
+
+proof fn best_so_far(puzzle: Puzzle, start: Int, last: Int, end: Int) {
+  require puzzle.allows(start, end), 0 <= last <= max(end - puzzle.min_size, 0)
+
+  spec best = puzzle.best_up_to(last, end)
+  claim best.start <= last
+    and puzzle.allows(best.start, end)
+    and best == puzzle.starting_at(best.start, end)
+  claim if start <= last {
+    best.start == start or best.beats(puzzle.starting_at(start, end))
+  }
+
+  decreases last
+
+  if last >= puzzle.min_size { best_so_far(puzzle, start, last - 1, end) }
+}
+
+// The borders are 0, then each split, and then the size, with no segment under the minimum.
+pub spec fn Puzzle.is_cut_by(self, borders: [Int]) -> Bool {
+  borders.size >= 2
+    and borders[0] == 0
+    and borders[borders.size - 1] == @size
+    and every i in 1..borders.size { borders[i] - borders[i - 1] >= @min_size }
+}
+
+// The costs of the first `count` segments, and a penalty for each split between them.
+pub spec fn Puzzle.total(self, borders: [Int], count: Int) -> Int {
+  if not (1 <= count < borders.size) { return 0 }
+  cost = @cost(borders[count - 1], borders[count])
+  if count == 1 { cost } else { @total(borders, count - 1) + @penalty + cost }
+}
+
+pub spec fn Puzzle.score(self, borders: [Int], count: Int) -> Score {
+  require 1 <= count < borders.size
+
+  Score { total: @total(borders, count), segments: count, start: borders[count - 1] }
+}
+
+// These are the borders that the unpruned calculation finds.
+pub spec fn Puzzle.is_solved_by(self, borders: [Int]) -> Bool {
+  @is_cut_by(borders) and every i in 1..borders.size { borders[i - 1] == @best(borders[i]).start }
+}
+
+pub proof fn none_beats_the_best(puzzle: Puzzle, borders: [Int], count: Int) {
+  require puzzle.is_cut_by(borders), 1 <= count < borders.size
+  claim borders[count] >= puzzle.min_size
+  claim not puzzle.score(borders, count).beats(puzzle.best(borders[count]))
+  decreases count
+
+  if count > 1 { none_beats_the_best(puzzle, borders, count - 1) }
+  best_is_best(puzzle, borders[count - 1], borders[count])
+}
+
+pub proof fn solution_is_the_best(puzzle: Puzzle, borders: [Int], count: Int) {
+  require puzzle.is_solved_by(borders), 1 <= count < borders.size
+  claim borders[count] > 0 and puzzle.score(borders, count) == puzzle.best(borders[count])
+  decreases count
+
+  if count > 1 { solution_is_the_best(puzzle, borders, count - 1) }
+  best_is_best(puzzle, 0, borders[count])
+}
