@@ -20,6 +20,7 @@ pub spec fn Puzzle.allows(self, start: Int, end: Int) -> Bool {
 
 // The best way to cut the first `end` values.
 pub spec fn Puzzle.best(self, end: Int) -> Score {
+  claim 0 <= result.total <= @cost(0, end) and result.segments >= 1
   decreases (max(end, 0), max(end, 0) + 2)
 
   @best_up_to(max(end - @min_size, 0), end)
@@ -28,6 +29,7 @@ pub spec fn Puzzle.best(self, end: Int) -> Score {
 // The best of those whose last segment starts at `last` or before.
 spec fn Puzzle.best_up_to(self, last: Int, end: Int) -> Score {
   require 0 <= last <= max(end - @min_size, 0)
+  claim 0 <= result.total <= @cost(0, end) and result.segments >= 1
   decreases (max(end, 0), last + 1)
 
   if last < @min_size { return @starting_at(0, end) }
@@ -38,6 +40,7 @@ spec fn Puzzle.best_up_to(self, last: Int, end: Int) -> Score {
 // The best of those whose last segment starts at `start`.
 pub spec fn Puzzle.starting_at(self, start: Int, end: Int) -> Score {
   require start == 0 or 0 < start < end
+  claim 0 <= result.total and result.segments >= 1 and result.start == start
   decreases (max(end, 0), 0)
 
   if start == 0 { return Score { total: @cost(0, end), segments: 1, start: 0 } }
