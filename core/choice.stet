@@ -86,3 +86,5 @@ pub spec fn Choice.is_whole(self) -> Bool {
 pub spec fn Choice.score(self) -> Score {
   Score { total: @total.whole(), segments: @segments, start: @start }
 }
+
+pub spec fn Choice.has_score(self, score: Score) -> Bool { @is_whole() and @score() == score }

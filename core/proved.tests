@@ -1,4 +1,5 @@
 import random
+import ./costs { Whole }
 
 // Any costs will do if cutting never raises them. These rise by little, so they're full of ties.
 fn random_table(edit rng: random.Rng, size: Size) -> Table {
@@ -40,7 +41,7 @@ test "on exact costs, the search gives the unpruned calculation's answer" {
     size = 20 + round % 30
     table = random_table(edit rng, size)
     for penalty in 0..4 {
-      expect exact_borders(table, size, min_size, penalty)
+      expect exact_borders(Puzzle { table, size, min_size, penalty })
         == unpruned_borders(table, size, min_size, penalty)
     }
   }

@@ -7,10 +7,18 @@
 //   stretch. The starts are therefore grouped in blocks of 2, 4, 8 and so on, and each block
 //   records its best total once. That floor, plus the cost of the values since, is a lower bound
 //   for all of its starts, and a block whose bound loses is skipped.
-import ./choice { Choice }
-import ./costs { Costs }
+//
+// The claims that begin `if @exact` say that pruning loses nothing. They only apply to the exact
+// costs in core/proved.stet, so `stet prove` notes that they're empty for the package's own.
+part search_terms
+
+import ./choice { Choice, Score }
+import ./costs { Costs, largest_whole }
 import ./model { Model }
+import ./pruning { are_hopeless, cutting_never_costs_more, is_floor, is_no_worse }
 import ./tails { Tails }
+import ./total { whole_reads_back }
+import ./unpruned { Puzzle, best_is_best }
 
 // A floor covers this many values from its block's last start, or `min_size` if that's less. The
 // bound gets a free cut there, which gains a lot if it's far from the block and the series drifts.
@@ -31,39 +39,45 @@ type Search<C: Costs + Copy + Owned> {
   // Each block's floor. The index is the block's middle, which no other block shares, since a block
   // begins at a multiple of its size.
   floors: List<Choice>,
+  // What the search is solving, if its costs are exact.
+  exact: ProofOnly<Puzzle?>,
 }
   claim 1 <= @min_size <= @floors.size
   claim every end, chosen in @best { is_allowed(chosen, end, @min_size) }
   claim every end, first in @first_hopeful {
     @min_size <= first <= max(@min_size, end - @min_size + 1)
   }
+  claim if @exact is some(puzzle) {
+    is_posed(puzzle, @tails, @floors.size, @min_size, @penalty, @history_cap)
+      and identical(@floor_tails.table(), @tails.table())
+      and (every end, chosen in @best { chosen.has_score(puzzle.best(end)) })
+      and (every split, first in @first_hopeful { are_hopeless(puzzle, first, split) })
+      and every middle, floor in @floors { is_block_floor(puzzle, floor, middle) }
+  }
 
 // A block has 2 to the power of its level starts.
 type Level = Int where 0 <= it <= 56
 
-// Whether this can be a way to cut `end` values. Its last segment has to leave room for one before
-// it.
-spec fn is_allowed(chosen: Choice, end: Int, min_size: Int) -> Bool {
-  (chosen.start == 0 or min_size <= chosen.start <= end - min_size)
-    and chosen.segments <= chosen.start + 1
-}
-
-// The costs reach to `end`, and the best choices for `done` values and fewer are known.
-spec fn Search.is_at(self, end: Int, done: Int) -> Bool {
-  0 <= done <= end <= @floors.size
-    and @best.size == done + 1
-    and @tails.size() == end
-    and @floor_tails.size() == max(0, end - @min_size + min(@min_size, floor_reach))
-}
-
-// The search is choosing the last segment of `@best.size` values.
-spec fn Search.is_choosing(self) -> Bool { @is_at(@best.size, @best.size - 1) }
-
-// Whether a last segment of the values so far may begin at a split here.
-spec fn Search.allows(self, start: Int) -> Bool { @min_size <= start <= @best.size - @min_size }
-
-fn Search.new(costs: C, size: Size, min_size: Int, penalty: F64, history_cap: F64) -> Search<C> {
+fn Search.new(
+  costs: C,
+  size: Size,
+  min_size: Int,
+  penalty: F64,
+  history_cap: F64,
+  exact: ProofOnly<Puzzle?>,
+) -> Search<C> {
   proved require 1 <= min_size <= size
+  proved require if exact is some(puzzle) {
+    is_posed(puzzle, costs, size, min_size, penalty, history_cap)
+  }
+
+  spec zero = Choice.unsplit(0.0)
+  proof whole_reads_back(0.0, 0)
+  proof if exact is some(puzzle) {
+    prove every middle in 0..size { is_block_floor(puzzle, zero, middle) } by {
+      unfold is_block_floor(puzzle, zero, middle)
+    }
+  }
 
   Search {
     min_size,
@@ -74,12 +88,22 @@ fn Search.new(costs: C, size: Size, min_size: Int, penalty: F64, history_cap: F6
     best: [Choice.unsplit(0.0)],
     first_hopeful: [min_size],
     floors: List.filled(size, Choice.unsplit(0.0)),
+    exact,
   }
 }
 
 // The choice to start a segment at `start`, with the split paid for but none of its values yet.
 fn Search.opening(self, start: Int) -> Choice {
   proved require 0 <= start < @best.size
+  claim result.start == start and result.segments == @best[start].segments + 1
+  claim if @exact is some(puzzle) {
+    result.is_whole() and result.score().total == puzzle.best(start).total + puzzle.penalty
+  }
+
+  proof if @exact is some(puzzle) {
+    whole_reads_back(@penalty, puzzle.penalty)
+    whole_reads_back(0.0, 0)
+  }
 
   before = @best[start]
   total = before.total.plus(@penalty)
@@ -87,8 +111,9 @@ fn Search.opening(self, start: Int) -> Choice {
 }
 
 fn Search.starting_at(edit self, start: Int) -> Choice {
-  proved require 0 <= start < @best.size and start < @tails.size()
+  proved require 0 < start < @best.size and start < @tails.size() <= @floors.size
   claim @tails.size() == old @tails.size()
+  claim result.start == start and result.segments <= start + 1 and @is_right(result, @tails.size())
 
   @opening(start).extended(@tails.cost_from(start))
 }
@@ -108,6 +133,7 @@ fn Search.advance(edit self, series: [F64]) {
   if floor_end > 0 { @floor_tails.push(series[floor_end - 1]) }
 
   var winner = Choice.unsplit(@tails.cost_from(0))
+  spec unsplit = winner
   if end >= 2 * @min_size {
     // A start that was overtaken at some split can still win until that split is allowed.
     newest = end - @min_size
@@ -119,7 +145,8 @@ fn Search.advance(edit self, series: [F64]) {
 
     var to = newest + 1
     while to > first {
-      invariant @is_choosing() and to <= newest + 1 and is_allowed(winner, end, @min_size)
+      invariant @is_choosing() and to <= newest + 1 and @may_win(winner)
+      invariant @has_tried(to, newest + 1, unsplit, winner)
       decreases to
 
       level = to.trailing_zeros()
@@ -128,23 +155,32 @@ fn Search.advance(edit self, series: [F64]) {
     }
   }
 
+  proof if @exact is some(puzzle) { best_is_best(puzzle, 0, end) }
+  prove if @exact is some(puzzle) { winner.start == puzzle.best(end).start }
   @best.push(winner)
   @discard_overtaken(end)
 }
 
 fn Search.try_start(edit self, start: Int, edit winner: Choice) {
-  proved require @is_choosing() and @allows(start) and is_allowed(winner, @best.size, @min_size)
-  claim @is_choosing() and is_allowed(winner, @best.size, @min_size)
+  proved require @is_choosing() and @allows(start) and @may_win(winner)
+  claim @is_choosing() and @may_win(winner)
+  claim @has_tried(start, start + 1, old winner, winner)
 
   rival = @starting_at(start)
+  proof if @exact is some(puzzle) {
+    best_is_best(puzzle, start, @best.size)
+    best_is_best(puzzle, winner.start, @best.size)
+  }
+
   if rival.beats(winner, @history_cap) { winner = rival }
 }
 
 // Tries the starts in the block that ends before `to`, apart from those before `first`.
 fn Search.try_block(edit self, first: Int, to: Int, level: Level, edit winner: Choice) {
   proved require @is_choosing() and @min_size <= first < to and @allows(to - 1)
-  proved require is_allowed(winner, @best.size, @min_size)
-  claim @is_choosing() and is_allowed(winner, @best.size, @min_size)
+  proved require level <= to.trailing_zeros() and @may_win(winner)
+  claim @is_choosing() and @may_win(winner)
+  claim @has_tried(max(first, to - (1 << level)), to, old winner, winner)
   decreases level
 
   from = to - (1 << level)
@@ -156,6 +192,8 @@ fn Search.try_block(edit self, first: Int, to: Int, level: Level, edit winner: C
   // A block whose older half has been discarded has no floor, and the winner's own can't lose.
   middle = to - (1 << (level - 1))
   has_floor = first < middle
+  proof middle_of_block(to, level - 1)
+  proof if @exact is some(puzzle) { best_is_best(puzzle, winner.start, @best.size) }
   if has_floor and not (from <= winner.start < to) {
     if not @lower_bound(middle, to).beats(winner, @history_cap) { return }
   }
@@ -173,39 +211,56 @@ fn Search.floor_end(self, last_start: Int) -> Int {
 
 fn Search.floor_from(edit self, start: Int) -> Choice {
   proved require @is_choosing() and @allows(start)
-  claim @is_choosing()
+  claim @is_choosing() and result.start == start and @is_right(result, @floor_tails.size())
 
   @opening(start).extended(@floor_tails.cost_from(start))
 }
 
 fn Search.lower_bound(edit self, middle: Int, to: Int) -> Choice {
-  proved require @is_choosing() and 0 <= middle < to and @allows(to - 1)
+  proved require @is_choosing() and 0 < middle < to and @allows(to - 1)
+  proved require to - middle == 1 << middle.trailing_zeros()
   claim @is_choosing()
+  claim if @exact is some(puzzle) {
+    best = puzzle.best(@best.size)
+    result.is_whole()
+      and if 0 < best.start and 2 * middle - to <= best.start < to {
+        is_no_worse(result.score(), best)
+      }
+  }
 
   floor_end = @floor_end(to - 1)
   floor = @floors[middle]
+  proof if @exact is some(puzzle) {
+    unfold is_block_floor(puzzle, floor, middle)
+    pruning.floor_is_a_bound(puzzle, floor.score(), 2 * middle - to, to, floor_end, @best.size)
+  }
+
   if floor_end == @best.size { floor } else { floor.extended(@tails.cost_from(floor_end)) }
 }
 
 // Records the floor of each block that ends at `to`, whose last start has just been allowed.
 fn Search.record_floors(edit self, first: Int, to: Int) {
   proved require @is_choosing() and @min_size <= first < to == @best.size - @min_size + 1
+  proved require if @exact is some(puzzle) { are_hopeless(puzzle, first, to - 1) }
   claim @is_choosing() and @floors.size == old @floors.size
 
   if to % 2 == 1 { return }
   var floor = @floor_from(to - 1)
   for level in 0..to.trailing_zeros() {
     invariant @is_choosing() and @floors.size == old @floors.size
+    invariant @is_below(floor, max(first, to - (1 << level)), to)
 
     half = 1 << level
     middle = to - half
     if middle <= first { return }
     for start in reverse max(first, middle - half)..middle {
-      invariant @is_choosing()
+      invariant @is_choosing() and @is_below(floor, start, to)
 
       floor = floor.best_of_both(@floor_from(start))
     }
 
+    proof middle_of_block(to, level)
+    proof if @exact is some(puzzle) { unfold is_block_floor(puzzle, floor, middle) }
     @floors[middle] = floor
   }
 }
@@ -220,7 +275,9 @@ fn Search.discard_overtaken(edit self, end: Int) {
   var first = @first_hopeful[end - 1]
   while first <= end - @min_size and @starting_at(first).is_behind(fresh, @history_cap) {
     invariant @is_at(end, end)
+    invariant if @exact is some(puzzle) { are_hopeless(puzzle, first, end) }
 
+    proof if @exact is some(puzzle) { pruning.overtaken_is_hopeless(puzzle, first, end) }
     first += 1
   }
 
@@ -234,7 +291,7 @@ pub fn cheapest_borders(model: Model, series: [F64], min_size: Int, penalty: F64
   claim every i in 1..result.size { result[i] - result[i - 1] >= min_size }
 
   history_cap = 1e6 * (penalty + model.finest_cost(series))
-  pruned_borders(Tails(model), series, min_size, penalty, history_cap)
+  pruned_borders(Tails(model), series, min_size, penalty, history_cap, proof_only(none))
 }
 
 // The same for any costs, which mustn't have been given a value yet.
@@ -244,15 +301,22 @@ internal fn pruned_borders<C: Costs + Copy + Owned>(
   min_size: Int,
   penalty: F64,
   history_cap: F64,
+  exact: ProofOnly<Puzzle?>,
 ) -> List<Int> {
   proved require 1 <= min_size <= series.size and costs.size() == 0
+  proved require if exact is some(puzzle) {
+    is_posed(puzzle, costs, series.size, min_size, penalty, history_cap)
+  }
+
+  claim if exact is some(puzzle) { puzzle.is_solved_by(result) }
   claim result.size >= 2 and result[0] == 0 and result[result.size - 1] == series.size
   claim every i in 1..result.size { result[i] - result[i - 1] >= min_size }
 
-  var search = Search<C>(costs, series.size, min_size, penalty, history_cap)
+  var search = Search<C>(costs, series.size, min_size, penalty, history_cap, exact)
   for done in 0..series.size {
     invariant search.is_at(done, done) and search.first_hopeful.size == done + 1
     invariant search.min_size == min_size and search.floors.size == series.size
+    invariant identical(search.exact, exact)
 
     search.advance(series)
   }
@@ -265,6 +329,9 @@ internal fn pruned_borders<C: Costs + Copy + Owned>(
 
     // The borders are found last first, and each step back is a segment that was allowed.
     invariant every i in 1..borders.size { borders[i - 1] - borders[i] >= min_size }
+    invariant every i in 1..borders.size {
+      0 <= borders[i - 1] <= series.size and borders[i] == search.best[borders[i - 1]].start
+    }
 
     if at == search.best[end].start {
       borders.push(at)

@@ -35,7 +35,14 @@ test "skipping large blocks costs nothing" {
 
 test "the starts before a clear change are discarded" {
   series = List.filled_by(200, at => F64(at / 100 * 10 + at % 2))
-  var search = Search<Tails>(Tails(Model(:level, series)), series.size, 5, 10.0, F64.infinity())
+  var search = Search<Tails>(
+    Tails(Model(:level, series)),
+    series.size,
+    5,
+    10.0,
+    F64.infinity(),
+    proof_only(none),
+  )
   for _ in series { search.advance(series) }
   expect search.first_hopeful.last() == 100
 }

@@ -20,7 +20,7 @@ pub spec fn Puzzle.allows(self, start: Int, end: Int) -> Bool {
 
 // The best way to cut the first `end` values.
 pub spec fn Puzzle.best(self, end: Int) -> Score {
-  claim 0 <= result.total <= @cost(0, end) and result.segments >= 1
+  claim 0 <= result.total <= @cost(0, end) and result.segments >= 1 and @allows(result.start, end)
   decreases (max(end, 0), max(end, 0) + 2)
 
   @best_up_to(max(end - @min_size, 0), end)
@@ -29,7 +29,7 @@ pub spec fn Puzzle.best(self, end: Int) -> Score {
 // The best of those whose last segment starts at `last` or before.
 spec fn Puzzle.best_up_to(self, last: Int, end: Int) -> Score {
   require 0 <= last <= max(end - @min_size, 0)
-  claim 0 <= result.total <= @cost(0, end) and result.segments >= 1
+  claim 0 <= result.total <= @cost(0, end) and result.segments >= 1 and @allows(result.start, end)
   decreases (max(end, 0), last + 1)
 
   if last < @min_size { return @starting_at(0, end) }
