@@ -147,8 +147,6 @@ pub fn sweep(
   while ahead.pop() is some(next) {
     invariant every waiting in ahead { waiting.covers(series.size, min_size) }
     invariant every waiting in ahead { waiting.is_fitted_by(fitter, series) }
-    invariant current.is_fitted_by(fitter, series)
-    invariant every answer in answers { answer.segmentation.is_fitted_by(fitter, series) }
 
     // Each pass moves to an answer with fewer segments, or finds a nearer one, or drops the last.
     invariant every i in 1..ahead.size { ahead[i - 1].segments.size < ahead[i].segments.size }

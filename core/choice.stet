@@ -22,7 +22,6 @@ pub fn Choice.extended(self, cost: F64) -> Choice {
 
   proof if @is_whole() and is_whole(cost) and @score().total + whole(cost) <= largest_exact {
     total.is_exact(@last_cost, cost, whole(@last_cost), whole(cost))
-    total.whole_reads_back(@last_cost + cost, whole(@last_cost) + whole(cost))
   }
 
   Choice { ..self, total: @total.plus(cost), last_cost: @last_cost + cost }

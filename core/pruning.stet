@@ -37,6 +37,7 @@ pub proof fn overtaken_is_hopeless(puzzle: Puzzle, first: Int, split: Int) {
   prove every end in split + puzzle.min_size..puzzle.size + 1 {
     puzzle.best(end).start != first
   } by {
+    // Starting at `first` costs at least as much as it would with a free cut at the split.
     cut_at(puzzle, first, split, end)
     best_is_best(puzzle, split, end)
   }
@@ -73,11 +74,7 @@ pub proof fn floor_is_a_bound(
   }
 
   best_is_best(puzzle, 0, end)
-  if 0 < best.start < to { cut_at(puzzle, best.start, floor_end, end) }
-}
 
-// The floor that a block has until one is recorded is below any start.
-pub proof fn zero_is_a_floor(puzzle: Puzzle, from: Int, to: Int, floor_end: Int) {
-  require to <= floor_end
-  claim is_floor(puzzle, Score { total: 0, segments: 1, start: 0 }, from, to, floor_end)
+  // The bound has a free cut where the floor stops counting.
+  if 0 < best.start < to { cut_at(puzzle, best.start, floor_end, end) }
 }

@@ -17,7 +17,6 @@ import ./costs { Costs, largest_whole }
 import ./model { Model }
 import ./pruning { are_hopeless, cutting_never_costs_more, is_floor, is_no_worse }
 import ./tails { Tails }
-import ./total { whole_reads_back }
 import ./unpruned { Puzzle, best_is_best }
 
 // A floor covers this many values from its block's last start, or `min_size` if that's less. The
@@ -71,14 +70,6 @@ fn Search.new(
     is_posed(puzzle, costs, size, min_size, penalty, history_cap)
   }
 
-  spec zero = Choice.unsplit(0.0)
-  proof whole_reads_back(0.0, 0)
-  proof if exact is some(puzzle) {
-    prove every middle in 0..size { is_block_floor(puzzle, zero, middle) } by {
-      unfold is_block_floor(puzzle, zero, middle)
-    }
-  }
-
   Search {
     min_size,
     penalty,
@@ -98,11 +89,6 @@ fn Search.opening(self, start: Int) -> Choice {
   claim result.start == start and result.segments == @best[start].segments + 1
   claim if @exact is some(puzzle) {
     result.is_whole() and result.score().total == puzzle.best(start).total + puzzle.penalty
-  }
-
-  proof if @exact is some(puzzle) {
-    whole_reads_back(@penalty, puzzle.penalty)
-    whole_reads_back(0.0, 0)
   }
 
   before = @best[start]

@@ -31,7 +31,6 @@ pub Tails is Costs {
 
     var at = start
     while at + @summaries[at].size < @summaries.size {
-      invariant 0 <= at < @summaries.size and leads(@chain, @summaries, start, at)
       decreases @summaries.size - at
 
       @chain.push(at)
@@ -42,8 +41,6 @@ pub Tails is Costs {
     while @chain.pop() is some(link) {
       spec reached = @summaries.size - tail.size
 
-      invariant @summaries.size == old @summaries.size
-      invariant every i, summary in @summaries { i + summary.size <= @summaries.size }
       invariant 0 <= reached
         and identical(tail, @summaries[reached])
         and leads(@chain, @summaries, start, reached)

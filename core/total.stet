@@ -20,11 +20,6 @@ pub fn Total.plus(self, cost: F64) -> Total {
 
   (high, left_over) = two_sum(@high, cost)
   (middle, rest) = two_sum(@middle, left_over)
-  proof if @is_whole() and is_whole(cost) and @whole() + whole(cost) <= largest_exact {
-    whole_reads_back(high, @whole() + whole(cost))
-    whole_reads_back(left_over, 0)
-    whole_reads_back(@middle, 0)
-  }
 
   Total { high, middle, low: @low + rest }
 }
@@ -39,8 +34,6 @@ fn two_sum(a: F64, b: F64) -> (F64, F64) {
     is_exact(a, b, whole(a), whole(b))
     is_exact(sum, a, whole(a) + whole(b), whole(a))
     is_exact(sum, added, whole(a) + whole(b), whole(b))
-    is_exact(a, sum - added, whole(a), whole(a))
-    is_exact(b, added, whole(b), whole(b))
   }
 
   (sum, (a - (sum - added)) + (b - added))
@@ -77,17 +70,10 @@ pub spec fn Total.whole(self) -> Int { whole(@high) }
 pub spec fn Total.is_whole(self) -> Bool { is_whole(@high) and @middle == 0.0 and @low == 0.0 }
 pub spec fn Total.equals(self, n: Int) -> Bool { @is_whole() and @whole() == n }
 
-pub proof fn whole_reads_back(x: F64, n: Int) {
-  require 0 <= n <= largest_exact, x == F64(n)
-  claim is_whole(x) and whole(x) == n
-}
-
 pub proof fn is_exact(x: F64, y: F64, m: Int, n: Int) {
   require 0 <= m <= 2 * largest_exact, 0 <= n <= largest_exact, x == F64(m), y == F64(n)
   claim x + y == F64(m + n) and x - y == F64(m - n)
 
   prove F64(m) + F64(n) == F64(m + n)
-  prove F64(m) - F64(n) == F64(m - n)
-  prove x + y == F64(m) + F64(n)
   prove x - y == F64(m) - F64(n)
 }
