@@ -45,3 +45,13 @@ test "a split's ranges are the penalties that give it" (counts: Counts, change: 
       == changepoints.segment(series, change, 1, penalty).splits()
   }
 }
+
+test "a sweep misses no answer under a large offset" {
+  set_time_limit(120s)
+  (change, min_size) = (each(Change.all), each(1, 3))
+  for seed in 0..6 {
+    // Large counts have a noise of about their square root.
+    (offset, scale) = if change is :rate { (1e8, 1e4) } else { (1e12, 1.0) }
+    expect_complete(samples.shifting(seed, 40).map(x => offset + scale * x), change, min_size)
+  }
+}
