@@ -54,6 +54,8 @@ its noise. If you don't know σ², sweep, and look for an answer that holds over
 - `:slope` fits each segment's line alone, so the lines needn't meet. `first` is the value at `start`.
 - `:rate` takes the count of events in each interval. Counts that come in bursts need more penalty.
 - Totals that agree to about 12 digits are a tie, and a tie goes to fewer segments.
+- One wild value, or a fill value that repeats, doesn't hide the changes after it. Three or more wild
+  values that aren't all equal can, so take those out first.
 
 ## Speed
 A million values take 1 to 2 seconds and about 220 MB, whether they have a thousand changes or none
@@ -62,17 +64,35 @@ when a `min_size` in the thousands meets a penalty that's small enough to split 
 to two searches for each answer, and near a penalty of 0 there can be almost an answer for each value.
 
 ## What's proved
-For every call of `segment` or `sweep` that returns:
+Every call ends, and none panics, unless memory runs out. For `segment` and `sweep`:
 - The segments cover every index once, in order, and none is shorter than the minimum.
+- Each segment's fit and cost are worked out from just its own values. The formulas are only tested.
 - A constant series is never split.
-- Input is refused exactly when the list above says so.
+- Input is refused exactly when the list above says so. The problem that's reported is the penalty's,
+  or else the minimum's, or else that of the first bad value.
 - A sweep's ranges run from `lowest` to `highest` with no gap or overlap, and each answer has fewer
   segments than the one before.
 
+For `survivors`, given the answers of a sweep:
+- It lists each of their splits once, and nothing else. `strongest` is where the last answer with that
+  split ends, and its ranges have just the penalties of the answers with it.
+- The strongest comes first, and equally strong ones are in the order of the series.
+
+**Pruning loses nothing when nothing is rounded.** core/proved.stet runs the package's own search on a
+table of costs. For any table in which cutting a segment never raises its cost, it gives the unpruned
+calculation's answer. No segmentation is cheaper, and none that costs the same has fewer segments.
+That proof stops at costs and penalties that are whole numbers up to 10¹⁰. The real costs are rounded,
+so it rules out a slip in the search's logic, and doesn't say how much rounding can cost.
+
 ## What's only tested
-- The answer is the cheapest, so pruning loses nothing. It's compared with the unpruned calculation.
-- Ties go to fewer segments. Level and slope are compared with every segmentation of short series, in
-  exact arithmetic. Spread and rate have a few examples.
-- The costs and fitted values, also with large offsets, steep trends and wild values.
-- A sweep misses no answer, and agrees with `segment`. So do the ranges from `survivors`.
-- Calls end, and don't panic. Indexes that aren't proved to be in range are checked at run time.
+- With the real costs, `segment` gives the cheapest answer apart from rounding. It's compared with the
+  unpruned calculation, also with large offsets and between wild values. That covers what the proof
+  leaves out: that cutting never raises a real cost, that the search is given the right costs and its
+  splits are the ones returned, and that it's skipped only where no split could pay.
+- With the real costs, ties go to fewer segments. Every kind of change is compared with the unpruned
+  calculation on up to a few hundred small counts, and level and slope with every segmentation of short
+  series. The 12 digits of a tie are tested from both sides.
+- The formulas for costs and fitted values, also with large offsets, steep trends and wild values, and
+  that `cost()` adds the costs up.
+- A sweep misses no answer, and agrees with `segment`. `survivors` joins ranges that touch.
+- The speed. test/large.sh runs series of 500,000 values.
