@@ -57,6 +57,14 @@ test "many fill values don't hide the changes after them" {
   expect segment(series, each(Change.level, Change.slope), 5, 0.5).splits().last() == 550
 }
 
+test "fill values of three sizes don't hide the change after them" {
+  var series = List.filled_by(80, at => if at < 60 { 0.0 } else { 5.0 })
+  series[5] = 9.97e36
+  series[15] = 1e20
+  series[25] = 4294967295.0
+  expect segment(series, :level, 3, 4.0).splits().last() == 60
+}
+
 test "input with no meaning is refused" {
   expect segment([1.0], :level, each(0, Int.min_value()), 1.0) fails :bad_min_size
   expect segment([1.0], :level, each(2, Int.max_value()), 1.0) fails :series_too_short
