@@ -68,13 +68,7 @@ fn expect_cheapest_around_wild(series: [F64], change: Change, min_size: Int, pen
     (from, to) = (run[0].start, run[run.size - 1].end)
     costs = run.sum(piece => plain.cost(series, change, piece.start, piece.end))
     least_there = plain.unpruned_part(series, from, to, change, min_size, penalty)
-    total_there = costs + penalty * F64(run.size - 1)
-
-    // A total has three parts, and three wild values that aren't all equal can fill them.
-    earlier = series[..from].filter(is_wild)
-    is_blurred = earlier.size >= 3 and earlier.any(x => x != earlier[0])
-    expect plain.is_close(total_there, least_there)
-      or (is_blurred and total_there - least_there <= 1e-46 * least)
+    expect plain.is_close(costs + penalty * F64(run.size - 1), least_there)
   }
 }
 
@@ -101,6 +95,25 @@ test "pruning costs nothing around wild values of different sizes" {
     for _ in 0..=rng.below(6) { series[rng.below(80)] = 10.0.powi(4 + rng.below(96)) }
     for penalty in [0.0, 4.0, 20.0] {
       expect_cheapest_around_wild(series, change, min_size, penalty)
+    }
+  }
+}
+
+test "no number of wild values of any sizes hides a change between them or after them" {
+  set_time_limit(120s)
+  (change, min_size) = (each(Change.level, Change.slope, Change.rate), each(3, 7))
+  for seed in 0..30 {
+    // Each 100 values have a wild one at 20, and a clear step at 60.
+    var rng = random.new(seed), series = List<F64>()
+    for _ in 0..=seed {
+      var stretch = List.filled_by(100, at => rng.float() + if at < 60 { 0.0 } else { 50.0 })
+      stretch[20] = 10.0.powi(4 + rng.below(96))
+      series.append(stretch)
+    }
+
+    for penalty in [0.0, 20.0] {
+      splits = changepoints.segment(series, change, min_size, penalty).splits()
+      expect splits.count(at => at % 100 == 60) == seed + 1
     }
   }
 }
