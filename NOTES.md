@@ -6,9 +6,8 @@
 - Is an event rate given as counts or as times? Here it's counts, one for each equal interval.
 - What of a series that's shorter than the minimum, or empty? It's refused, since any segment of it
   would break the minimum.
-- How much may "apart from rounding" hide? Here it's measured against the whole total, which keeps
-  about 48 digits. After three or more wild values that aren't all equal, such as 1e35, 1e42 and
-  1e69, ordinary changes can be below that, and are then missed with or without pruning.
+- How much may "apart from rounding" hide? Here rounding may decide which neighbors share a wild
+  value's segment, but the stretches between such segments are always cut in the cheapest way.
 
 ## Rules that must always hold
 1. My segments cover every index once, in order, and none is shorter than my minimum.

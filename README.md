@@ -54,8 +54,8 @@ its noise. If you don't know σ², sweep, and look for an answer that holds over
 - `:slope` fits each segment's line alone, so the lines needn't meet. `first` is the value at `start`.
 - `:rate` takes the count of events in each interval. Counts that come in bursts need more penalty.
 - Totals that agree to about 12 digits are a tie, and a tie goes to fewer segments.
-- One wild value, or a fill value that repeats, doesn't hide the changes after it. Three or more wild
-  values that aren't all equal can, so take those out first.
+- Wild values, such as a fill value of 3.4e38, don't hide the changes between them or after them. They
+  can double the time, since those stretches are searched again.
 
 ## Speed
 A million values take 1 to 2 seconds and about 220 MB, whether they have a thousand changes or none

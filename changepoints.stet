@@ -7,7 +7,7 @@ must terminate
 
 import ./core/model { Model }
 import ./core/search
-import ./core/total { Total }
+import ./core/total { Total, least_clear_share }
 
 // What to look for: `:level`, `:spread`, `:slope` or `:rate`. README.md gives each one's cost.
 pub type Change = model.Change
@@ -146,7 +146,7 @@ pub fn sweep(
   var ahead: List<Segmentation> = [cheapest(fitter, series, min_size, highest)]
   while ahead.pop() is some(next) {
     invariant every waiting in ahead { waiting.covers(series.size, min_size) }
-    invariant every waiting in ahead { waiting.is_fitted_by(fitter, series) }
+    invariant every waiting in ahead { are_fitted(waiting.segments, fitter, series) }
 
     // Each pass moves to an answer with fewer segments, or finds a nearer one, or drops the last.
     invariant every i in 1..ahead.size { ahead[i - 1].segments.size < ahead[i].segments.size }
@@ -273,22 +273,84 @@ fn check_series(series: [F64], change: Change, min_size: Int) fails Problem {
 fn cheapest(fitter: Model, series: [F64], min_size: Int, penalty: F64) -> Segmentation {
   proved require 1 <= min_size <= series.size
   claim result.covers(series.size, min_size)
-  claim result.is_fitted_by(fitter, series)
+  claim are_fitted(result.segments, fitter, series)
   claim if is_constant(series) { result.segments.size == 1 }
 
+  // The cheapest answer is also the cheapest between any two of its splits. So a stretch that one
+  // search couldn't see clearly is searched again, without the costs that came before it.
+  var segments = List<Segment>(), from = 0, to = series.size
+  var later_ends = List<Int>()  // Where the stretches after this one end, with the nearest on top.
+  loop {
+    invariant 0 <= from <= to - min_size and to <= series.size
+    invariant run_from(segments, 0, from, min_size) and are_fitted(segments, fitter, series)
+    invariant count_down(later_ends, series.size, to, min_size)
+    invariant if is_constant(series) { segments.is_empty() and later_ends.is_empty() }
+    decreases (series.size - from, to - from)
+
+    found = search_once(fitter, series, from, to, min_size, penalty)
+    edges = edges_of_drowned(found, penalty)
+    if edges.is_empty() {
+      segments.append(found)
+      from = to
+    } else {
+      later_ends.push(to)
+      later_ends.append(edges.reversed())
+    }
+
+    to = later_ends.pop() else return Segmentation { segments }
+  }
+}
+
+fn search_once(
+  fitter: Model,
+  series: [F64],
+  from: Int,
+  to: Int,
+  min_size: Int,
+  penalty: F64,
+) -> List<Segment> {
+  proved require 0 <= from and 1 <= min_size <= to - from and to <= series.size
+  claim run_from(result, from, to, min_size) and are_fitted(result, fitter, series)
+  claim if is_constant(series) { result.size == 1 }
+
   // No split can save more than the whole cost. This also keeps a huge penalty out of the sums.
-  whole = fitted(fitter, series, 0, series.size)
-  if series.all(value => value == series[0]) or penalty >= whole.cost {
-    return Segmentation { segments: [whole] }
+  values = series[from..to]
+  whole = fitted(fitter, series, from, to)
+  if values.all(value => value == values[0]) or penalty >= whole.cost { return [whole] }
+
+  borders = search.cheapest_borders(fitter, values, min_size, penalty)
+  List.filled_by(
+    borders.size - 1,
+    i => fitted(fitter, series, from + borders[i], from + borders[i + 1]),
+  )
+}
+
+// A segment is drowned if the costs before it leave too few of a total's digits for its own. This
+// returns each split that has a drowned segment on just one side.
+fn edges_of_drowned(segments: [Segment], penalty: F64) -> List<Int> {
+  proved require not segments.is_empty()
+
+  spec from = segments[0].start
+  spec to = segments[segments.size - 1].end
+  claim every min_size: Size {
+    if run_from(segments, from, to, min_size) { are_spaced(result, from, to, min_size) }
   }
 
-  borders = search.cheapest_borders(fitter, series, min_size, penalty)
-  Segmentation {
-    segments: List.filled_by(
-      borders.size - 1,
-      i => fitted(fitter, series, borders[i], borders[i + 1]),
-    ),
+  var edges = List<Int>(), before = segments[0].cost, was_drowned = false
+  for done, piece in segments[1..] {
+    invariant every min_size: Size {
+      if run_from(segments, from, to, min_size) {
+        are_spaced(edges, from, segments[done].end, min_size)
+      }
+    }
+
+    is_drowned = piece.cost + penalty < least_clear_share * before
+    if is_drowned != was_drowned { edges.push(piece.start) }
+    was_drowned = is_drowned
+    before += piece.cost
   }
+
+  edges
 }
 
 fn fitted(fitter: Model, series: [F64], start: Int, end: Int) -> Segment {
@@ -302,20 +364,42 @@ fn fitted(fitter: Model, series: [F64], start: Int, end: Int) -> Segment {
 
 // The segments run end to end from 0 to `size`, and each has at least `min_size` values.
 pub spec fn Segmentation.covers(self, size: Int, min_size: Int) -> Bool {
-  @segments.size >= 1
-    and @segments[0].start == 0
-    and @segments[@segments.size - 1].end == size
-    and (every i in 1..@segments.size { @segments[i].start == @segments[i - 1].end })
-    and every piece in @segments { piece.end - piece.start >= min_size }
+  @segments.size >= 1 and run_from(@segments, 0, size, min_size)
+}
+
+spec fn run_from(segments: [Segment], from: Int, to: Int, min_size: Int) -> Bool {
+  if segments.is_empty() { return from == to }
+  segments[0].start == from
+    and segments[segments.size - 1].end == to
+    and (every i in 1..segments.size { segments[i].start == segments[i - 1].end })
+    and every piece in segments { piece.end - piece.start >= min_size }
+}
+
+// These splits cut `from..to` into stretches of at least `min_size` values.
+spec fn are_spaced(splits: [Int], from: Int, to: Int, min_size: Int) -> Bool {
+  to - from >= min_size
+    and (every at in splits { from + min_size <= at <= to - min_size })
+    and every j in 0..splits.size {
+      every i in 0..j { splits[j] - splits[i] >= min_size }
+    }
+}
+
+// These go from `size` toward `to`, in steps of at least `min_size`.
+spec fn count_down(ends: [Int], size: Int, to: Int, min_size: Int) -> Bool {
+  (ends.first() else to) == size
+    and (every end in ends { to + min_size <= end <= size })
+    and every j in 0..ends.size {
+      every i in 0..j { ends[i] - ends[j] >= min_size }
+    }
 }
 
 // Each segment has the fit and the cost of its own values, whatever the search worked out for it.
 pub spec fn Segmentation.is_fitted(self, series: [F64], change: Change) -> Bool {
-  @is_fitted_by(Model(change, series), series)
+  are_fitted(@segments, Model(change, series), series)
 }
 
-spec fn Segmentation.is_fitted_by(self, fitter: Model, series: [F64]) -> Bool {
-  every piece in @segments {
+spec fn are_fitted(segments: [Segment], fitter: Model, series: [F64]) -> Bool {
+  every piece in segments {
     0 <= piece.start < piece.end <= series.size
       and identical(piece.fit, fitter.fit(fitter.summarize(series[piece.start..piece.end])))
       and identical(piece.cost, fitter.cost(fitter.summarize(series[piece.start..piece.end])))

@@ -7,6 +7,9 @@
 // fill values such as 3e38, whose costs take up one part, and their rounding another.
 pub type Total { high: F64, middle: F64, low: F64 }
 
+// A cost that's at least this share of a total keeps 12 digits in it, with room for a long sum.
+pub const least_clear_share = 1e-30
+
 pub fn Total.zero() -> Total {
   claim result.equals(0)
 
