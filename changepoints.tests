@@ -116,6 +116,14 @@ test "a wild value doesn't blur the penalties of a sweep" {
     == [(1.0, 4.0, [2, 4, 6]), (4.0, 162.0, [2, 6]), (162.0, 200.0, [2])]
 }
 
+test "a sweep doesn't let a weak split outlive its penalty because of a fill value" {
+  series = [2.0, 5.0, 6.0, 6.0, 3.0, 6.0, 1.0, 2.0, 3.4e38, 7.0, 2.0, 3.0, 0.0, 0.0]
+  for answer in sweep(series, :slope, 3, 1.0, 100.0) {
+    middle = (answer.penalties.from + answer.penalties.to) / 2.0
+    expect answer.segmentation.splits() == segment(series, :slope, 3, middle).splits()
+  }
+}
+
 test "a sweep refuses a range with no meaning" {
   expect sweep(stairs, :level, 1, 2.0, 1.0) fails :penalties_reversed
   expect sweep(stairs, :level, 1, -1.0, 1.0) fails :bad_penalty
