@@ -1,4 +1,5 @@
 import changepoints { Change }
+import random
 import ./plain
 import ./samples
 
@@ -53,5 +54,28 @@ test "a sweep misses no answer under a large offset" {
     // Large counts have a noise of about their square root.
     (offset, scale) = if change is :rate { (1e8, 1e4) } else { (1e12, 1.0) }
     expect_complete(samples.shifting(seed, 40).map(x => offset + scale * x), change, min_size)
+  }
+}
+
+// Rounding may decide which neighbors share a wild value's segment. So here the wild values are in
+// a quiet stretch that's far above the rest, where that choice can't move any other split.
+test "wild values in one stretch change none of a sweep's answers for another" {
+  set_time_limit(120s)
+  (change, min_size) = (each(Change.level, Change.slope, Change.rate), each(3, 5, 7))
+  for seed in 0..12 {
+    var rng = random.new(seed), quiet = List.filled_by(200, _ => 1e4 + 0.01 * rng.float())
+    for at in 20..200 by 30 {
+      quiet[at] = [4294967295.0, 3.4e38, 10.0.powi(8 + rng.below(92))][seed % 3]
+    }
+
+    ordinary = samples.shifting(seed, 60)
+    alone = changepoints.sweep(ordinary, change, min_size, 0.1, 1000.0)
+    joined = changepoints.sweep(quiet + ordinary, change, min_size, 0.1, 1000.0)
+    expect joined.size == alone.size
+    for i, answer in joined {
+      expect answer.segmentation.splits().map(at => at - quiet.size).filter(at => at > 0)
+        == alone[i].segmentation.splits()
+      expect (answer.penalties.from / alone[i].penalties.from).is_near(1.0, 2e-5)
+    }
   }
 }
