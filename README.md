@@ -56,6 +56,9 @@ its noise. If you don't know σ², sweep, and look for an answer that holds over
 - Totals that agree to about 12 digits are a tie, and a tie goes to fewer segments.
 - Wild values, such as a fill value of 3.4e38, don't hide the changes between them or after them. They
   can double the time, since those stretches are searched again.
+- If a value is 10⁷ or so times the noise, rounding can decide which neighbors share its segment, and
+  differently at each penalty. Don't rely on the splits beside it. A sweep then takes several times
+  as long, and an answer can differ from `segment`'s by a few splits.
 
 ## Speed
 A million values take 1 to 2 seconds and about 220 MB, whether they have a thousand changes or none

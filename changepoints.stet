@@ -32,18 +32,24 @@ pub fn Segmentation.splits(self) -> List<Int> {
 }
 
 // The sum of the segments' costs, without any penalty.
-pub fn Segmentation.cost(self) -> F64 { @total().value() }
+pub fn Segmentation.cost(self) -> F64 { total_of(@segments).value() }
 
-fn Segmentation.total(self) -> Total {
+// The cost of the segments that `other` doesn't have too.
+fn Segmentation.total_apart_from(self, other: Segmentation) -> Total {
+  others = Set.of(other.segments.map(piece => (piece.start, piece.end)))
+  total_of(@segments.filter(piece => not others.has((piece.start, piece.end))))
+}
+
+fn total_of(segments: [Segment]) -> Total {
   var sum = Total.zero()
-  for segment in @segments { sum = sum.plus(segment.cost) }
+  for segment in segments { sum = sum.plus(segment.cost) }
   sum
 }
 
 // The penalties from `from` up to, but not including, `to`. A range that ends a sweep includes it.
 pub data Penalties { from: F64, to: F64 }
 
-// What `segment` returns for each of these penalties.
+// What `segment` returns for each of these penalties, apart from rounding.
 pub data Answer { penalties: Penalties, segmentation: Segmentation }
 
 // A split, and the penalties whose answers have it. There may be several ranges, since a split can
@@ -100,8 +106,8 @@ pub fn segment(series: [F64], change: Change, min_size: Int, penalty: F64) -> Se
 }
 
 // Returns each distinct answer for the penalties from `lowest` to `highest`, weakest penalty first.
-// `highest` may be infinite. It takes up to two searches for each answer, by the method of CROPS
-// (Haynes, Eckley and Fearnhead, 2017).
+// `highest` may be infinite. It usually takes up to two searches for each answer, by the method of
+// CROPS (Haynes, Eckley and Fearnhead, 2017).
 pub fn sweep(
   series: [F64],
   change: Change,
@@ -140,44 +146,111 @@ pub fn sweep(
 
   fitter = Model(change, series)
   var answers = List<Answer>(), from = lowest
-  var current = cheapest(fitter, series, min_size, lowest)
+  var current = try_penalty(fitter, series, min_size, lowest)
 
   // Answers for stronger penalties than the current one's, with the nearest on top.
-  var ahead: List<Segmentation> = [cheapest(fitter, series, min_size, highest)]
+  var ahead: List<Trial> = [try_penalty(fitter, series, min_size, highest)]
   while ahead.pop() is some(next) {
-    invariant every waiting in ahead { waiting.covers(series.size, min_size) }
-    invariant every waiting in ahead { are_fitted(waiting.segments, fitter, series) }
+    invariant every waiting in ahead { waiting.found.covers(series.size, min_size) }
+    invariant every waiting in ahead { are_fitted(waiting.found.segments, fitter, series) }
 
     // Each pass moves to an answer with fewer segments, or finds a nearer one, or drops the last.
-    invariant every i in 1..ahead.size { ahead[i - 1].segments.size < ahead[i].segments.size }
+    invariant every i in 1..ahead.size { ahead[i - 1].count() < ahead[i].count() }
     invariant ahead.size <= 1 or gap(current, ahead) > 0
-    decreases (current.segments.size, gap(current, ahead), ahead.size)
+    decreases (current.count(), gap(current, ahead), ahead.size)
 
-    extra_splits = current.segments.size - next.segments.size
-    if extra_splits <= 0 { continue }
-
-    // The two cost the same at this penalty, so any answer between them has to win there. A tie at
-    // either end of the range can put it a rounding error outside.
-    crossing = (next.total().minus(current.total()) / F64(extra_splits)).clamp(from, highest)
-    if extra_splits > 1 {
-      between = cheapest(fitter, series, min_size, crossing)
-      if next.segments.size < between.segments.size < current.segments.size {
+    if current.count() <= next.count() { continue }
+    match look_between(fitter, series, min_size, current, next) {
+      :another(between) => {
         ahead.push(next)
         ahead.push(between)
-        continue
+      }
+      :crossing(crossing) => {
+        // A tie at the end of the range can put it a rounding error outside.
+        to = min(crossing, highest)
+        if from < to {
+          answers.push(Answer { penalties: Penalties { from, to }, segmentation: current.found })
+          from = to
+        }
+
+        current = next
       }
     }
-
-    if from < crossing {
-      answers.push(Answer { penalties: Penalties { from, to: crossing }, segmentation: current })
-      from = crossing
-    }
-
-    current = next
   }
 
-  answers.push(Answer { penalties: Penalties { from, to: highest }, segmentation: current })
+  answers.push(Answer { penalties: Penalties { from, to: highest }, segmentation: current.found })
   answers
+}
+
+// A penalty that a sweep has tried, and what the search found there.
+type Trial { penalty: F64, found: Segmentation }
+
+fn Trial.count(self) -> Int { @found.segments.size }
+
+fn try_penalty(fitter: Model, series: [F64], min_size: Int, penalty: F64) -> Trial {
+  proved require 1 <= min_size <= series.size
+
+  Trial { penalty, found: cheapest(fitter, series, min_size, penalty) }
+}
+
+// Between two answers there's another, or else just the penalty at which the second takes over.
+type Between = another(Trial) | crossing(F64)
+
+// Costs are good to 12 digits, so a saving that's this share of them is good to five.
+const least_trusted_saving = 1e-7
+
+// Two penalties whose bits are this close agree to about five digits.
+const near_in_bits: u64 = 1 << 36
+
+fn look_between(
+  fitter: Model,
+  series: [F64],
+  min_size: Int,
+  weaker: Trial,
+  stronger: Trial,
+) -> Between {
+  proved require 1 <= min_size <= series.size
+  claim if result is :another(trial) {
+    stronger.count() < trial.count() < weaker.count()
+      and trial.found.covers(series.size, min_size)
+      and are_fitted(trial.found.segments, fitter, series)
+  }
+
+  // The two cost the same at this penalty, so any answer between them has to win there.
+  extra_splits = weaker.count() - stronger.count()
+  own_cost = weaker.found.total_apart_from(stronger.found)
+  saving = stronger.found.total_apart_from(weaker.found).minus(own_cost)
+  crossing = max(saving / F64(extra_splits), weaker.penalty)
+  if saving >= least_trusted_saving * own_cost.value() {
+    if extra_splits > 1 {
+      trial = try_penalty(fitter, series, min_size, crossing)
+      if stronger.count() < trial.count() < weaker.count() { return :another(trial) }
+    }
+
+    return :crossing(crossing)
+  }
+
+  // This saving may be all rounding, as when the two cut around a wild value differently. So the
+  // crossing is only a first guess for a bisection, which goes by bits to reach 0 and infinity.
+  guess = crossing.ordered_bits()
+  var low = weaker.penalty.ordered_bits(), high = stronger.penalty.ordered_bits()
+  while low < high and high - low > near_in_bits {
+    decreases high - low
+
+    middle = if low < guess < high {
+      guess
+    } else if high == guess {
+      high - near_in_bits
+    } else {
+      low + (high - low) / 2
+    }
+
+    trial = try_penalty(fitter, series, min_size, F64.from_ordered_bits(middle))
+    if stronger.count() < trial.count() < weaker.count() { return :another(trial) }
+    if trial.count() <= stronger.count() { high = middle } else { low = middle }
+  }
+
+  :crossing(F64.from_ordered_bits(high))
 }
 
 // Lists each split in the answers of a `sweep`, with those that survive the strongest penalties
@@ -490,7 +563,7 @@ pub spec fn is_first_bad(at: Int, series: [F64], change: Change) -> Bool {
 }
 
 // How many fewer segments the nearest of the answers ahead has.
-spec fn gap(current: Segmentation, ahead: [Segmentation]) -> Int {
+spec fn gap(current: Trial, ahead: [Trial]) -> Int {
   nearest = ahead.last() else return 0
-  max(current.segments.size - nearest.segments.size, 0)
+  max(current.count() - nearest.count(), 0)
 }
