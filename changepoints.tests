@@ -140,6 +140,11 @@ test "the split that survives longest comes first" {
   expect survivors(sweep(stairs, :level, 1, 200.0, 300.0)) == []
 }
 
+test "a split that survives the highest penalty comes before one that it just removes" {
+  expect segment(stairs, :level, 1, 4.0).splits() == [4]
+  expect survivors(sweep(stairs, :level, 1, 1.0, 4.0)).map(split => split.at) == [4, 2]
+}
+
 test "splits that last equally long are in the order of the series" {
   ramp = List.filled_by(12, at => F64(at))
   expect survivors(sweep(ramp, :level, 3, 0.0, 1.0)).map(split => split.at) == [3, 6, 9]
