@@ -47,6 +47,24 @@ test "a split's ranges are the penalties that give it" (counts: Counts, change: 
   }
 }
 
+test "survivors tell splits apart wherever a sweep ends" (counts: Counts, change: Change) {
+  series = counts.map(n => F64(n))
+  for ending in changepoints.sweep(series, change, 1, 0.0, F64.infinity()) {
+    answers = changepoints.sweep(series, change, 1, 0.0, ending.penalties.from)
+    found = changepoints.survivors(answers)
+    last_answers = found.filter_map(split => {
+      answers.find_last_where(answer => answer.segmentation.splits().has(split.at))
+    })
+
+    expect last_answers.reversed().is_sorted()
+
+    lasting = ending.segmentation.splits()
+    for kept in found.filter(split => lasting.has(split.at)) {
+      expect found.all(split => lasting.has(split.at) or split.ranges != kept.ranges)
+    }
+  }
+}
+
 test "a sweep misses no answer under a large offset" {
   set_time_limit(120s)
   (change, min_size) = (each(Change.all), each(1, 3))
