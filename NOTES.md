@@ -30,4 +30,3 @@
   is exactly where an answer takes over, that answer is listed, from `highest` to `highest`.
 - Where two answers of a sweep differ in segments that cost over 10⁷ times what one saves, the penalty
   between them is good to about five digits.
-- Survivors that last equally long are listed in the order of the series.

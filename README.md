@@ -30,7 +30,7 @@ demo/main.stet is a longer example. Build it with `stet build demo/main.stet -o 
 | Call | What it returns |
 |-|-|
 | `segment(series, change, min_size, penalty)` | The segments whose costs, plus `penalty` for each split, add up to the least. Each has its `start`, its `end` (not included), its `fit` and its `cost`. `splits()` and `cost()` sum them up. |
-| `sweep(series, change, min_size, lowest, highest)` | Each distinct answer over that range of penalties, with the penalties that give it. Those include `from` but not `to`, except that the last answer includes `highest`. |
+| `sweep(series, change, min_size, lowest, highest)` | Each distinct answer over that range of penalties, with the penalties that give it. Those include `from`, and `to` only if `includes_to` says so, as it does in the last answer. |
 | `survivors(answers)` | Each split in a sweep, with the ranges of penalties that keep it. The one that lasts longest is first. |
 
 `segment` and `sweep` fail with a `Problem` if `min_size` is under 1 or over the size of the series, a
@@ -79,7 +79,8 @@ Every call ends, and none panics, unless memory runs out. For `segment` and `swe
 For `survivors`, given the answers of a sweep:
 - It lists each of their splits once, and nothing else. `strongest` is where the last answer with that
   split ends, and its ranges have just the penalties of the answers with it.
-- The strongest comes first, and equally strong ones are in the order of the series.
+- The strongest comes first. Of equally strong ones, those that survive `highest` itself come first,
+  and otherwise they're in the order of the series.
 
 **Pruning loses nothing when nothing is rounded.** core/proved.stet runs the package's own search on a
 table of costs. For any table in which cutting a segment never raises its cost, it gives the unpruned

@@ -46,8 +46,8 @@ fn total_of(segments: [Segment]) -> Total {
   sum
 }
 
-// The penalties from `from` up to, but not including, `to`. A range that ends a sweep includes it.
-pub data Penalties { from: F64, to: F64 }
+// The penalties from `from` up to `to`. Only a sweep's last answer, and its splits, include `to`.
+pub data Penalties { from: F64, to: F64, includes_to: Bool = false }
 
 // What `segment` returns for each of these penalties, apart from rounding.
 pub data Answer { penalties: Penalties, segmentation: Segmentation }
@@ -178,7 +178,8 @@ pub fn sweep(
     }
   }
 
-  answers.push(Answer { penalties: Penalties { from, to: highest }, segmentation: current.found })
+  penalties = Penalties { from, to: highest, includes_to: true }
+  answers.push(Answer { penalties, segmentation: current.found })
   answers
 }
 
@@ -272,7 +273,7 @@ pub fn survivors(answers: [Answer]) -> List<Survivor> {
   }
 
   claim if has_ranges(answers) {
-    every i in 1..result.size { result[i - 1].outranks(result[i]) }
+    every i in 1..result.size { result[i - 1].outranks(result[i], answers[answers.size - 1]) }
   }
 
   var found = Map<Int, Survivor>()
@@ -306,7 +307,9 @@ pub fn survivors(answers: [Answer]) -> List<Survivor> {
     }
   }
 
-  found.values().sorted_by(survivor => (-survivor.strongest, survivor.at))
+  // A split that the highest penalty just removes has the same `strongest` as those that it keeps.
+  kept = Set.of(answers.last()?.segmentation.splits() else [])
+  found.values().sorted_by(split => (-split.strongest, not kept.has(split.at), split.at))
 }
 
 fn Survivor.add(edit self, penalties: Penalties) {
@@ -319,8 +322,8 @@ fn Survivor.add(edit self, penalties: Penalties) {
   }
 
   @strongest = penalties.to
-  if edit @ranges.last() is some(range) and range.to == penalties.from {
-    range.to = penalties.to
+  if edit @ranges.last() is some(range) and range.to == penalties.from and not range.includes_to {
+    range = Penalties { ..penalties, from: range.from }
   } else {
     @ranges.push(penalties)
   }
@@ -486,6 +489,7 @@ pub spec fn spans(answers: [Answer], lowest: F64, highest: F64) -> Bool {
     and answers[0].penalties.from == lowest
     and answers[answers.size - 1].penalties.from <= highest
     and answers[answers.size - 1].penalties.to == highest
+    and answers[answers.size - 1].penalties.includes_to
     and every i in 1..answers.size {
       follows(answers[i - 1], answers[i].penalties.from, answers[i].segmentation)
     }
@@ -494,6 +498,7 @@ pub spec fn spans(answers: [Answer], lowest: F64, highest: F64) -> Bool {
 pub spec fn follows(before: Answer, from: F64, after: Segmentation) -> Bool {
   before.penalties.from < from
     and before.penalties.to == from
+    and not before.penalties.includes_to
     and after.segments.size < before.segmentation.segments.size
 }
 
@@ -502,7 +507,9 @@ pub spec fn has_ranges(answers: [Answer]) -> Bool {
   every answer in answers { answer.penalties.from <= answer.penalties.to }
 }
 
-pub spec fn Penalties.includes(self, penalty: F64) -> Bool { @from <= penalty < @to }
+pub spec fn Penalties.includes(self, penalty: F64) -> Bool {
+  @from <= penalty and (penalty < @to or (@includes_to and penalty == @to))
+}
 
 pub spec fn Answer.splits_at(self, at: Int) -> Bool { @segmentation.splits().has(at) }
 
@@ -527,8 +534,10 @@ pub spec fn Survivor.sums_up(self, answers: [Answer], count: Int) -> Bool {
     }
 }
 
-pub spec fn Survivor.outranks(self, next: Survivor) -> Bool {
-  @strongest > next.strongest or (@strongest == next.strongest and @at < next.at)
+pub spec fn Survivor.outranks(self, next: Survivor, last: Answer) -> Bool {
+  if @strongest != next.strongest { return @strongest > next.strongest }
+  if last.splits_at(@at) != last.splits_at(next.at) { return last.splits_at(@at) }
+  @at < next.at
 }
 
 pub spec fn is_constant(series: [F64]) -> Bool {

@@ -133,7 +133,11 @@ test "a sweep refuses a range with no meaning" {
 
 test "the split that survives longest comes first" {
   expect survivors(sweep(stairs, :level, 1, 1.0, 100.0)) == [
-    Survivor { at: 4, strongest: 100.0, ranges: [Penalties { from: 1.0, to: 100.0 }] },
+    Survivor {
+      at: 4,
+      strongest: 100.0,
+      ranges: [Penalties { from: 1.0, to: 100.0, includes_to: true }],
+    },
     Survivor { at: 2, strongest: 4.0, ranges: [Penalties { from: 1.0, to: 4.0 }] },
   ]
 
