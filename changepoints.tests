@@ -16,6 +16,11 @@ test "a change of spread" {
   expect wild.fit is :spread(b) and b.mean.is_near(50.0, 1e-12) and b.deviation.is_near(8.0, 1e-12)
 }
 
+test "a change of spread in tiny values" {
+  series = List.filled_by(40, at => (if at < 20 { 1e-170 } else { 8e-170 }) * F64(at % 2 * 2 - 1))
+  expect segment(series, :spread, 5, 12.0).splits() == [20]
+}
+
 test "a change of slope" {
   expect segment([0.0, 1.0, 2.0, 3.0, 9.0, 6.0, 3.0], :slope, 3, 1.0).segments == [
     Segment { start: 0, end: 4, fit: :slope(Line { first: 0.0, slope: 1.0 }), cost: 0.0 },
