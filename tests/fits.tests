@@ -29,3 +29,20 @@ test "each segment has the textbook's fit and cost" {
     }
   }
 }
+
+test "the unit of the values changes nothing about a spread but the unit of its fit" {
+  exponent = each(-1000, -700, -530, -510, -100, 320)
+  for seed in 0..20 {
+    series = samples.shifting(seed, 80)
+    expected = changepoints.segment(series, :spread, 5, 8.0)
+    found = changepoints.segment(series.map(x => x.ldexp(exponent)), :spread, 5, 8.0)
+    expect found.splits() == expected.splits()
+    for i, piece in found.segments {
+      expect plain.is_close(piece.cost, expected.segments[i].cost)
+      expect piece.fit is :spread(scaled)
+        and expected.segments[i].fit is :spread(scatter)
+        and plain.is_close(scaled.mean.ldexp(-exponent), scatter.mean)
+        and plain.is_close(scaled.deviation.ldexp(-exponent), scatter.deviation)
+    }
+  }
+}
