@@ -30,3 +30,6 @@
   is exactly where an answer takes over, that answer is listed, from `highest` to `highest`.
 - Where two answers of a sweep differ in segments that cost over 10⁷ times what one saves, the penalty
   between them is good to about five digits.
+- A spread's q is never taken to be under about 1e-298 of the largest value.
+- For level and slope, steps under about 1e-162 cost 0, since an F64 can't hold their squares. So they
+  aren't split even at a penalty of 0.

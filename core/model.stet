@@ -38,23 +38,34 @@ pub fn Summary.of(value: F64) -> Summary {
 
 fn Summary.mean(self) -> F64 { @first + @mean_offset }
 
-pub type Model { change: Change, least_variance: F64 }
+// A spread's variances are those of the values times `scale`, or tiny ones would square to 0. The
+// other kinds have a scale of 1, since their costs are in the values' own unit.
+pub type Model { change: Change, scale: F64, least_variance: F64 }
 
 pub fn Model.new(change: Change, series: [F64]) -> Model {
-  Model { change, least_variance: least_variance(series) }
+  scale = if change is :spread { largest_safe_scale(series) } else { 1.0 }
+  Model { change, scale, least_variance: least_variance(series, scale) }
+}
+
+// A power of two, which rounds nothing. Any number of values under 2^480 have a finite misfit.
+fn largest_safe_scale(series: [F64]) -> F64 {
+  var largest = 0.0
+  for value in series { largest = max(largest, value.abs()) }
+  (_, exponent) = largest.frexp()
+  1.0.ldexp(min(480 - exponent, 1023))
 }
 
 // A run of equal values has no variance, which would make it infinitely likely. But a reading
 // that's rounded to steps of q hides a variance of q * q / 12, so no segment is credited with less.
 // The smallest step between neighbors stands in for q.
-fn least_variance(series: [F64]) -> F64 {
+fn least_variance(series: [F64], scale: F64) -> F64 {
   var smallest = F64.infinity()
   for at in 1..series.size {
-    step = (series[at] - series[at - 1]).abs()
+    step = (series[at] - series[at - 1]).abs() * scale
     if 0.0 < step < smallest { smallest = step }
   }
 
-  // The square of a tiny step can underflow to 0.
+  // The square can still underflow to 0, if the step is under about 1e-298 of the largest value.
   max(smallest * smallest / 12.0, F64.smallest_normal())
 }
 
@@ -78,7 +89,7 @@ pub inline fn Model.join(self, left: Summary, right: Summary) -> Summary {
   mean_offset = left.mean_offset + mean_shift
 
   (slope, added) = match @change {
-    :level | :spread => (0.0, step * mean_shift * left_size)
+    :level | :spread => (0.0, (step * @scale) * (mean_shift * @scale) * left_size)
     :slope => join_lines(left, right, step)
     :rate => {
       rate = left.first + mean_offset
@@ -167,7 +178,7 @@ pub fn Model.fit(self, summary: Summary) -> Fit {
   mean = summary.mean()
   match @change {
     :level => :level(mean)
-    :spread => :spread(Scatter { mean, deviation: (summary.misfit / size).sqrt() })
+    :spread => :spread(Scatter { mean, deviation: (summary.misfit / size).sqrt() / @scale })
     :slope =>
       :slope(Line { first: mean - summary.slope * (size - 1.0) / 2.0, slope: summary.slope })
     :rate => :rate(mean)
