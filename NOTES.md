@@ -8,12 +8,21 @@
   would break the minimum.
 - How much may "apart from rounding" hide? Here rounding may decide which neighbors share a wild
   value's segment, but the stretches between such segments are always cut in the cheapest way.
+  That choice can vary with the penalty, so a sweep can then be a few splits off from `segment`.
+  The alternative is to refuse such values, or to let the caller mark them as missing.
+- May rounding settle a tie? The spec makes no exception, but here it can, if a segment costs some
+  1e10 times both the penalty and the finest detail. Take 24 zeros with 999999 at 9 and 12, and 1 at
+  23. For slope, a minimum of 4 and a penalty of 0, the splits are [8, 12, 16, 20], though [9, 13, 20]
+  costs the same. A wider margin would hide real changes, and exact costs would be much slower.
+- Should the caller give the precision of a spread's readings? Here it's the smallest step in the
+  series. 2,000 steady readings in tenths had no split, but had 110 when they were taken as the
+  differences of a running total, whose rounding makes tiny steps.
 
 ## Rules that must always hold
 1. My segments cover every index once, in order, and none is shorter than my minimum.
 2. Pruning never gives me a costlier answer than the unpruned calculation, apart from rounding.
 3. A constant series is never split, even at a penalty of 0.
-4. Of two answers that cost the same, I get the one with fewer segments.
+4. Of two answers that cost the same, I get the one with fewer segments (but see above).
 5. Over a range of penalties I get each distinct answer once, with the penalties that give it.
 6. Input that has no meaning is refused, and never turned into an answer.
 

@@ -51,9 +51,13 @@ its noise. If you don't know σ², sweep, and look for an answer that holds over
 - `:spread` gives each segment its own mean, so it splits at a shift of level too. Use a `min_size` of
   5 or more, since a few values are often close by chance. The floor is q² / 12, where q is the
   smallest step between unequal neighbors. A segment with less variance costs size × variance / floor.
+  So round computed readings to their real precision. One step from 0.3 to 0.30000000000000004 makes
+  the floor so low that every long enough run of equal values gets its own segment.
 - `:slope` fits each segment's line alone, so the lines needn't meet. `first` is the value at `start`.
 - `:rate` takes the count of events in each interval. Counts that come in bursts need more penalty.
-- Totals that agree to about 12 digits are a tie, and a tie goes to fewer segments.
+- Totals that agree to about 12 digits are a tie, and a tie goes to fewer segments. But where a segment
+  costs some 10¹⁰ times both the penalty and the series' finest detail, rounding can settle a tie for
+  more segments. That takes wild values, or a penalty near 0.
 - Wild values, such as a fill value of 3.4e38, don't hide the changes between them or after them. They
   can double the time, since those stretches are searched again.
 - If a value is 10⁷ or so times the noise, rounding can decide which neighbors share its segment, and
@@ -62,19 +66,23 @@ its noise. If you don't know σ², sweep, and look for an answer that holds over
 
 ## Speed
 A million values take 1 to 2 seconds and about 220 MB, whether they have a thousand changes or none
-(bench/main.stet). A steady drift takes several times as long. The worst case is still quadratic, as
-when a `min_size` in the thousands meets a penalty that's small enough to split noise. A sweep takes up
+(bench/main.stet). A steady drift takes several times as long, and more if the penalty leaves it only a
+few segments: a ramp of 80,000 values can take 7 seconds. The worst case is still quadratic, as when a
+`min_size` in the thousands meets a penalty that's small enough to split noise. A sweep usually takes up
 to two searches for each answer, and near a penalty of 0 there can be almost an answer for each value.
 
 ## What's proved
 Every call ends, and none panics, unless memory runs out. For `segment` and `sweep`:
 - The segments cover every index once, in order, and none is shorter than the minimum.
-- Each segment's fit and cost are worked out from just its own values. The formulas are only tested.
+- Each segment's fit and cost are worked out from just its own values, apart from a spread's floor,
+  which comes from the whole series. The formulas are only tested.
 - A constant series is never split.
 - Input is refused exactly when the list above says so. The problem that's reported is the penalty's,
   or else the minimum's, or else that of the first bad value.
 - A sweep's ranges run from `lowest` to `highest` with no gap or overlap, and each answer has fewer
   segments than the one before.
+
+Code that never split anything would meet all of those. That changes are found is only tested.
 
 For `survivors`, given the answers of a sweep:
 - It lists each of their splits once, and nothing else. `strongest` is where the last answer with that
@@ -92,11 +100,14 @@ so it rules out a slip in the search's logic, and doesn't say how much rounding 
 - With the real costs, `segment` gives the cheapest answer apart from rounding. It's compared with the
   unpruned calculation, also with large offsets and between wild values. That covers what the proof
   leaves out: that cutting never raises a real cost, that the search is given the right costs and its
-  splits are the ones returned, and that it's skipped only where no split could pay.
+  splits are the ones returned, that it's skipped only where no split could pay, and that it's run
+  again wherever wild values drowned a stretch.
 - With the real costs, ties go to fewer segments. Every kind of change is compared with the unpruned
   calculation on up to a few hundred small counts, and level and slope with every segmentation of short
   series. The 12 digits of a tie are tested from both sides.
 - The formulas for costs and fitted values, also with large offsets, steep trends and wild values, and
   that `cost()` adds the costs up.
-- A sweep misses no answer, and agrees with `segment`. `survivors` joins ranges that touch.
+- A spread gives the same answer in any unit.
+- A sweep misses no answer, and agrees with `segment`, apart from the splits beside a wild value.
+  `survivors` joins ranges that touch.
 - The speed. test/large.sh runs series of 500,000 values.
