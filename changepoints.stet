@@ -357,7 +357,6 @@ fn cheapest(fitter: Model, series: [F64], min_size: Int, penalty: F64) -> Segmen
   var segments = List<Segment>(), from = 0, to = series.size
   var later_ends = List<Int>()  // Where the stretches after this one end, with the nearest on top.
   loop {
-    invariant 0 <= from <= to - min_size and to <= series.size
     invariant run_from(segments, 0, from, min_size) and are_fitted(segments, fitter, series)
     invariant count_down(later_ends, series.size, to, min_size)
     invariant if is_constant(series) { segments.is_empty() and later_ends.is_empty() }

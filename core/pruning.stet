@@ -18,8 +18,6 @@ pub spec fn cutting_never_costs_more(puzzle: Puzzle) -> Bool {
 proof fn cut_at(puzzle: Puzzle, start: Int, cut: Int, end: Int) {
   require cutting_never_costs_more(puzzle), 0 <= start <= cut <= end <= puzzle.size
   claim puzzle.cost(start, cut) + puzzle.cost(cut, end) <= puzzle.cost(start, end)
-
-  unfold cutting_never_costs_more(puzzle)
 }
 
 // No start between 0 and `first` is the best again, once a split at `split` is allowed.
