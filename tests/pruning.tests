@@ -117,3 +117,12 @@ test "no number of wild values of any sizes hides a change between them or after
     }
   }
 }
+
+test "searching again doesn't move a wild value's segment away from the splits chosen for it" {
+  before = "5575655564666566857647757777777788888888899999888777665554"
+  after = "433322211100011122233"
+  series = before.bytes.map(digit => F64(digit - '0'))
+    + [1e21]
+    + after.bytes.map(digit => F64(digit - '0'))
+  expect_cheapest_around_wild(series, :rate, 7, 0.0)
+}
