@@ -126,3 +126,17 @@ test "searching again doesn't move a wild value's segment away from the splits c
     + after.bytes.map(digit => F64(digit - '0'))
   expect_cheapest_around_wild(series, :rate, 7, 0.0)
 }
+
+test "pruning costs nothing around a wild value among flat runs" {
+  set_time_limit(120s)
+  (change, min_size) = (each(Change.all), each(3, 5))
+  for seed in 0..150 {
+    var rng = random.new(seed), series = List<F64>()
+    while series.size < 50 {
+      series.grow_by(1 + rng.below(min_size + 1), F64(rng.below(10)))
+    }
+
+    series[rng.below(50)] = 10.0.powi(20 + rng.below(80))
+    expect_cheapest_around_wild(series, change, min_size, 0.0)
+  }
+}
