@@ -363,13 +363,13 @@ fn cheapest(fitter: Model, series: [F64], min_size: Int, penalty: F64) -> Segmen
     decreases (series.size - from, to - from)
 
     found = search_once(fitter, series, from, to, min_size, penalty)
-    edges = edges_of_drowned(found, penalty)
-    if edges.is_empty() {
+    cuts = cuts_for_searching_again(found, penalty)
+    if cuts.is_empty() {
       segments.append(found)
       from = to
     } else {
       later_ends.push(to)
-      later_ends.append(edges.reversed())
+      later_ends.append(cuts.reversed())
     }
 
     to = later_ends.pop() else return Segmentation { segments }
@@ -400,9 +400,10 @@ fn search_once(
   )
 }
 
-// A segment is drowned if the costs before it leave too few of a total's digits for its own. This
-// returns each split that has a drowned segment on just one side.
-fn edges_of_drowned(segments: [Segment], penalty: F64) -> List<Int> {
+// A segment is drowned if the costs before it leave too few of a total's digits for its own. If any
+// is, this returns the splits at both ends of all the others, so that searching again can't move
+// them.
+fn cuts_for_searching_again(segments: [Segment], penalty: F64) -> List<Int> {
   proved require not segments.is_empty()
 
   spec from = segments[0].start
@@ -411,21 +412,22 @@ fn edges_of_drowned(segments: [Segment], penalty: F64) -> List<Int> {
     if run_from(segments, from, to, min_size) { are_spaced(result, from, to, min_size) }
   }
 
-  var edges = List<Int>(), before = segments[0].cost, was_drowned = false
+  var cuts = List<Int>(), before = segments[0].cost, was_drowned = false, any_drowned = false
   for done, piece in segments[1..] {
     invariant every min_size: Size {
       if run_from(segments, from, to, min_size) {
-        are_spaced(edges, from, segments[done].end, min_size)
+        are_spaced(cuts, from, segments[done].end, min_size)
       }
     }
 
     is_drowned = piece.cost + penalty < least_clear_share * before
-    if is_drowned != was_drowned { edges.push(piece.start) }
+    if not (is_drowned and was_drowned) { cuts.push(piece.start) }
+    if is_drowned { any_drowned = true }
     was_drowned = is_drowned
     before += piece.cost
   }
 
-  edges
+  if any_drowned { cuts } else { [] }
 }
 
 fn fitted(fitter: Model, series: [F64], start: Int, end: Int) -> Segment {
