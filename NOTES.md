@@ -1,19 +1,6 @@
 # Notes
 
 ## Open questions about the spec
-- Should a search for changes of spread ignore changes of level? Here each segment has its own mean,
-  so that its fitted deviation is the real one, and a shift of level is a split too.
-- Is an event rate given as counts or as times? Here it's counts, one for each equal interval.
-- What of a series that's shorter than the minimum, or empty? It's refused, since any segment of it
-  would break the minimum.
-- How much may "apart from rounding" hide? Here rounding may decide which neighbors share a wild
-  value's segment, but the stretches between such segments are always cut in the cheapest way.
-  That choice can vary with the penalty, so a sweep can then be a few splits off from `segment`.
-  The alternative is to refuse such values, or to let the caller mark them as missing.
-- May rounding settle a tie? The spec makes no exception, but here it can, if a segment costs some
-  1e10 times both the penalty and the finest detail. Take 24 zeros with 999999 at 9 and 12, and 1 at
-  23. For slope, a minimum of 4 and a penalty of 0, the splits are [8, 12, 16, 20], though [9, 13, 20]
-  costs the same. A wider margin would hide real changes, and exact costs would be much slower.
 - Should the caller give the precision of a spread's readings? Here it's the smallest step in the
   series. 2,000 steady readings in tenths had no split, but had 110 when they were taken as the
   differences of a running total, whose rounding makes tiny steps.
@@ -22,11 +9,17 @@
 1. My segments cover every index once, in order, and none is shorter than my minimum.
 2. Pruning never gives me a costlier answer than the unpruned calculation, apart from rounding.
 3. A constant series is never split, even at a penalty of 0.
-4. Of two answers that cost the same, I get the one with fewer segments (but see above).
+4. Of two answers that cost the same, I get the one with fewer segments. Rounding may settle a
+   tie only where a segment costs some 10¹⁰ times both the penalty and the series' finest detail.
 5. Over a range of penalties I get each distinct answer once, with the penalties that give it.
 6. Input that has no meaning is refused, and never turned into an answer.
 
 ## Other rules
+- A spread's segments each keep their own mean, so a shift of level is a split too.
+- A rate is given as counts, one for each equal interval.
+- A series that's shorter than the minimum, or empty, is refused.
+- Wild values are accepted. Rounding may choose which neighbors share a wild value's segment, but the
+  stretches between such segments are cut in the cheapest way.
 - Of tied answers with equally many segments, the one whose last split is earliest wins, and so on
   backward.
 - If a call has several faults, the penalty's is reported first, then the minimum's, and then that
