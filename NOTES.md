@@ -22,8 +22,9 @@
   stretches between such segments are cut in the cheapest way.
 - Of tied answers with equally many segments, the one whose last split is earliest wins, and so on
   backward.
-- If a call has several faults, the penalty's is reported first, then the minimum's, and then that
-  of the first bad value. In a sweep, a bad penalty comes before a reversed range.
+- If a call has several faults, the penalty's is reported first, then the minimum's (which include a
+  series that's too short), then the precision's, and then that of the first bad value. In a sweep, a
+  bad penalty comes before a reversed range.
 - Counts needn't be whole, so weighted counts work.
 - Segments before the last add at most about a millionth of the penalty to the margin for a tie (or
   of the least cost of three neighbors, at a penalty near 0). So one wild value doesn't turn every

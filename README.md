@@ -34,8 +34,8 @@ demo/main.stet is a longer example. Build it with `stet build demo/main.stet -o 
 | `survivors(answers)` | Each split in a sweep, with the ranges of penalties that keep it. The one that lasts longest is first. |
 
 `segment` and `sweep` fail with a `Problem` if `min_size` is under 1 or over the size of the series, a
-penalty is negative or NaN, `lowest` is above `highest`, a value is NaN or beyond ±1e100, or a count
-is negative.
+penalty is negative or NaN, `lowest` is above `highest`, a precision is 0, negative, NaN or above 1e100,
+a value is NaN or beyond ±1e100, or a count is negative.
 
 ## Kinds of change, and penalties
 The values are taken to be evenly spaced. Below, n is the size of the series and σ² is the variance of
@@ -78,7 +78,7 @@ Every call ends, and none panics, unless memory runs out. For `segment` and `swe
   which comes from the whole series. The formulas are only tested.
 - A constant series is never split.
 - Input is refused exactly when the list above says so. The problem that's reported is the penalty's,
-  or else the minimum's, or else that of the first bad value.
+  or else the minimum's, or else the precision's, or else that of the first bad value.
 - A sweep's ranges run from `lowest` to `highest` with no gap or overlap, and each answer has fewer
   segments than the one before.
 

@@ -65,6 +65,7 @@ pub type Problem =
   | series_too_short
   | bad_penalty
   | penalties_reversed
+  | bad_precision
   | not_finite(Int)
   | too_large(Int)
   | negative_count(Int)
@@ -76,6 +77,7 @@ Problem is Shown {
       :series_too_short => "the series is shorter than the shortest allowed segment"
       :bad_penalty => "a penalty must be 0 or more"
       :penalties_reversed => "the lowest penalty is above the highest"
+      :bad_precision => "a precision must be above 0 and at most {largest_value}"
       :not_finite(at) => "the value at index {at} isn't finite"
       :too_large(at) => "the value at index {at} is further from 0 than {largest_value}"
       :negative_count(at) => "the count at index {at} is negative"
@@ -85,12 +87,18 @@ Problem is Shown {
 
 // Returns the segmentation with the least cost, when each split adds `penalty` and no segment has
 // fewer than `min_size` values. A tie goes to fewer segments.
-pub fn segment(series: [F64], change: Change, min_size: Int, penalty: F64) -> Segmentation
-    fails Problem {
-  claim succeeds == (penalty >= 0.0 and is_usable(series, change, min_size))
+pub fn segment(
+  series: [F64],
+  change: Change,
+  min_size: Int,
+  penalty: F64,
+  precision: F64? = none,
+) -> Segmentation fails Problem {
+  claim succeeds
+    == (penalty >= 0.0 and is_usable(series, change, min_size) and is_usable_precision(precision))
   claim if fails problem {
     if penalty >= 0.0 {
-      is_first_fault(problem, series, change, min_size)
+      is_first_fault_with(problem, series, change, min_size, precision)
     } else {
       problem is :bad_penalty
     }
@@ -101,7 +109,7 @@ pub fn segment(series: [F64], change: Change, min_size: Int, penalty: F64) -> Se
   claim if succeeds and is_constant(series) { result.segments.size == 1 }
 
   check_penalty(penalty)
-  check_series(series, change, min_size)
+  check_series(series, change, min_size, precision)
   cheapest(Model(change, series), series, min_size, penalty)
 }
 
@@ -114,15 +122,19 @@ pub fn sweep(
   min_size: Int,
   lowest: F64,
   highest: F64,
+  precision: F64? = none,
 ) -> List<Answer> fails Problem {
-  claim succeeds == (0.0 <= lowest <= highest and is_usable(series, change, min_size))
+  claim succeeds
+    == (0.0 <= lowest <= highest
+      and is_usable(series, change, min_size)
+      and is_usable_precision(precision))
   claim if fails problem {
     if not (lowest >= 0.0 and highest >= 0.0) {
       problem is :bad_penalty
     } else if lowest > highest {
       problem is :penalties_reversed
     } else {
-      is_first_fault(problem, series, change, min_size)
+      is_first_fault_with(problem, series, change, min_size, precision)
     }
   }
 
@@ -142,7 +154,7 @@ pub fn sweep(
   check_penalty(lowest)
   check_penalty(highest)
   if lowest > highest { fail :penalties_reversed }
-  check_series(series, change, min_size)
+  check_series(series, change, min_size, precision)
 
   fitter = Model(change, series)
   var answers = List<Answer>(), from = lowest
@@ -333,12 +345,15 @@ fn check_penalty(penalty: F64) fails Problem {
   if penalty.is_nan() or penalty < 0.0 { fail :bad_penalty }
 }
 
-fn check_series(series: [F64], change: Change, min_size: Int) fails Problem {
-  claim succeeds == is_usable(series, change, min_size)
-  claim if fails problem { is_first_fault(problem, series, change, min_size) }
+fn check_series(series: [F64], change: Change, min_size: Int, precision: F64?) fails Problem {
+  claim succeeds == (is_usable(series, change, min_size) and is_usable_precision(precision))
+  claim if fails problem {
+    is_first_fault_with(problem, series, change, min_size, precision)
+  }
 
   if min_size < 1 { fail :bad_min_size }
   if series.size < min_size { fail :series_too_short }
+  if precision is some(step) and not (0.0 < step <= largest_value) { fail :bad_precision }
   for at, value in series {
     if not value.is_finite() { fail :not_finite(at) }
     if value.abs() > largest_value { fail :too_large(at) }
@@ -549,8 +564,28 @@ pub spec fn is_usable(series: [F64], change: Change, min_size: Int) -> Bool {
   1 <= min_size <= series.size and every value in series { is_usable_value(value, change) }
 }
 
+pub spec fn is_usable_precision(precision: F64?) -> Bool {
+  step = precision else return true
+  0.0 < step <= 1e100
+}
+
 pub spec fn is_usable_value(value: F64, change: Change) -> Bool {
   -1e100 <= value <= 1e100 and (change is not :rate or value >= 0.0)
+}
+
+// A bad precision comes after a bad minimum, and before a bad value.
+pub spec fn is_first_fault_with(
+  problem: Problem,
+  series: [F64],
+  change: Change,
+  min_size: Int,
+  precision: F64?,
+) -> Bool {
+  if 1 <= min_size <= series.size and not is_usable_precision(precision) {
+    return problem is :bad_precision
+  }
+
+  is_first_fault(problem, series, change, min_size)
 }
 
 // A bad minimum comes before a bad value, and an earlier value before a later one.

@@ -93,6 +93,31 @@ test "of several faults, the penalty's comes first, then the minimum's, and then
   expect sweep(series, :rate, 0, 1.0, 2.0) fails :bad_min_size
 }
 
+test "a precision with no meaning is refused, before any bad value" {
+  (series, change) = ([1.0, 2.0, F64.nan()], each(Change.all))
+  precision = each(0.0, -0.0, -1.0, F64.nan(), 1e101, F64.infinity())
+  expect segment(series, change, 1, 1.0, precision) fails :bad_precision
+  expect sweep(series, change, 1, 1.0, 2.0, precision) fails :bad_precision
+  expect "{Problem.bad_precision}" == "a precision must be above 0 and at most 1e+100"
+}
+
+test "the finest and the coarsest precisions are accepted" {
+  (series, change, precision) = ([1.0, 2.0, F64.nan()], each(Change.all), each(5e-324, 1e100))
+  expect segment(series, change, 1, 1.0, precision) fails :not_finite(2)
+  expect sweep(series, change, 1, 1.0, 2.0, precision) fails :not_finite(2)
+}
+
+test "the penalty's and the minimum's faults come before the precision's" {
+  (series, change) = ([1.0, 2.0, F64.nan()], each(Change.all))
+  expect segment(series, change, 1, -1.0, precision: 0.0) fails :bad_penalty
+  expect segment(series, change, 0, 1.0, precision: 0.0) fails :bad_min_size
+  expect segment(series, change, 4, 1.0, precision: 0.0) fails :series_too_short
+  expect sweep(series, change, 1, -1.0, 2.0, precision: 0.0) fails :bad_penalty
+  expect sweep(series, change, 1, 2.0, 1.0, precision: 0.0) fails :penalties_reversed
+  expect sweep(series, change, 0, 1.0, 2.0, precision: 0.0) fails :bad_min_size
+  expect sweep(series, change, 4, 1.0, 2.0, precision: 0.0) fails :series_too_short
+}
+
 fn outline(answers: [Answer]) -> List<(F64, F64, List<Int>)> {
   answers.map(answer => (answer.penalties.from, answer.penalties.to, answer.segmentation.splits()))
 }
