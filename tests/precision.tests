@@ -1,0 +1,83 @@
+import changepoints { Segment }
+
+// Steady temperatures, in whole degrees.
+fn steady() -> List<F64> {
+  List.filled_by(240, at => if at % 12 == 5 { 21.0 } else if at % 12 == 6 { 19.0 } else { 20.0 })
+}
+
+fn steady_with_fine_step() -> List<F64> {
+  var series = steady()
+  series[100] = 20.01
+  series
+}
+
+const waking = [0.0, 0.0, 0.0, 0.0, 0.0, 0.0, 1.0, -1.0, 1.0, -1.0, 1.0, -1.0]
+
+fn expect_spread(piece: Segment, mean: F64, deviation: F64, cost: F64) {
+  :spread(scatter) = piece.fit else panic("expected a spread")
+  expect scatter.mean.is_near(mean, 5e-7) and scatter.deviation.is_near(deviation, 5e-7)
+  expect piece.cost.to_fixed(4) == cost.to_fixed(4)
+}
+
+test "one fine step doesn't split a steady spread whose precision is given" {
+  found = changepoints.segment(steady_with_fine_step(), :spread, 5, 22.0, precision: 1.0)
+  expect found.splits() == []
+  expect_spread(found.segments[0], mean: 20.000042, deviation: 0.408249, cost: 406.3559)
+}
+
+test "without a precision, the smallest step stands in for it" {
+  splits = changepoints.segment(steady_with_fine_step(), :spread, 5, 22.0).splits()
+  expect splits.size == 20 and splits[..3] == [7, 17, 31]
+}
+
+test "the rounding in a meter's differences doesn't split a steady spread" {
+  var tenths = 482137.0, gains = List<F64>()
+  for reading in steady() {
+    before = tenths
+    tenths += reading - 8.0
+    gains.push(tenths / 10.0 - before / 10.0)
+  }
+
+  found = changepoints.segment(gains, :spread, 5, 22.0, precision: 0.1)
+  expect found.splits() == []
+  expect_spread(found.segments[0], mean: 1.2, deviation: 0.040825, cost: 406.3553)
+}
+
+test "a real change is still found after a fine step" {
+  series = steady_with_fine_step() + List.filled_by(60, at => if at % 2 == 0 { 25.0 } else { 15.0 })
+  found = changepoints.segment(series, :spread, 5, 22.0, precision: 1.0)
+  expect found.splits() == [240]
+  expect_spread(found.segments[0], mean: 20.000042, deviation: 0.408249, cost: 406.3559)
+  expect_spread(found.segments[1], mean: 20.0, deviation: 5.0, cost: 402.2269)
+}
+
+test "a precision that's finer than the steps lets a split survive longer" {
+  cases: List<(F64?, Text)> = [(0.1, "40.2227"), (1.0, "12.5917"), (none, "12.5917")]
+  for (precision, crossing) in cases {
+    answers = changepoints.sweep(waking, :spread, 3, 1.0, F64.infinity(), precision)
+    expect answers.map(answer => answer.segmentation.splits()) == [[6], []]
+    expect answers[1].penalties.from.to_fixed(4) == crossing
+    expect changepoints.survivors(answers).map(split => split.strongest.to_fixed(4)) == [crossing]
+  }
+}
+
+test "a change that's under the floor of a coarse precision isn't a split" {
+  found = changepoints.segment(waking, :spread, 3, 5.0, precision: 6.0)
+  expect found.splits() == []
+  expect_spread(found.segments[0], mean: 0.0, deviation: 0.707107, cost: 2.0)
+  expect changepoints.segment(waking, :spread, 3, 5.0).splits() == [6]
+}
+
+test "tiny values with a tiny precision cost what ordinary ones do" {
+  (unit, precision) = each((1.0, 0.1), (1e-200, 1e-201))
+  found = changepoints.segment(waking.map(x => x * unit), :spread, 3, 20.0, precision)
+  expect found.splits() == [6]
+  expect found.segments[0].cost == 0.0 and found.segments[1].cost.to_fixed(4) == "48.5405"
+}
+
+test "a change of level is found under any precision" {
+  series = [1.0, 3.0, 2.0, 9.0, 11.0, 10.0, 13.0, 13.0]
+  found = changepoints.segment(series, :level, 2, 20.0, precision: 100.0)
+  expect found.segments.map(piece => (piece.start, piece.fit))
+    == [(0, :level(2.0)), (3, :level(11.2))]
+}
