@@ -32,10 +32,13 @@ test "each segment has the textbook's fit and cost" {
 
 test "the unit of the values changes nothing about a spread but the unit of its fit" {
   exponent = each(-1000, -700, -530, -510, -100, 320)
+  precision: F64? = each(none, 0.01, 3.0)
+  scaled_precision = precision.map(step => step.ldexp(exponent))
   for seed in 0..20 {
     series = samples.shifting(seed, 80)
-    expected = changepoints.segment(series, :spread, 5, 8.0)
-    found = changepoints.segment(series.map(x => x.ldexp(exponent)), :spread, 5, 8.0)
+    expected = changepoints.segment(series, :spread, 5, 8.0, precision)
+    found =
+      changepoints.segment(series.map(x => x.ldexp(exponent)), :spread, 5, 8.0, scaled_precision)
     expect found.splits() == expected.splits()
     for i, piece in found.segments {
       expect plain.is_close(piece.cost, expected.segments[i].cost)

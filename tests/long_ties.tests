@@ -37,9 +37,16 @@ fn Sums.cost(self, change: Change, least_variance: F64) -> F64 {
 data Cut { total: F64, splits: List<Int> }
 
 // Tries every start for every end, earliest first, so that the earliest keeps a full tie.
-fn unpruned_splits(counts: [Int], change: Change, min_size: Int, penalty: F64) -> List<Int> {
+fn unpruned_splits(
+  counts: [Int],
+  change: Change,
+  min_size: Int,
+  penalty: F64,
+  precision: F64? = none,
+) -> List<Int> {
   steps = List.filled_by(counts.size - 1, at => (counts[at + 1] - counts[at]).abs())
-  least_variance = F64(steps.filter(step => step > 0).min() else 1).powi(2) / 12.0
+  q = precision else F64(steps.filter(step => step > 0).min() else 1)
+  least_variance = q * q / 12.0
 
   var best = List.filled(counts.size + 1, Cut { total: F64.infinity(), splits: [] })
   for start in 0..counts.size {
@@ -65,9 +72,15 @@ fn unpruned_splits(counts: [Int], change: Change, min_size: Int, penalty: F64) -
   best[counts.size].splits
 }
 
-fn expect_unpruned(counts: [Int], change: Change, min_size: Int, penalty: F64) {
-  found = changepoints.segment(counts.map(n => F64(n)), change, min_size, penalty)
-  expected = unpruned_splits(counts, change, min_size, penalty)
+fn expect_unpruned(
+  counts: [Int],
+  change: Change,
+  min_size: Int,
+  penalty: F64,
+  precision: F64? = none,
+) {
+  found = changepoints.segment(counts.map(n => F64(n)), change, min_size, penalty, precision)
+  expected = unpruned_splits(counts, change, min_size, penalty, precision)
   expect (counts, penalty, found.splits()) == (counts, penalty, expected)
 }
 
@@ -111,5 +124,21 @@ test "so do ties in patterns that repeat for a long time" {
     }
 
     for penalty in tying_penalties(change) { expect_unpruned(counts, change, min_size, penalty) }
+  }
+}
+
+test "so do ties in a spread whose precision is given" {
+  set_time_limit(120s)
+  (precision, min_size) = (each(0.5, 2.0, 6.0), each(1, 2, 3, 5))
+
+  // Under the floor, a spread costs what a level does, divided by the floor.
+  floor = precision * precision / 12.0
+  penalties = tying_penalties(:level).map(penalty => penalty / floor) + [2.0 + 2.0 * 12.0.ln()]
+  var rng = random.new(min_size)
+  for round in 0..40 {
+    counts = List.filled_by(30 + 2 * round, _ => rng.below(2 + round % 2))
+    for penalty in penalties {
+      expect_unpruned(counts, :spread, min_size, penalty, precision)
+    }
   }
 }

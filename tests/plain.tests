@@ -4,11 +4,12 @@ import ../core/model { Change }
 pub fn is_close(a: F64, b: F64) -> Bool { (a - b).abs() <= 1e-10 * (1.0 + a.abs() + b.abs()) }
 
 // The cost of `series[start..end]` as one segment.
-pub fn cost(series: [F64], change: Change, start: Int, end: Int) -> F64 {
-  cost_of(series[start..end], change, least_variance(series))
+pub fn cost(series: [F64], change: Change, start: Int, end: Int, precision: F64? = none) -> F64 {
+  cost_of(series[start..end], change, least_variance(series, precision))
 }
 
-fn least_variance(series: [F64]) -> F64 {
+fn least_variance(series: [F64], precision: F64?) -> F64 {
+  if precision is some(q) { return q * q / 12.0 }
   steps = List.filled_by(series.size - 1, at => (series[at + 1] - series[at]).abs())
   (steps.filter(step => step > 0.0).min() else 1.0).powi(2) / 12.0
 }
@@ -55,8 +56,14 @@ fn deviance(count: F64, rate: F64) -> F64 {
 }
 
 // The cost of the cheapest segmentation with its penalties, from trying every start for every end.
-pub fn unpruned_total(series: [F64], change: Change, min_size: Int, penalty: F64) -> F64 {
-  unpruned_part(series, 0, series.size, change, min_size, penalty)
+pub fn unpruned_total(
+  series: [F64],
+  change: Change,
+  min_size: Int,
+  penalty: F64,
+  precision: F64? = none,
+) -> F64 {
+  unpruned_part(series, 0, series.size, change, min_size, penalty, precision)
 }
 
 // The same for `series[from..to]` alone, though the floor of a spread is still the whole series'.
@@ -67,8 +74,9 @@ pub fn unpruned_part(
   change: Change,
   min_size: Int,
   penalty: F64,
+  precision: F64? = none,
 ) -> F64 {
-  least = least_variance(series)
+  least = least_variance(series, precision)
   var totals = List.filled(to + 1, F64.infinity())
   for end in from + min_size..=to {
     totals[end] = cost_of(series[from..end], change, least)
@@ -82,12 +90,18 @@ pub fn unpruned_part(
 }
 
 // What a segmentation costs with its penalties.
-pub fn total(series: [F64], change: Change, splits: [Int], penalty: F64) -> F64 {
+pub fn total(
+  series: [F64],
+  change: Change,
+  splits: [Int],
+  penalty: F64,
+  precision: F64? = none,
+) -> F64 {
   var sum = 0.0, start = 0
   for end in splits {
-    sum += cost(series, change, start, end) + penalty
+    sum += cost(series, change, start, end, precision) + penalty
     start = end
   }
 
-  sum + cost(series, change, start, series.size)
+  sum + cost(series, change, start, series.size, precision)
 }

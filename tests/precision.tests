@@ -1,4 +1,7 @@
-import changepoints { Segment }
+import changepoints { Change, Segment }
+import random
+import ./plain
+import ./samples
 
 // Steady temperatures, in whole degrees.
 fn steady() -> List<F64> {
@@ -80,4 +83,47 @@ test "a change of level is found under any precision" {
   found = changepoints.segment(series, :level, 2, 20.0, precision: 100.0)
   expect found.segments.map(piece => (piece.start, piece.fit))
     == [(0, :level(2.0)), (3, :level(11.2))]
+}
+
+test "only a spread's answer depends on the precision" {
+  (change, precision) = (each(Change.level, Change.slope, Change.rate), each(5e-324, 3.0, 1e100))
+  for seed in 0..5 {
+    series = samples.shifting(seed, 40)
+    expect changepoints.segment(series, change, 2, 4.0, precision)
+      == changepoints.segment(series, change, 2, 4.0)
+    expect changepoints.sweep(series, change, 2, 0.0, 99.0, precision)
+      == changepoints.sweep(series, change, 2, 0.0, 99.0)
+  }
+}
+
+// Unlike `plain.is_close`, this tells a tiny number from 0.
+fn has_same_digits(a: F64, b: F64) -> Bool { a.is_near(b, 1e-12 * b.abs()) }
+
+test "with a precision, no reading elsewhere moves a segment's cost" {
+  precision = each(1e-120, 1e-9, 0.1, 1.0, 4.0, 1e10, 1e12, 1e100)
+  for seed in 0..30 {
+    var rng = random.new(seed), series = samples.shifting(seed, 60)
+    at = 1 + rng.below(59)
+    series[at] = series[at - 1] + 10.0.powi(-rng.below(15))
+    if seed % 3 == 0 { series[rng.below(60)] = 10.0.powi(rng.below(30)) }
+    for piece in changepoints.segment(series, :spread, 5, F64(seed % 2 * 8), precision).segments {
+      own = series[piece.start..piece.end]
+      expect has_same_digits(piece.cost, plain.cost(own, :spread, 0, own.size, precision))
+    }
+  }
+}
+
+test "a precision of any size changes no mean or deviation" {
+  (unit, precision) = (each(1e-300, 1e-100, 1.0, 1e90), each(5e-324, 1e-100, 1.0, 1e100))
+  series = samples.shifting(1, 40).map(x => x * unit)
+  whole = changepoints.segment(series, :spread, 40, 0.0, precision).segments[0]
+  expect whole.fit == changepoints.segment(series, :spread, 40, 0.0).segments[0].fit
+  expect 0.0 <= whole.cost < F64.infinity()
+}
+
+test "a precision is never taken to be under about 1e-298 of the largest value" {
+  costs =
+    [1e-297, 1e-299, 5e-324].map(q => changepoints.segment(waking, :spread, 12, 0.0, q).cost())
+  expect has_same_digits(costs[0], 12.0 * (1.0 + 6.0.ln() + 594.0 * 10.0.ln()))
+  expect costs[0] < costs[1] and costs[1] == costs[2]
 }

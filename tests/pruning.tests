@@ -4,11 +4,17 @@ import random
 import ./plain
 import ./samples
 
-fn expect_cheapest(series: [F64], change: Change, min_size: Int, penalty: F64) {
-  found = changepoints.segment(series, change, min_size, penalty)
+fn expect_cheapest(
+  series: [F64],
+  change: Change,
+  min_size: Int,
+  penalty: F64,
+  precision: F64? = none,
+) {
+  found = changepoints.segment(series, change, min_size, penalty, precision)
   splits = found.splits()
-  least = plain.unpruned_total(series, change, min_size, penalty)
-  expect plain.is_close(plain.total(series, change, splits, penalty), least)
+  least = plain.unpruned_total(series, change, min_size, penalty, precision)
+  expect plain.is_close(plain.total(series, change, splits, penalty, precision), least)
   expect plain.is_close(found.cost() + penalty * F64(splits.size), least)
 }
 
@@ -28,6 +34,17 @@ test "pruning costs nothing on series that shift" {
     series = samples.shifting(100 * min_size + seed, 60 + 5 * seed)
     for penalty in [0.0, 0.7, 4.0, 15.0, 80.0] {
       expect_cheapest(series, change, min_size, penalty)
+    }
+  }
+}
+
+test "pruning costs nothing at a precision that's finer or coarser than the steps" {
+  set_time_limit(120s)
+  (precision, min_size) = (each(1e-9, 0.1, 1.0, 4.0, 30.0), each(1, 2, 7))
+  for seed in 0..12 {
+    series = samples.shifting(seed, 80)
+    for penalty in [0.0, 4.0, 20.0] {
+      expect_cheapest(series, :spread, min_size, penalty, precision)
     }
   }
 }

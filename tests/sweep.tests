@@ -5,17 +5,18 @@ import ./samples
 
 // An answer's total is a line in the penalty, and the least total is concave. So an answer that's
 // cheapest at both ends of its range is cheapest all through it, and none can have been missed.
-fn expect_complete(series: [F64], change: Change, min_size: Int) {
-  for answer in changepoints.sweep(series, change, min_size, 0.0, 1e7) {
+fn expect_complete(series: [F64], change: Change, min_size: Int, precision: F64? = none) {
+  for answer in changepoints.sweep(series, change, min_size, 0.0, 1e7, precision) {
     (from, to) = (answer.penalties.from, answer.penalties.to)
     splits = answer.segmentation.splits()
     for penalty in [from, to] {
-      least = plain.unpruned_total(series, change, min_size, penalty)
-      expect plain.is_close(plain.total(series, change, splits, penalty), least)
+      least = plain.unpruned_total(series, change, min_size, penalty, precision)
+      expect plain.is_close(plain.total(series, change, splits, penalty, precision), least)
     }
 
     for penalty in [from, (from + to) / 2.0] {
-      expect changepoints.segment(series, change, min_size, penalty) == answer.segmentation
+      expect changepoints.segment(series, change, min_size, penalty, precision)
+        == answer.segmentation
     }
   }
 }
@@ -25,6 +26,14 @@ test "a sweep misses no answer on series that shift" {
   (change, min_size) = (each(Change.all), each(1, 2, 5))
   for seed in 0..15 {
     expect_complete(samples.shifting(seed, 40), change, min_size)
+  }
+}
+
+test "a sweep misses no answer at a given precision" {
+  set_time_limit(120s)
+  (precision, min_size) = (each(1e-9, 0.1, 1.0, 4.0, 30.0), each(1, 2, 5))
+  for seed in 0..10 {
+    expect_complete(samples.shifting(seed, 40), :spread, min_size, precision)
   }
 }
 
