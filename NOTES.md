@@ -1,9 +1,7 @@
 # Notes
 
 ## Open questions about the spec
-- Should the caller give the precision of a spread's readings? Here it's the smallest step in the
-  series. 2,000 steady readings in tenths had no split, but had 110 when they were taken as the
-  differences of a running total, whose rounding makes tiny steps.
+None.
 
 ## Rules that must always hold
 1. My segments cover every index once, in order, and none is shorter than my minimum.
@@ -13,6 +11,9 @@
    tie only where a segment costs some 10¹⁰ times both the penalty and the series' finest detail.
 5. Over a range of penalties I get each distinct answer once, with the penalties that give it.
 6. Input that has no meaning is refused, and never turned into an answer.
+7. When I give a precision, a segment's cost depends on just its own values and that precision, apart
+   from the lower limit on q. No reading elsewhere in the series moves it.
+8. A spread gives the same answer in any unit, when any precision is in that unit too.
 
 ## Other rules
 - A spread's segments each keep their own mean, so a shift of level is a split too.
@@ -33,6 +34,7 @@
   is exactly where an answer takes over, that answer is listed, from `highest` to `highest`.
 - Where two answers of a sweep differ in segments that cost over 10⁷ times what one saves, the penalty
   between them is good to about five digits.
-- A spread's q is never taken to be under about 1e-298 of the largest value.
+- A spread's q is never taken to be under about 1e-298 of the largest value, even if it's given as
+  the precision.
 - For level and slope, steps under about 1e-162 cost 0, since an F64 can't hold their squares. So they
   aren't split even at a penalty of 0.

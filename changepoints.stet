@@ -87,6 +87,9 @@ Problem is Shown {
 
 // Returns the segmentation with the least cost, when each split adds `penalty` and no segment has
 // fewer than `min_size` values. A tie goes to fewer segments.
+//
+// `precision` is the step that the readings are good to, in their own unit. Only `:spread` uses it.
+// Without it, that takes the series' smallest step, so one fine step can cause many false splits.
 pub fn segment(
   series: [F64],
   change: Change,
@@ -105,17 +108,17 @@ pub fn segment(
   }
 
   claim if succeeds { result.covers(series.size, min_size) }
-  claim if succeeds { result.is_fitted(series, change) }
+  claim if succeeds { result.is_fitted_with(series, change, precision) }
   claim if succeeds and is_constant(series) { result.segments.size == 1 }
 
   check_penalty(penalty)
   check_series(series, change, min_size, precision)
-  cheapest(Model(change, series), series, min_size, penalty)
+  cheapest(Model(change, series, precision), series, min_size, penalty)
 }
 
 // Returns each distinct answer for the penalties from `lowest` to `highest`, weakest penalty first.
 // `highest` may be infinite. It usually takes up to two searches for each answer, by the method of
-// CROPS (Haynes, Eckley and Fearnhead, 2017).
+// CROPS (Haynes, Eckley and Fearnhead, 2017). `precision` is as for `segment`.
 pub fn sweep(
   series: [F64],
   change: Change,
@@ -144,7 +147,9 @@ pub fn sweep(
   }
 
   claim if succeeds {
-    every answer in result { answer.segmentation.is_fitted(series, change) }
+    every answer in result {
+      answer.segmentation.is_fitted_with(series, change, precision)
+    }
   }
 
   claim if succeeds and is_constant(series) {
@@ -156,7 +161,7 @@ pub fn sweep(
   if lowest > highest { fail :penalties_reversed }
   check_series(series, change, min_size, precision)
 
-  fitter = Model(change, series)
+  fitter = Model(change, series, precision)
   var answers = List<Answer>(), from = lowest
   var current = try_penalty(fitter, series, min_size, lowest)
 
@@ -486,8 +491,18 @@ spec fn count_down(ends: [Int], size: Int, to: Int, min_size: Int) -> Bool {
 }
 
 // Each segment has the fit and the cost of its own values, whatever the search worked out for it.
+pub spec fn Segmentation.is_fitted_with(
+  self,
+  series: [F64],
+  change: Change,
+  precision: F64?,
+) -> Bool {
+  are_fitted(@segments, Model(change, series, precision), series)
+}
+
+// The same for a call that gave no precision.
 pub spec fn Segmentation.is_fitted(self, series: [F64], change: Change) -> Bool {
-  are_fitted(@segments, Model(change, series), series)
+  @is_fitted_with(series, change, none)
 }
 
 spec fn are_fitted(segments: [Segment], fitter: Model, series: [F64]) -> Bool {

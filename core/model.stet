@@ -38,35 +38,48 @@ pub fn Summary.of(value: F64) -> Summary {
 
 fn Summary.mean(self) -> F64 { @first + @mean_offset }
 
-// A spread's variances are those of the values times `scale`, or tiny ones would square to 0. The
+// A spread's misfits are those of the values times `scale`, or tiny ones would square to 0. The
 // other kinds have a scale of 1, since their costs are in the values' own unit.
-pub type Model { change: Change, scale: F64, least_variance: F64 }
+pub type Model {
+  change: Change,
+  scale: F64 = 1.0,
+  least_variance: F64 = 1.0,
+  // Brings a misfit to the scale of `least_variance`. It's 1 unless the precision is above every
+  // value. Their scale could then overflow the floor, and its scale could lose their deviation.
+  to_floor_scale: F64 = 1.0,
+}
 
-pub fn Model.new(change: Change, series: [F64]) -> Model {
-  scale = if change is :spread { largest_safe_scale(series) } else { 1.0 }
-  Model { change, scale, least_variance: least_variance(series, scale) }
+pub fn Model.new(change: Change, series: [F64], precision: F64? = none) -> Model {
+  if change is not :spread { return Model { change } }
+
+  var largest = 0.0
+  for value in series { largest = max(largest, value.abs()) }
+  scale = largest_safe_scale(largest)
+  floor_scale = if precision is some(q) { min(scale, largest_safe_scale(q)) } else { scale }
+
+  // A run of equal values has no variance, which would make it infinitely likely. But a reading
+  // that's rounded to steps of q hides a variance of q * q / 12, so no segment is credited with
+  // less. That can still underflow to 0, if q is under about 1e-298 of the largest value.
+  step = (precision else smallest_step(series)) * floor_scale
+  least_variance = max(square(step) / 12.0, F64.smallest_normal())
+  Model { change, scale, least_variance, to_floor_scale: square(floor_scale / scale) }
 }
 
 // A power of two, which rounds nothing. Any number of values under 2^480 have a finite misfit.
-fn largest_safe_scale(series: [F64]) -> F64 {
-  var largest = 0.0
-  for value in series { largest = max(largest, value.abs()) }
+fn largest_safe_scale(largest: F64) -> F64 {
   (_, exponent) = largest.frexp()
   1.0.ldexp(min(480 - exponent, 1023))
 }
 
-// A run of equal values has no variance, which would make it infinitely likely. But a reading
-// that's rounded to steps of q hides a variance of q * q / 12, so no segment is credited with less.
-// The smallest step between neighbors stands in for q.
-fn least_variance(series: [F64], scale: F64) -> F64 {
+// Between unequal neighbors. It's the guess at a precision that the caller didn't give.
+fn smallest_step(series: [F64]) -> F64 {
   var smallest = F64.infinity()
   for at in 1..series.size {
-    step = (series[at] - series[at - 1]).abs() * scale
+    step = (series[at] - series[at - 1]).abs()
     if 0.0 < step < smallest { smallest = step }
   }
 
-  // The square can still underflow to 0, if the step is under about 1e-298 of the largest value.
-  max(smallest * smallest / 12.0, F64.smallest_normal())
+  smallest
 }
 
 pub fn Model.summarize(self, values: [F64]) -> Summary {
@@ -155,8 +168,9 @@ pub inline fn Model.cost(self, summary: Summary) -> F64 {
   // This is twice the negative log-likelihood of a normal distribution, less that of a constant
   // run.
   size = F64(summary.size)
-  variance = summary.misfit / size
-  if variance <= @least_variance { return summary.misfit / @least_variance }
+  misfit = summary.misfit * @to_floor_scale
+  variance = misfit / size
+  if variance <= @least_variance { return misfit / @least_variance }
   ratio = variance / @least_variance
   size * (1.0 + if ratio.is_finite() { ratio.ln() } else { variance.ln() - @least_variance.ln() })
 }
