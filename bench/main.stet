@@ -43,6 +43,17 @@ fn time_drift(size: Size) {
   Console.print("drift, {count} segments: {(Clock.monotonic() - started).ms()} ms")
 }
 
+// Steady whole readings with one fine step, which only their precision keeps from being split.
+fn time_steady(size: Size) {
+  var rng = random.new(1)
+  var series = List.filled_by(size, _ => (20.0 + 0.4 * rng.normal()).round())
+  series[size / 2] = 20.01
+  started = Clock.monotonic()
+  splits = changepoints.segment(series, :spread, 10, 4.0 * F64(size).ln(), precision: 1.0).splits()
+  Console.print("steady spread, with a precision: {(Clock.monotonic() - started).ms()} ms")
+  if not splits.is_empty() { fail WrongAnswer { splits: "{splits}" } }
+}
+
 fn time_sweep(size: Size) {
   series = planted(:level, size, 10)
   started = Clock.monotonic()
@@ -62,6 +73,7 @@ fn main() -> u8 {
   }
 
   time_drift(size)
+  time_steady(size)
   time_sweep(size)
   0
 }
