@@ -113,6 +113,15 @@ test "with a precision, no reading elsewhere moves a segment's cost" {
   }
 }
 
+test "nor does a huge reading move the cost of tiny ones" {
+  (unit, precision) = each((1e-205, 1e-197), (1e-220, 1e-100))
+  (tiny, huge) = (waking.map(x => x * unit), List.filled(12, 1e100))
+  found = changepoints.segment(tiny + huge, :spread, 12, 0.0, precision)
+  expect found.splits() == [12]
+  expect has_same_digits(found.segments[0].cost, 72.0 * (unit / precision).powi(2))
+  expect found.segments[0] == changepoints.segment(tiny, :spread, 12, 0.0, precision).segments[0]
+}
+
 test "a precision of any size changes no mean or deviation" {
   (unit, precision) = (each(1e-300, 1e-100, 1.0, 1e90), each(5e-324, 1e-100, 1.0, 1e100))
   series = samples.shifting(1, 40).map(x => x * unit)
