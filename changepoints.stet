@@ -491,13 +491,23 @@ spec fn count_down(ends: [Int], size: Int, to: Int, min_size: Int) -> Bool {
 }
 
 // Each segment has the fit and the cost of its own values, whatever the search worked out for it.
+// Given a spread's precision, the rest of the series counts only toward the lower limit on that.
+// The other kinds are fitted as if there were none.
 pub spec fn Segmentation.is_fitted_with(
   self,
   series: [F64],
   change: Change,
   precision: F64?,
 ) -> Bool {
-  are_fitted(@segments, Model(change, series, precision), series)
+  every piece in @segments {
+    0 <= piece.start < piece.end <= series.size
+      and if change is :spread and precision is some(q) {
+        own = series[piece.start..piece.end]
+        piece.is_fit_of(own, Model(change, own, max(q, model.least_precision(series))))
+      } else {
+        piece.is_fit_of(series[piece.start..piece.end], Model(change, series))
+      }
+  }
 }
 
 // The same for a call that gave no precision.
@@ -508,9 +518,14 @@ pub spec fn Segmentation.is_fitted(self, series: [F64], change: Change) -> Bool 
 spec fn are_fitted(segments: [Segment], fitter: Model, series: [F64]) -> Bool {
   every piece in segments {
     0 <= piece.start < piece.end <= series.size
-      and identical(piece.fit, fitter.fit(fitter.summarize(series[piece.start..piece.end])))
-      and identical(piece.cost, fitter.cost(fitter.summarize(series[piece.start..piece.end])))
+      and piece.is_fit_of(series[piece.start..piece.end], fitter)
   }
+}
+
+spec fn Segment.is_fit_of(self, values: [F64], fitter: Model) -> Bool {
+  not values.is_empty()
+    and identical(@fit, fitter.fit(fitter.summarize(values)))
+    and identical(@cost, fitter.cost(fitter.summarize(values)))
 }
 
 // The answers' penalties run end to end over the range, and each answer has fewer segments than

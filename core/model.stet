@@ -52,9 +52,7 @@ pub type Model {
 pub fn Model.new(change: Change, series: [F64], precision: F64? = none) -> Model {
   if change is not :spread { return Model { change } }
 
-  var largest = 0.0
-  for value in series { largest = max(largest, value.abs()) }
-  scale = largest_safe_scale(largest)
+  scale = largest_safe_scale(largest_magnitude(series))
   floor_scale = if precision is some(q) { min(scale, largest_safe_scale(q)) } else { scale }
 
   // A run of equal values has no variance, which would make it infinitely likely. But a reading
@@ -63,6 +61,17 @@ pub fn Model.new(change: Change, series: [F64], precision: F64? = none) -> Model
   step = (precision else smallest_step(series)) * floor_scale
   least_variance = max(square(step) / 12.0, F64.smallest_normal())
   Model { change, scale, least_variance, to_floor_scale: square(floor_scale / scale) }
+}
+
+// The lower limit on q, which is about 1e-298 of the largest value.
+pub fn least_precision(series: [F64]) -> F64 {
+  (12.0 * F64.smallest_normal()).sqrt() / largest_safe_scale(largest_magnitude(series))
+}
+
+fn largest_magnitude(series: [F64]) -> F64 {
+  var largest = 0.0
+  for value in series { largest = max(largest, value.abs()) }
+  largest
 }
 
 // A power of two, which rounds nothing. Any number of values under 2^480 have a finite misfit.
