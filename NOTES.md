@@ -36,5 +36,9 @@ None.
   between them is good to about five digits.
 - A spread's q is never taken to be under about 1e-298 of the largest value, even if it's given as
   the precision.
+- The search keeps fewer digits of a spread's steps that are under that limit, and so may misjudge a
+  cost by up to about 1e-15 for each value. With a precision, the fits and costs that I get back keep
+  those digits.
 - For level and slope, steps under about 1e-162 cost 0, since an F64 can't hold their squares. So they
-  aren't split even at a penalty of 0.
+  aren't split even at a penalty of 0. The same goes for a spread's steps that are under about 1e-162
+  of its precision.

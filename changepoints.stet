@@ -453,8 +453,9 @@ fn cuts_for_searching_again(segments: [Segment], penalty: F64) -> List<Int> {
 fn fitted(fitter: Model, series: [F64], start: Int, end: Int) -> Segment {
   proved require 0 <= start < end <= series.size
 
-  summary = fitter.summarize(series[start..end])
-  Segment { start, end, fit: fitter.fit(summary), cost: fitter.cost(summary) }
+  own = fitter.for_segment(series[start..end])
+  summary = own.summarize(series[start..end])
+  Segment { start, end, fit: own.fit(summary), cost: own.cost(summary) }
 }
 
 // The claims above are written in terms of these definitions, which are never compiled.
@@ -518,7 +519,10 @@ pub spec fn Segmentation.is_fitted(self, series: [F64], change: Change) -> Bool 
 spec fn are_fitted(segments: [Segment], fitter: Model, series: [F64]) -> Bool {
   every piece in segments {
     0 <= piece.start < piece.end <= series.size
-      and piece.is_fit_of(series[piece.start..piece.end], fitter)
+      and piece.is_fit_of(
+        series[piece.start..piece.end],
+        fitter.for_segment(series[piece.start..piece.end]),
+      )
   }
 }
 

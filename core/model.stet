@@ -47,25 +47,37 @@ pub type Model {
   // Brings a misfit to the scale of `least_variance`. It's 1 unless the precision is above every
   // value. Their scale could then overflow the floor, and its scale could lose their deviation.
   to_floor_scale: F64 = 1.0,
+  // A spread's precision, if it was given, raised to the lower limit on q.
+  precision: F64? = none,
 }
 
 pub fn Model.new(change: Change, series: [F64], precision: F64? = none) -> Model {
   if change is not :spread { return Model { change } }
 
   scale = largest_safe_scale(largest_magnitude(series))
-  floor_scale = if precision is some(q) { min(scale, largest_safe_scale(q)) } else { scale }
+  given = precision.map(q => max(q, least_precision(series)))
+  floor_scale = if given is some(q) { min(scale, largest_safe_scale(q)) } else { scale }
 
   // A run of equal values has no variance, which would make it infinitely likely. But a reading
   // that's rounded to steps of q hides a variance of q * q / 12, so no segment is credited with
-  // less. That can still underflow to 0, if q is under about 1e-298 of the largest value.
-  step = (precision else smallest_step(series)) * floor_scale
+  // less. That could still underflow to 0, if a guessed q is under the lower limit.
+  step = (given else smallest_step(series)) * floor_scale
   least_variance = max(square(step) / 12.0, F64.smallest_normal())
-  Model { change, scale, least_variance, to_floor_scale: square(floor_scale / scale) }
+  to_floor_scale = square(floor_scale / scale)
+  Model { change, scale, least_variance, to_floor_scale, precision: given }
 }
 
-// The lower limit on q, which is about 1e-298 of the largest value.
+// The model that gives a segment its final fit and cost. With a precision it's scaled to just these
+// values, or a huge reading elsewhere could round their variance to 0.
+pub fn Model.for_segment(self, values: [F64]) -> Model {
+  if @precision is none { self } else { Model(@change, values, @precision) }
+}
+
+// The lower limit on q, which is about 1e-298 of the largest value. It may have only a few bits, so
+// it's rounded up, to give the same floor at the series' scale as at a segment's.
 pub fn least_precision(series: [F64]) -> F64 {
-  (12.0 * F64.smallest_normal()).sqrt() / largest_safe_scale(largest_magnitude(series))
+  least = (12.0 * F64.smallest_normal()).sqrt() / largest_safe_scale(largest_magnitude(series))
+  least.nextafter(F64.infinity())
 }
 
 fn largest_magnitude(series: [F64]) -> F64 {

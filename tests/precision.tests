@@ -136,3 +136,17 @@ test "a precision is never taken to be under about 1e-298 of the largest value" 
   expect has_same_digits(costs[0], 12.0 * (1.0 + 6.0.ln() + 594.0 * 10.0.ln()))
   expect costs[0] < costs[1] and costs[1] == costs[2]
 }
+
+// For these values the limit is so small that it has only a few bits.
+test "a sweep agrees with segment where the precision is under that limit" {
+  exponent = each(-84..-74)
+  series = waking.map(x => x.ldexp(exponent))
+  [first, second] = changepoints.sweep(series, :spread, 6, 1.0, F64.infinity(), precision: 5e-324)
+    else panic("expected two answers")
+
+  crossing = first.penalties.to
+  for (penalty, answer) in [(crossing - 1e-6, first), (crossing + 1e-6, second)] {
+    expect changepoints.segment(series, :spread, 6, penalty, precision: 5e-324)
+      == answer.segmentation
+  }
+}
