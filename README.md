@@ -33,9 +33,11 @@ demo/main.stet is a longer example. Build it with `stet build demo/main.stet -o 
 | `sweep(series, change, min_size, lowest, highest)` | Each distinct answer over that range of penalties, with the penalties that give it. Those include `from`, and `to` only if `includes_to` says so, as it does in the last answer. |
 | `survivors(answers)` | Each split in a sweep, with the ranges of penalties that keep it. The one that lasts longest is first. |
 
-`segment` and `sweep` fail with a `Problem` if `min_size` is under 1 or over the size of the series, a
-penalty is negative or NaN, `lowest` is above `highest`, a precision is 0, negative, NaN or above 1e100,
-a value is NaN or beyond ±1e100, or a count is negative.
+`segment` and `sweep` also take an optional `precision`, which you should give for `:spread` (see below).
+
+They fail with a `Problem` if `min_size` is under 1 or over the size of the series, a penalty is
+negative or NaN, `lowest` is above `highest`, a precision is 0, negative, NaN or above 1e100, a value is
+NaN or beyond ±1e100, or a count is negative.
 
 ## Kinds of change, and penalties
 The values are taken to be evenly spaced. Below, n is the size of the series and σ² is the variance of
@@ -50,9 +52,7 @@ its noise. If you don't know σ², sweep, and look for an answer that holds over
 
 - `:spread` gives each segment its own mean, so it splits at a shift of level too. Use a `min_size` of
   5 or more, since a few values are often close by chance. The floor is q² / 12, where q is the
-  smallest step between unequal neighbors. A segment with less variance costs size × variance / floor.
-  So round computed readings to their real precision. One step from 0.3 to 0.30000000000000004 makes
-  the floor so low that every long enough run of equal values gets its own segment.
+  `precision`. A segment with less variance costs size × variance / floor.
 - `:slope` fits each segment's line alone, so the lines needn't meet. `first` is the value at `start`.
 - `:rate` takes the count of events in each interval. Counts that come in bursts need more penalty.
 - Totals that agree to about 12 digits are a tie, and a tie goes to fewer segments. But where a segment
@@ -64,6 +64,33 @@ its noise. If you don't know σ², sweep, and look for an answer that holds over
   differently at each penalty. Don't rely on the splits beside it. A sweep then takes several times
   as long, and an answer can differ from `segment`'s by a few splits.
 
+## The precision of a spread
+`precision` is the step that your readings are good to, in their own unit. It sets a spread's floor,
+whether the series' own steps are finer or coarser. The values aren't rounded to it, and the other kinds
+of change give the same answer without it.
+
+**Without a precision, q is a guess:** the smallest step between unequal neighbors. That fails if even
+one step is finer than the instrument, as with a 20.01 among whole degrees, or the step from 0.3 to
+0.30000000000000004 in readings that were computed, such as a meter's differences. The floor is then so
+low that every long enough run of equal values gets its own segment. It also fails if every step is
+coarser than the instrument, since the higher floor can hide a real change.
+
+```stet
+import stats/changepoints
+
+fn main() {
+  var degrees = List.filled_by(240, i => match i % 12 { 5 => 21.0; 6 => 19.0; else => 20.0 })
+  degrees[100] = 20.01
+
+  guessed = changepoints.segment(degrees, :spread, min_size: 5, penalty: 22.0)
+  given = changepoints.segment(degrees, :spread, min_size: 5, penalty: 22.0, precision: 1.0)
+  Console.print("{guessed.splits().size} splits by the guess, and {given.splits().size} when told")
+}
+```
+```text
+20 splits by the guess, and 0 when told
+```
+
 ## Speed
 A million values take 1 to 2 seconds and about 220 MB, whether they have a thousand changes or none
 (bench/main.stet). A steady drift takes several times as long, and more if the penalty leaves it only a
@@ -74,8 +101,12 @@ to two searches for each answer, and near a penalty of 0 there can be almost an 
 ## What's proved
 Every call ends, and none panics, unless memory runs out. For `segment` and `sweep`:
 - The segments cover every index once, in order, and none is shorter than the minimum.
-- Each segment's fit and cost are worked out from just its own values, apart from a spread's floor,
-  which comes from the whole series. The formulas are only tested.
+- With a precision, a spread's segment has the fit and cost that come from just its own values and that
+  precision. The rest of the series counts only toward the lower limit on q. That the limit is about
+  1e-298 of the largest value is only tested.
+- Otherwise each segment's fit and cost are worked out from its own values, and for a spread from a floor
+  and a scale that come from the whole series. For the other kinds, a precision has no part in them.
+  The formulas are only tested.
 - A constant series is never split.
 - Input is refused exactly when the list above says so. The problem that's reported is the penalty's,
   or else the minimum's, or else the precision's, or else that of the first bad value.
@@ -98,16 +129,17 @@ so it rules out a slip in the search's logic, and doesn't say how much rounding 
 
 ## What's only tested
 - With the real costs, `segment` gives the cheapest answer apart from rounding. It's compared with the
-  unpruned calculation, also with large offsets and between wild values. That covers what the proof
-  leaves out: that cutting never raises a real cost, that the search is given the right costs and its
-  splits are the ones returned, that it's skipped only where no split could pay, and that it's run
-  again wherever wild values drowned a stretch.
+  unpruned calculation, also with a precision, with large offsets and between wild values. That covers
+  what the proof leaves out: that cutting never raises a real cost, that the search is given the right
+  costs and its splits are the ones returned, that it's skipped only where no split could pay, and that
+  it's run again wherever wild values drowned a stretch.
 - With the real costs, ties go to fewer segments. Every kind of change is compared with the unpruned
   calculation on up to a few hundred small counts, and level and slope with every segmentation of short
   series. The 12 digits of a tie are tested from both sides.
 - The formulas for costs and fitted values, also with large offsets, steep trends and wild values, and
   that `cost()` adds the costs up.
-- A spread gives the same answer in any unit.
+- A spread's floor is q² / 12 for a given precision, and a precision moves no split of the other kinds.
+- A spread gives the same answer in any unit, when any precision is in that unit too.
 - A sweep misses no answer, and agrees with `segment`, apart from the splits beside a wild value.
   `survivors` joins ranges that touch.
 - The speed. test/large.sh runs series of 500,000 values.
