@@ -4,16 +4,21 @@
 None.
 
 ## Rules that must always hold
-1. My segments cover every index once, in order, and none is shorter than my minimum.
+1. My segments cover every index of my original series once, in order. Each split is at a kept
+   reading, and no segment has fewer kept readings than my minimum.
 2. Pruning never gives me a costlier answer than the unpruned calculation, apart from rounding.
-3. A constant series is never split, even at a penalty of 0.
+3. A series whose kept readings are all equal is never split, even at a penalty of 0.
 4. Of two answers that cost the same, I get the one with fewer segments. Rounding may settle a
    tie only where a segment costs some 10¹⁰ times both the penalty and the series' finest detail.
 5. Over a range of penalties I get each distinct answer once, with the penalties that give it.
-6. Input that has no meaning is refused, and never turned into an answer.
-7. When I give a precision, a segment's cost depends on just its own values and that precision, apart
-   from the lower limit on q. No reading elsewhere in the series moves it.
-8. A spread gives the same answer in any unit, when any precision is in that unit too.
+6. Input that has no meaning is refused, and never turned into an answer. A value that I list as
+   missing is never refused, and a bad one that I don't list is never taken for a spike.
+7. When I give a precision, a segment's cost depends on just its own kept readings and that precision,
+   apart from the lower limit on q. No reading elsewhere in the series moves it.
+8. A spread gives the same answer in any unit, when any precision, missing values and spike height are
+   in that unit too.
+9. What's left out has no say. My answer is the same whichever listed value marks a gap, and the same
+   if I mark the spikes as missing instead.
 
 ## Other rules
 - A spread's segments each keep their own mean, so a shift of level is a split too.
@@ -24,8 +29,14 @@ None.
 - Of tied answers with equally many segments, the one whose last split is earliest wins, and so on
   backward.
 - If a call has several faults, the penalty's is reported first, then the minimum's (which include a
-  series that's too short), then the precision's, and then that of the first bad value. In a sweep, a
-  bad penalty comes before a reversed range.
+  series that's too short), then the precision's, then the spikes setting's, then that of the first bad
+  value, and last that too few readings are kept. In a sweep, a bad penalty comes before a reversed
+  range.
+- 0 and -0 are equal, so listing either as missing leaves out both.
+- A spike's distance from its median is rounded as any F64 subtraction is. So 0.4 is more than 0.3
+  above 0.1. An infinite height is accepted, and nothing is then a spike.
+- The list of what's left out is the same for every kind of change, so it accepts a negative count. An
+  empty series gives an empty list.
 - Counts needn't be whole, so weighted counts work.
 - Segments before the last add at most about a millionth of the penalty to the margin for a tie (or
   of the least cost of three neighbors, at a penalty near 0). So one wild value doesn't turn every
@@ -34,8 +45,8 @@ None.
   is exactly where an answer takes over, that answer is listed, from `highest` to `highest`.
 - Where two answers of a sweep differ in segments that cost over 10⁷ times what one saves, the penalty
   between them is good to about five digits.
-- A spread's q is never taken to be under about 1e-298 of the largest value, even if it's given as
-  the precision.
+- A spread's q is never taken to be under about 1e-298 of the largest kept reading, even if it's given
+  as the precision.
 - The search keeps fewer digits of a spread's steps that are under that limit, and so may misjudge a
   cost by up to about 1e-15 for each value. With a precision, the fits and costs that I get back keep
   those digits.
