@@ -5,7 +5,7 @@ pub module
 must not panic
 must terminate
 
-import ./core/model { Model }
+import ./core/model { Model, Summary }
 import ./core/search
 import ./core/total { Total, least_clear_share }
 
@@ -454,7 +454,7 @@ fn fitted(fitter: Model, series: [F64], start: Int, end: Int) -> Segment {
   proved require 0 <= start < end <= series.size
 
   own = fitter.for_segment(series[start..end])
-  summary = own.summarize(series[start..end])
+  summary = own.summarize<Summary>(series[start..end])
   Segment { start, end, fit: own.fit(summary), cost: own.cost(summary) }
 }
 
@@ -528,8 +528,8 @@ spec fn are_fitted(segments: [Segment], fitter: Model, series: [F64]) -> Bool {
 
 spec fn Segment.is_fit_of(self, values: [F64], fitter: Model) -> Bool {
   not values.is_empty()
-    and identical(@fit, fitter.fit(fitter.summarize(values)))
-    and identical(@cost, fitter.cost(fitter.summarize(values)))
+    and identical(@fit, fitter.fit(fitter.summarize<Summary>(values)))
+    and identical(@cost, fitter.cost(fitter.summarize<Summary>(values)))
 }
 
 // The answers' penalties run end to end over the range, and each answer has fewer segments than

@@ -2,6 +2,7 @@
 //
 // The search relies on two things. No cost is negative, and cutting a stretch in two never raises
 // its cost. Both hold because a cost is the misfit of the best parameters from a fixed set.
+part gaps
 
 pub type Change = level | spread | slope | rate
 
@@ -37,6 +38,31 @@ pub fn Summary.of(value: F64) -> Summary {
 }
 
 fn Summary.mean(self) -> F64 { @first + @mean_offset }
+
+// A way to summarize readings: a Summary, or for a slope across gaps, a Gapped.
+pub trait Stretch: Copy + Owned {
+  type Reading: Copy
+
+  single(reading: Self.Reading) -> Self
+    claim result.summary().size == 1
+
+  summary(self) -> Summary
+
+  joined(self, right: Self, model: Model) -> Self
+    proved require @summary().size + right.summary().size <= Int.max_value()
+    claim result.summary().size == @summary().size + right.summary().size
+
+  fit(self, model: Model) -> Fit
+}
+
+pub Summary is Stretch {
+  Reading = F64
+
+  fn single(reading: F64) -> Summary { Summary.of(reading) }
+  fn summary(self) -> Summary { self }
+  inline fn joined(self, right: Summary, model: Model) -> Summary { model.join(self, right) }
+  fn fit(self, model: Model) -> Fit { model.fit(self) }
+}
 
 // A spread's misfits are those of the values times `scale`, or tiny ones would square to 0. The
 // other kinds have a scale of 1, since their costs are in the values' own unit.
@@ -103,13 +129,13 @@ fn smallest_step(series: [F64]) -> F64 {
   smallest
 }
 
-pub fn Model.summarize(self, values: [F64]) -> Summary {
-  require not values.is_empty()
-  claim result.size == values.size
+pub fn Model.summarize<S: Stretch>(self, readings: [S.Reading]) -> S {
+  require not readings.is_empty()
+  claim result.summary().size == readings.size
 
-  var summary = Summary.of(values[0])
-  for value in values[1..] { summary = @join(summary, Summary.of(value)) }
-  summary
+  var stretch = S.single(readings[0])
+  for reading in readings[1..] { stretch = stretch.joined(S.single(reading), self) }
+  stretch
 }
 
 // Summarizes `left` followed by `right`. The misfit only gains terms that can't be negative.
@@ -198,10 +224,10 @@ pub inline fn Model.cost(self, summary: Summary) -> F64 {
 
 // The least that three neighbors cost, of those that cost anything. It's a scale for the series'
 // fine detail that no wild value can move.
-pub fn Model.finest_cost(self, series: [F64]) -> F64 {
+pub fn Model.finest_cost<S: Stretch>(self, series: [S.Reading]) -> F64 {
   var finest = F64.infinity()
   for at in 3..=series.size {
-    cost = @cost(@summarize(series[at - 3..at]))
+    cost = @cost(@summarize<S>(series[at - 3..at]).summary())
     if 0.0 < cost < finest { finest = cost }
   }
 

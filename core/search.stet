@@ -14,7 +14,7 @@ part search_terms
 
 import ./choice { Choice, Score }
 import ./costs { Costs, largest_whole }
-import ./model { Model }
+import ./model { Model, Summary }
 import ./pruning { are_hopeless, cutting_never_costs_more, is_floor, is_no_worse }
 import ./tails { Tails }
 import ./unpruned { Puzzle, best_is_best }
@@ -276,7 +276,7 @@ pub fn cheapest_borders(model: Model, series: [F64], min_size: Int, penalty: F64
   claim result.size >= 2 and result[0] == 0 and result[result.size - 1] == series.size
   claim every i in 1..result.size { result[i] - result[i - 1] >= min_size }
 
-  history_cap = 1e6 * (penalty + model.finest_cost(series))
+  history_cap = 1e6 * (penalty + model.finest_cost<Summary>(series))
   pruned_borders(Tails(model), series, min_size, penalty, history_cap, proof_only(none))
 }
 

@@ -1,6 +1,6 @@
 import ../tests/plain
 import ../tests/samples
-import ./model { Change, Summary }
+import ./model { Change }
 
 // Tries every start. It shares the package's costs, so it can take longer series than plain.tests.
 fn unpruned_total(model: Model, series: [F64], min_size: Int, penalty: F64) -> F64 {

@@ -1,5 +1,5 @@
 // Slow and obvious versions, from the textbook formulas. They call nothing of the package's.
-import ../core/model { Change }
+import ../core/model { Change, Line }
 
 pub fn is_close(a: F64, b: F64) -> Bool { (a - b).abs() <= 1e-10 * (1.0 + a.abs() + b.abs()) }
 
@@ -46,6 +46,21 @@ pub fn slope_of(values: [F64]) -> F64 {
   }
 
   if values.size == 1 { 0.0 } else { across / along }
+}
+
+// The least-squares line through values at these indexes, and their squared distances from it.
+pub fn line(indexes: [Int], readings: [F64]) -> (Line, F64) {
+  (places, values) = (indexes.map(at => F64(at - indexes[0])), readings.map(x => x - readings[0]))
+  (middle, mean) = (places.sum() / F64(places.size), values.sum() / F64(values.size))
+  var across = 0.0, along = 0.0, squares = 0.0
+  for i, x in values {
+    across += (places[i] - middle) * (x - mean)
+    along += (places[i] - middle) * (places[i] - middle)
+  }
+
+  slope = if values.size == 1 { 0.0 } else { across / along }
+  for i, x in values { squares += (x - mean - slope * (places[i] - middle)).powi(2) }
+  (Line { first: readings[0] + mean - slope * middle, slope }, squares)
 }
 
 fn deviance(count: F64, rate: F64) -> F64 {

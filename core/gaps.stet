@@ -1,0 +1,75 @@
+// Fits a line to readings that have gaps between them. The other kinds of change don't depend on
+// where a reading is, and neither does a line without gaps, so those keep the smaller Summary.
+part of model
+
+pub data Point { index: Int, value: F64 }
+
+// A summary for a slope, and where its readings are.
+pub type Gapped {
+  values: Summary,
+  first_index: F64,
+  // The mean index less `first_index`.
+  index_offset: F64,
+  // The squared distances of the indexes from their mean.
+  index_squares: F64,
+}
+
+pub Gapped is Stretch {
+  Reading = Point
+
+  fn single(reading: Point) -> Gapped {
+    values = Summary.of(reading.value)
+    Gapped { values, first_index: F64(reading.index), index_offset: 0.0, index_squares: 0.0 }
+  }
+
+  fn summary(self) -> Summary { @values }
+
+  // As in `join_lines`, the slope is a weighted mean of three.
+  inline fn joined(self, right: Gapped, _model: Model) -> Gapped {
+    size = @values.size + right.values.size
+    right_share = F64(right.values.size) / F64(size)
+    step = (right.values.first - @values.first) + (right.values.mean_offset - @values.mean_offset)
+    distance = (right.first_index - @first_index) + (right.index_offset - @index_offset)
+    between_weight = square(distance) * right_share * F64(@values.size)
+    index_squares = @index_squares + right.index_squares + between_weight
+
+    (slope, added) = if @common_slope(right) is some(common) {
+      (common, 0.0)
+    } else {
+      between = step / distance
+      (left_bend, right_bend) = (@values.slope - between, right.values.slope - between)
+      bend = (@index_squares * left_bend + right.index_squares * right_bend) / index_squares
+      (
+        between + bend,
+        @index_squares * square(left_bend - bend)
+          + right.index_squares * square(right_bend - bend)
+          + between_weight * square(bend),
+      )
+    }
+
+    values = Summary {
+      size,
+      first: @values.first,
+      mean_offset: @values.mean_offset + step * right_share,
+      slope,
+      misfit: @values.misfit + right.values.misfit + added,
+    }
+
+    index_offset = @index_offset + distance * right_share
+    Gapped { values, first_index: @first_index, index_offset, index_squares }
+  }
+
+  fn fit(self, _model: Model) -> Fit {
+    :slope(Line { first: @values.mean() - @values.slope * @index_offset, slope: @values.slope })
+  }
+}
+
+// The slope of the line that goes through every reading of both, if there is one. Uneven indexes
+// have rounded means, which would give such a line a tiny cost, and a penalty of 0 would split it.
+inline fn Gapped.common_slope(self, right: Gapped) -> F64? {
+  if @values.misfit > 0.0 or right.values.misfit > 0.0 { return none }
+  slope = (right.values.first - @values.first) / (right.first_index - @first_index)
+  if @allows_slope(slope) and right.allows_slope(slope) { slope } else { none }
+}
+
+fn Gapped.allows_slope(self, slope: F64) -> Bool { @values.size == 1 or @values.slope == slope }
