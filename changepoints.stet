@@ -413,7 +413,7 @@ fn search_once(
   whole = fitted(fitter, series, from, to)
   if values.all(value => value == values[0]) or penalty >= whole.cost { return [whole] }
 
-  borders = search.cheapest_borders(fitter, values, min_size, penalty)
+  borders = search.cheapest_borders<Summary>(fitter, values, min_size, penalty)
   List.filled_by(
     borders.size - 1,
     i => fitted(fitter, series, from + borders[i], from + borders[i + 1]),

@@ -2,13 +2,15 @@
 // core/proved.stet runs the same search on a table of whole numbers, where nothing is.
 
 pub trait Costs {
+  type Reading
+
   // How many values have been pushed.
   spec size(self) -> Int
 
   // The exact costs, if that's what these are.
   spec table(self) -> Table?
 
-  push(edit self, value: F64)
+  push(edit self, reading: Self.Reading)
     claim @size() == (old self).size() + 1 and identical(@table(), (old self).table())
 
   // The cost of the values from `start` to the newest, as one segment.

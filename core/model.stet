@@ -40,20 +40,22 @@ pub fn Summary.of(value: F64) -> Summary {
 fn Summary.mean(self) -> F64 { @first + @mean_offset }
 
 // A way to summarize readings: a Summary, or for a slope across gaps, a Gapped.
-pub trait Stretch: Copy + Owned {
+pub trait Stretch: Plain {
   type Reading: Copy
 
   single(reading: Self.Reading) -> Self
-    claim result.summary().size == 1
+    claim result.size() == 1
 
   summary(self) -> Summary
 
   joined(self, right: Self, model: Model) -> Self
-    proved require @summary().size + right.summary().size <= Int.max_value()
-    claim result.summary().size == @summary().size + right.summary().size
+    proved require @size() + right.size() <= Int.max_value()
+    claim result.size() == @size() + right.size()
 
   fit(self, model: Model) -> Fit
 }
+
+pub fn Stretch.size(self) -> Int { @summary().size }
 
 pub Summary is Stretch {
   Reading = F64
@@ -131,7 +133,7 @@ fn smallest_step(series: [F64]) -> F64 {
 
 pub fn Model.summarize<S: Stretch>(self, readings: [S.Reading]) -> S {
   require not readings.is_empty()
-  claim result.summary().size == readings.size
+  claim result.size() == readings.size
 
   var stretch = S.single(readings[0])
   for reading in readings[1..] { stretch = stretch.joined(S.single(reading), self) }

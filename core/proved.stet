@@ -12,9 +12,11 @@ import ./unpruned { Puzzle }
 type Lookup { table: Table, pushed: Int = 0 }
 
 Lookup is Costs {
+  Reading = F64
+
   spec fn size(self) -> Int { @pushed }
   spec fn table(self) -> Table? { @table }
-  fn push(edit self, _value: F64) { @pushed += 1 }
+  fn push(edit self, _reading: F64) { @pushed += 1 }
   fn cost_from(edit self, start: Int) -> F64 { F64(@table.cost(start, @pushed)) }
 }
 

@@ -14,7 +14,7 @@ part search_terms
 
 import ./choice { Choice, Score }
 import ./costs { Costs, largest_whole }
-import ./model { Model, Summary }
+import ./model { Model, Stretch }
 import ./pruning { are_hopeless, cutting_never_costs_more, is_floor, is_no_worse }
 import ./tails { Tails }
 import ./unpruned { Puzzle, best_is_best }
@@ -105,7 +105,7 @@ fn Search.starting_at(edit self, start: Int) -> Choice {
 }
 
 // Finds the best choice for one more of the series' values.
-fn Search.advance(edit self, series: [F64]) {
+fn Search.advance(edit self, series: [C.Reading]) {
   spec done = old @best.size - 1
   proved require @is_at(done, done)
     and @first_hopeful.size == done + 1
@@ -271,19 +271,24 @@ fn Search.discard_overtaken(edit self, end: Int) {
 }
 
 // Returns 0, then each split, and then the size of the series.
-pub fn cheapest_borders(model: Model, series: [F64], min_size: Int, penalty: F64) -> List<Int> {
+pub fn cheapest_borders<S: Stretch>(
+  model: Model,
+  series: [S.Reading],
+  min_size: Int,
+  penalty: F64,
+) -> List<Int> {
   proved require 1 <= min_size <= series.size
   claim result.size >= 2 and result[0] == 0 and result[result.size - 1] == series.size
   claim every i in 1..result.size { result[i] - result[i - 1] >= min_size }
 
-  history_cap = 1e6 * (penalty + model.finest_cost<Summary>(series))
-  pruned_borders(Tails(model), series, min_size, penalty, history_cap, proof_only(none))
+  history_cap = 1e6 * (penalty + model.finest_cost<S>(series))
+  pruned_borders(Tails<S>(model), series, min_size, penalty, history_cap, proof_only(none))
 }
 
 // The same for any costs, which mustn't have been given a value yet.
 internal fn pruned_borders<C: Costs + Copy + Owned>(
   costs: C,
-  series: [F64],
+  series: [C.Reading],
   min_size: Int,
   penalty: F64,
   history_cap: F64,

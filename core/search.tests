@@ -1,19 +1,24 @@
 import ../tests/plain
 import ../tests/samples
-import ./model { Change }
+import ./model { Change, Gapped, Point, Summary }
 
 // Tries every start. It shares the package's costs, so it can take longer series than plain.tests.
-fn unpruned_total(model: Model, series: [F64], min_size: Int, penalty: F64) -> F64 {
+fn unpruned_total<S: Stretch>(
+  model: Model,
+  series: [S.Reading],
+  min_size: Int,
+  penalty: F64,
+) -> F64 {
   var totals = List.filled(series.size + 1, F64.infinity())
   totals[0] = -penalty
   for start in 0..series.size {
-    var summary = Summary.of(series[start])
+    var stretch = S.single(series[start])
     for end in start + 1..=series.size {
       if end - start >= min_size {
-        totals[end] = min(totals[end], totals[start] + penalty + model.cost(summary))
+        totals[end] = min(totals[end], totals[start] + penalty + model.cost(stretch.summary()))
       }
 
-      if end < series.size { summary = model.join(summary, Summary.of(series[end])) }
+      if end < series.size { stretch = stretch.joined(S.single(series[end]), model) }
     }
   }
 
@@ -27,16 +32,38 @@ test "skipping large blocks costs nothing" {
     series = samples.shifting(min_size + seed, 700)
     model = Model(change, series)
     penalty = 3.0.powi(seed + 1)
-    splits = cheapest_borders(model, series, min_size, penalty).filter(at => 0 < at < series.size)
-    least = unpruned_total(model, series, min_size, penalty)
+    splits =
+      cheapest_borders<Summary>(model, series, min_size, penalty).filter(at => 0 < at < series.size)
+    least = unpruned_total<Summary>(model, series, min_size, penalty)
     expect plain.is_close(plain.total(series, change, splits, penalty), least)
+  }
+}
+
+test "nor does it for a slope across gaps" {
+  set_time_limit(120s)
+  min_size = each(1, 5, 130)
+  for seed in 0..6 {
+    series = samples.shifting(min_size + seed, 1000)
+    indexes = samples.indexes_with_gaps(seed, 1000)
+    values = indexes.map(index => series[index])
+    points = indexes.map(index => Point { index, value: series[index] })
+    (model, penalty) = (Model(:slope, values), 3.0.powi(seed + 1))
+    borders = cheapest_borders<Gapped>(model, points, min_size, penalty)
+
+    var total = penalty * F64(borders.size - 2)
+    for i in 1..borders.size {
+      (start, end) = (borders[i - 1], borders[i])
+      total += plain.line(indexes[start..end], values[start..end]).1
+    }
+
+    expect plain.is_close(total, unpruned_total<Gapped>(model, points, min_size, penalty))
   }
 }
 
 test "the starts before a clear change are discarded" {
   series = List.filled_by(200, at => F64(at / 100 * 10 + at % 2))
-  var search = Search<Tails>(
-    Tails(Model(:level, series)),
+  var search = Search<Tails<Summary>>(
+    Tails<Summary>(Model(:level, series)),
     series.size,
     5,
     10.0,

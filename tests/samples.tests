@@ -17,3 +17,14 @@ pub fn shifting(seed: Int, size: Size) -> List<F64> {
 
   series
 }
+
+// Most of the indexes under `size`, with single ones and whole runs left out.
+pub fn indexes_with_gaps(seed: Int, size: Size) -> List<Int> {
+  var rng = random.new(seed), indexes = List<Int>(), at = rng.below(3)
+  while at < size {
+    indexes.push(at)
+    at += if rng.chance(0.8) { 1 } else if rng.chance(0.8) { 2 } else { 2 + rng.below(10) }
+  }
+
+  indexes
+}
