@@ -5,6 +5,7 @@ pub module
 must not panic
 must terminate
 
+import ./core/kept { Kept, Missing }
 import ./core/model { Model, Summary }
 import ./core/search
 import ./core/total { Total, least_clear_share }
@@ -55,6 +56,10 @@ pub data Answer { penalties: Penalties, segmentation: Segmentation }
 // A split, and the penalties whose answers have it. There may be several ranges, since a split can
 // drop out and come back as the penalty rises. `strongest` is where the last of them ends.
 pub data Survivor { at: Int, strongest: F64, ranges: List<Penalties> }
+
+// A reading that has no say in an answer.
+pub data LeftOut { at: Int, reason: Reason }
+pub type Reason = missing | spike
 
 // Costs are sums of squares, which much larger values would overflow.
 pub const largest_value = 1e100
@@ -346,6 +351,13 @@ fn Survivor.add(edit self, penalties: Penalties) {
   }
 }
 
+// Lists the readings that `segment` and `sweep` leave out with these settings, in order.
+pub fn left_out(series: [F64], missing: [F64] = []) -> List<LeftOut> fails Problem {
+  markers = Missing(missing)
+  check_values(series, :level, markers)
+  Kept(series, markers).others().map(at => LeftOut { at, reason: :missing })
+}
+
 fn check_penalty(penalty: F64) fails Problem {
   if penalty.is_nan() or penalty < 0.0 { fail :bad_penalty }
 }
@@ -359,7 +371,12 @@ fn check_series(series: [F64], change: Change, min_size: Int, precision: F64?) f
   if min_size < 1 { fail :bad_min_size }
   if series.size < min_size { fail :series_too_short }
   if precision is some(step) and not (0.0 < step <= largest_value) { fail :bad_precision }
+  check_values(series, change, Missing([]))
+}
+
+fn check_values(series: [F64], change: Change, missing: Missing) fails Problem {
   for at, value in series {
+    if missing.has(value) { continue }
     if not value.is_finite() { fail :not_finite(at) }
     if value.abs() > largest_value { fail :too_large(at) }
     if change is :rate and value < 0.0 { fail :negative_count(at) }

@@ -1,0 +1,42 @@
+// Which readings of a series count, and where they are in it.
+
+// The values that mean "no reading". They're in a set, since a caller may list any number.
+pub type Missing { keys: Set<u64> }
+
+pub fn Missing.new(listed: [F64]) -> Missing { Missing { keys: Set.of(listed.map(key_of)) } }
+
+pub fn Missing.has(self, value: F64) -> Bool { @keys.has(key_of(value)) }
+
+// Equal values share a key, and so do all NaNs.
+fn key_of(value: F64) -> u64 {
+  if value.is_nan() { u64.max_value() } else if value == 0.0 { 0 } else { value.bits() }
+}
+
+// Some of a series' readings, with their indexes in it. It holds nothing of the others but their
+// number, so they can't have a say in an answer.
+pub type Kept {
+  pub readonly series_size: Size,
+  pub readonly indexes: List<Int>,
+  pub readonly values: List<F64>,
+}
+  claim @values.size == @indexes.size
+
+pub fn Kept.new(series: [F64], missing: Missing) -> Kept {
+  var indexes = List<Int>()
+  indexes.reserve(series.size)
+  for at, value in series {
+    if not missing.has(value) { indexes.push(at) }
+  }
+
+  Kept { series_size: series.size, indexes, values: indexes.map(at => series[at]) }
+}
+
+// The other indexes of the series, in order.
+pub fn Kept.others(self) -> List<Int> {
+  var others = List<Int>(), next = 0
+  for at in 0..@series_size {
+    if @indexes.get(next) == at { next += 1 } else { others.push(at) }
+  }
+
+  others
+}
