@@ -8,6 +8,7 @@ must terminate
 import ./core/kept { Kept, Missing }
 import ./core/model { Model, Summary }
 import ./core/search
+import ./core/spikes as spike_rule
 import ./core/total { Total, least_clear_share }
 
 // What to look for: `:level`, `:spread`, `:slope` or `:rate`. README.md gives each one's cost.
@@ -57,6 +58,9 @@ pub data Answer { penalties: Penalties, segmentation: Segmentation }
 // drop out and come back as the penalty rises. `strongest` is where the last of them ends.
 pub data Survivor { at: Int, strongest: F64, ranges: List<Penalties> }
 
+// A spike is more than `height` from the median of itself and the `width` readings on each side.
+pub type Spikes = spike_rule.Spikes
+
 // A reading that has no say in an answer.
 pub data LeftOut { at: Int, reason: Reason }
 pub type Reason = missing | spike
@@ -71,6 +75,7 @@ pub type Problem =
   | bad_penalty
   | penalties_reversed
   | bad_precision
+  | bad_spikes
   | not_finite(Int)
   | too_large(Int)
   | negative_count(Int)
@@ -83,6 +88,7 @@ Problem is Shown {
       :bad_penalty => "a penalty must be 0 or more"
       :penalties_reversed => "the lowest penalty is above the highest"
       :bad_precision => "a precision must be above 0 and at most {largest_value}"
+      :bad_spikes => "a spike's width must be at least 1, and its height 0 or more"
       :not_finite(at) => "the value at index {at} isn't finite"
       :too_large(at) => "the value at index {at} is further from 0 than {largest_value}"
       :negative_count(at) => "the count at index {at} is negative"
@@ -352,10 +358,13 @@ fn Survivor.add(edit self, penalties: Penalties) {
 }
 
 // Lists the readings that `segment` and `sweep` leave out with these settings, in order.
-pub fn left_out(series: [F64], missing: [F64] = []) -> List<LeftOut> fails Problem {
+pub fn left_out(series: [F64], missing: [F64] = [], spikes: Spikes? = none) -> List<LeftOut>
+    fails Problem {
   markers = Missing(missing)
-  check_values(series, :level, markers)
-  Kept(series, markers).others().map(at => LeftOut { at, reason: :missing })
+  check_readings(series, :level, markers, spikes)
+  Kept(series, markers, spikes).others().map(at => {
+    LeftOut { at, reason: if markers.has(series[at]) { :missing } else { :spike } }
+  })
 }
 
 fn check_penalty(penalty: F64) fails Problem {
@@ -371,10 +380,11 @@ fn check_series(series: [F64], change: Change, min_size: Int, precision: F64?) f
   if min_size < 1 { fail :bad_min_size }
   if series.size < min_size { fail :series_too_short }
   if precision is some(step) and not (0.0 < step <= largest_value) { fail :bad_precision }
-  check_values(series, change, Missing([]))
+  check_readings(series, change, Missing([]), none)
 }
 
-fn check_values(series: [F64], change: Change, missing: Missing) fails Problem {
+fn check_readings(series: [F64], change: Change, missing: Missing, spikes: Spikes?) fails Problem {
+  if spikes is some(rule) and not (rule.width >= 1 and rule.height >= 0.0) { fail :bad_spikes }
   for at, value in series {
     if missing.has(value) { continue }
     if not value.is_finite() { fail :not_finite(at) }

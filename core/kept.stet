@@ -1,4 +1,5 @@
 // Which readings of a series count, and where they are in it.
+import ./spikes { Spikes }
 
 // The values that mean "no reading". They're in a set, since a caller may list any number.
 pub type Missing { keys: Set<u64> }
@@ -21,14 +22,34 @@ pub type Kept {
 }
   claim @values.size == @indexes.size
 
-pub fn Kept.new(series: [F64], missing: Missing) -> Kept {
+pub fn Kept.new(series: [F64], missing: Missing, spikes: Spikes?) -> Kept {
+  proved require if spikes is some(rule) { rule.width >= 1 }
+
+  present = Kept.present(series, missing)
+  rule = spikes else return present
+  is_spike = rule.find(present.values)
+
+  var indexes = List<Int>()
+  for i, at in present.indexes {
+    if not is_spike[i] { indexes.push(at) }
+  }
+
+  Kept.at(series, indexes)
+}
+
+fn Kept.present(series: [F64], missing: Missing) -> Kept {
   var indexes = List<Int>()
   indexes.reserve(series.size)
   for at, value in series {
     if not missing.has(value) { indexes.push(at) }
   }
 
-  Kept { series_size: series.size, indexes, values: indexes.map(at => series[at]) }
+  Kept.at(series, indexes)
+}
+
+fn Kept.at(series: [F64], take indexes: List<Int>) -> Kept {
+  values = indexes.map(at => series[at])
+  Kept { series_size: series.size, indexes, values }
 }
 
 // The other indexes of the series, in order.
