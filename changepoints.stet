@@ -5,8 +5,8 @@ pub module
 must not panic
 must terminate
 
-import ./core/kept { Kept, Missing }
-import ./core/model { Model, Summary }
+import ./core/kept as kept_readings { Kept, Missing, is_missing, kept_indexes, values_at }
+import ./core/model { Gapped, Model, Summary }
 import ./core/search
 import ./core/spikes as spike_rule
 import ./core/total { Total, least_clear_share }
@@ -19,8 +19,9 @@ pub type Fit = model.Fit
 pub type Scatter = model.Scatter
 pub type Line = model.Line
 
-// The values `series[start..end]`, so `end` is the next segment's `start`.
-pub data Segment { start: Int, end: Int, fit: Fit, cost: F64 }
+// The values `series[start..end]`, so `end` is the next segment's `start`. `readings` is how many
+// of them were kept, and the fit and the cost come from just those.
+pub data Segment { start: Int, end: Int, readings: Int, fit: Fit, cost: F64 }
 
 pub data Segmentation { segments: List<Segment> }
 
@@ -79,6 +80,7 @@ pub type Problem =
   | not_finite(Int)
   | too_large(Int)
   | negative_count(Int)
+  | too_few_readings
 
 Problem is Shown {
   fn text(self) -> Text {
@@ -92,44 +94,59 @@ Problem is Shown {
       :not_finite(at) => "the value at index {at} isn't finite"
       :too_large(at) => "the value at index {at} is further from 0 than {largest_value}"
       :negative_count(at) => "the count at index {at} is negative"
+      :too_few_readings => "fewer readings are kept than the shortest allowed segment needs"
     }
   }
 }
 
 // Returns the segmentation with the least cost, when each split adds `penalty` and no segment has
-// fewer than `min_size` values. A tie goes to fewer segments.
+// fewer than `min_size` kept readings. A tie goes to fewer segments.
 //
 // `precision` is the step that the readings are good to, in their own unit. Only `:spread` uses it.
 // Without it, that takes the series' smallest step, so one fine step can cause many false splits.
+//
+// `missing` lists the values that mean "no reading", and `spikes` says which others to leave out.
+// Every index in the answer is still that of `series`.
 pub fn segment(
   series: [F64],
   change: Change,
   min_size: Int,
   penalty: F64,
   precision: F64? = none,
+  missing: [F64] = [],
+  spikes: Spikes? = none,
 ) -> Segmentation fails Problem {
   claim succeeds
-    == (penalty >= 0.0 and is_usable(series, change, min_size) and is_usable_precision(precision))
+    == (penalty >= 0.0 and is_accepted(series, change, min_size, precision, missing, spikes))
   claim if fails problem {
     if penalty >= 0.0 {
-      is_first_fault_with(problem, series, change, min_size, precision)
+      is_first_refusal(problem, series, change, min_size, precision, missing, spikes)
     } else {
       problem is :bad_penalty
     }
   }
 
   claim if succeeds { result.covers(series.size, min_size) }
-  claim if succeeds { result.is_fitted_with(series, change, precision) }
-  claim if succeeds and is_constant(series) { result.segments.size == 1 }
+  claim if succeeds {
+    result.counts(kept_indexes(series, missing, spikes), min_size)
+  }
+
+  claim if succeeds {
+    result.is_fitted_to(series, kept_indexes(series, missing, spikes), change, precision)
+  }
+
+  claim if succeeds and is_constant(kept_values(series, missing, spikes)) {
+    result.segments.size == 1
+  }
 
   check_penalty(penalty)
-  check_series(series, change, min_size, precision)
-  cheapest(Model(change, series, precision), series, min_size, penalty)
+  kept = checked_readings(series, change, min_size, precision, missing, spikes)
+  cheapest(Model(change, kept.values, precision), kept, min_size, penalty).in_series(kept)
 }
 
 // Returns each distinct answer for the penalties from `lowest` to `highest`, weakest penalty first.
 // `highest` may be infinite. It usually takes up to two searches for each answer, by the method of
-// CROPS (Haynes, Eckley and Fearnhead, 2017). `precision` is as for `segment`.
+// CROPS (Haynes, Eckley and Fearnhead, 2017). The optional settings are as for `segment`.
 pub fn sweep(
   series: [F64],
   change: Change,
@@ -137,18 +154,19 @@ pub fn sweep(
   lowest: F64,
   highest: F64,
   precision: F64? = none,
+  missing: [F64] = [],
+  spikes: Spikes? = none,
 ) -> List<Answer> fails Problem {
   claim succeeds
     == (0.0 <= lowest <= highest
-      and is_usable(series, change, min_size)
-      and is_usable_precision(precision))
+      and is_accepted(series, change, min_size, precision, missing, spikes))
   claim if fails problem {
     if not (lowest >= 0.0 and highest >= 0.0) {
       problem is :bad_penalty
     } else if lowest > highest {
       problem is :penalties_reversed
     } else {
-      is_first_fault_with(problem, series, change, min_size, precision)
+      is_first_refusal(problem, series, change, min_size, precision, missing, spikes)
     }
   }
 
@@ -159,28 +177,39 @@ pub fn sweep(
 
   claim if succeeds {
     every answer in result {
-      answer.segmentation.is_fitted_with(series, change, precision)
+      answer.segmentation.counts(kept_indexes(series, missing, spikes), min_size)
     }
   }
 
-  claim if succeeds and is_constant(series) {
+  claim if succeeds {
+    every answer in result {
+      answer.segmentation.is_fitted_to(
+        series,
+        kept_indexes(series, missing, spikes),
+        change,
+        precision,
+      )
+    }
+  }
+
+  claim if succeeds and is_constant(kept_values(series, missing, spikes)) {
     result.size == 1 and result[0].segmentation.segments.size == 1
   }
 
   check_penalty(lowest)
   check_penalty(highest)
   if lowest > highest { fail :penalties_reversed }
-  check_series(series, change, min_size, precision)
+  kept = checked_readings(series, change, min_size, precision, missing, spikes)
 
-  fitter = Model(change, series, precision)
+  fitter = Model(change, kept.values, precision)
   var answers = List<Answer>(), from = lowest
-  var current = try_penalty(fitter, series, min_size, lowest)
+  var current = try_penalty(fitter, kept, min_size, lowest)
 
   // Answers for stronger penalties than the current one's, with the nearest on top.
-  var ahead: List<Trial> = [try_penalty(fitter, series, min_size, highest)]
+  var ahead: List<Trial> = [try_penalty(fitter, kept, min_size, highest)]
   while ahead.pop() is some(next) {
-    invariant every waiting in ahead { waiting.found.covers(series.size, min_size) }
-    invariant every waiting in ahead { are_fitted(waiting.found.segments, fitter, series) }
+    invariant every waiting in ahead { waiting.found.covers(kept.values.size, min_size) }
+    invariant every waiting in ahead { are_fitted(waiting.found.segments, fitter, kept) }
 
     // Each pass moves to an answer with fewer segments, or finds a nearer one, or drops the last.
     invariant every i in 1..ahead.size { ahead[i - 1].count() < ahead[i].count() }
@@ -188,7 +217,7 @@ pub fn sweep(
     decreases (current.count(), gap(current, ahead), ahead.size)
 
     if current.count() <= next.count() { continue }
-    match look_between(fitter, series, min_size, current, next) {
+    match look_between(fitter, kept, min_size, current, next) {
       :another(between) => {
         ahead.push(next)
         ahead.push(between)
@@ -197,7 +226,11 @@ pub fn sweep(
         // A tie at the end of the range can put it a rounding error outside.
         to = min(crossing, highest)
         if from < to {
-          answers.push(Answer { penalties: Penalties { from, to }, segmentation: current.found })
+          answers.push(Answer {
+            penalties: Penalties { from, to },
+            segmentation: current.found.in_series(kept),
+          })
+
           from = to
         }
 
@@ -207,19 +240,19 @@ pub fn sweep(
   }
 
   penalties = Penalties { from, to: highest, includes_to: true }
-  answers.push(Answer { penalties, segmentation: current.found })
+  answers.push(Answer { penalties, segmentation: current.found.in_series(kept) })
   answers
 }
 
-// A penalty that a sweep has tried, and what the search found there.
+// A penalty that a sweep has tried, and what the search found there among the kept readings.
 type Trial { penalty: F64, found: Segmentation }
 
 fn Trial.count(self) -> Int { @found.segments.size }
 
-fn try_penalty(fitter: Model, series: [F64], min_size: Int, penalty: F64) -> Trial {
-  proved require 1 <= min_size <= series.size
+fn try_penalty(fitter: Model, kept: Kept, min_size: Int, penalty: F64) -> Trial {
+  proved require 1 <= min_size <= kept.values.size
 
-  Trial { penalty, found: cheapest(fitter, series, min_size, penalty) }
+  Trial { penalty, found: cheapest(fitter, kept, min_size, penalty) }
 }
 
 // Between two answers there's another, or else just the penalty at which the second takes over.
@@ -233,16 +266,16 @@ const near_in_bits: u64 = 1 << 36
 
 fn look_between(
   fitter: Model,
-  series: [F64],
+  kept: Kept,
   min_size: Int,
   weaker: Trial,
   stronger: Trial,
 ) -> Between {
-  proved require 1 <= min_size <= series.size
+  proved require 1 <= min_size <= kept.values.size
   claim if result is :another(trial) {
     stronger.count() < trial.count() < weaker.count()
-      and trial.found.covers(series.size, min_size)
-      and are_fitted(trial.found.segments, fitter, series)
+      and trial.found.covers(kept.values.size, min_size)
+      and are_fitted(trial.found.segments, fitter, kept)
   }
 
   // The two cost the same at this penalty, so any answer between them has to win there.
@@ -252,7 +285,7 @@ fn look_between(
   crossing = max(saving / F64(extra_splits), weaker.penalty)
   if saving >= least_trusted_saving * own_cost.value() {
     if extra_splits > 1 {
-      trial = try_penalty(fitter, series, min_size, crossing)
+      trial = try_penalty(fitter, kept, min_size, crossing)
       if stronger.count() < trial.count() < weaker.count() { return :another(trial) }
     }
 
@@ -274,7 +307,7 @@ fn look_between(
       low + (high - low) / 2
     }
 
-    trial = try_penalty(fitter, series, min_size, F64.from_ordered_bits(middle))
+    trial = try_penalty(fitter, kept, min_size, F64.from_ordered_bits(middle))
     if stronger.count() < trial.count() < weaker.count() { return :another(trial) }
     if trial.count() <= stronger.count() { high = middle } else { low = middle }
   }
@@ -371,16 +404,28 @@ fn check_penalty(penalty: F64) fails Problem {
   if penalty.is_nan() or penalty < 0.0 { fail :bad_penalty }
 }
 
-fn check_series(series: [F64], change: Change, min_size: Int, precision: F64?) fails Problem {
-  claim succeeds == (is_usable(series, change, min_size) and is_usable_precision(precision))
+fn checked_readings(
+  series: [F64],
+  change: Change,
+  min_size: Int,
+  precision: F64?,
+  missing: [F64],
+  spikes: Spikes?,
+) -> Kept fails Problem {
+  claim succeeds == is_accepted(series, change, min_size, precision, missing, spikes)
   claim if fails problem {
-    is_first_fault_with(problem, series, change, min_size, precision)
+    is_first_refusal(problem, series, change, min_size, precision, missing, spikes)
   }
 
   if min_size < 1 { fail :bad_min_size }
   if series.size < min_size { fail :series_too_short }
   if precision is some(step) and not (0.0 < step <= largest_value) { fail :bad_precision }
-  check_readings(series, change, Missing([]), none)
+
+  markers = Missing(missing)
+  check_readings(series, change, markers, spikes)
+  kept = Kept(series, markers, spikes)
+  if kept.values.size < min_size { fail :too_few_readings }
+  kept
 }
 
 fn check_readings(series: [F64], change: Change, missing: Missing, spikes: Spikes?) fails Problem {
@@ -393,23 +438,37 @@ fn check_readings(series: [F64], change: Change, missing: Missing, spikes: Spike
   }
 }
 
-fn cheapest(fitter: Model, series: [F64], min_size: Int, penalty: F64) -> Segmentation {
-  proved require 1 <= min_size <= series.size
-  claim result.covers(series.size, min_size)
-  claim are_fitted(result.segments, fitter, series)
-  claim if is_constant(series) { result.segments.size == 1 }
+// Moves segments of the kept readings to the indexes that those have in the series.
+fn Segmentation.in_series(self, kept: Kept) -> Segmentation {
+  proved require every piece in @segments { 0 <= piece.start < piece.end <= kept.values.size }
+
+  segments = @segments.map(piece => {
+    start = kept.border(piece.start)
+    fit = piece.fit.after_gap(kept.indexes[piece.start] - start)
+    Segment { ..piece, start, end: kept.border(piece.end), fit }
+  })
+
+  Segmentation { segments }
+}
+
+// From here down, a segment's `start` and `end` count just the kept readings.
+fn cheapest(fitter: Model, kept: Kept, min_size: Int, penalty: F64) -> Segmentation {
+  proved require 1 <= min_size <= kept.values.size
+  claim result.covers(kept.values.size, min_size)
+  claim are_fitted(result.segments, fitter, kept)
+  claim if is_constant(kept.values) { result.segments.size == 1 }
 
   // The cheapest answer is also the cheapest between any two of its splits. So a stretch that one
   // search couldn't see clearly is searched again, without the costs that came before it.
-  var segments = List<Segment>(), from = 0, to = series.size
+  var segments = List<Segment>(), from = 0, to = kept.values.size
   var later_ends = List<Int>()  // Where the stretches after this one end, with the nearest on top.
   loop {
-    invariant run_from(segments, 0, from, min_size) and are_fitted(segments, fitter, series)
-    invariant count_down(later_ends, series.size, to, min_size)
-    invariant if is_constant(series) { segments.is_empty() and later_ends.is_empty() }
-    decreases (series.size - from, to - from)
+    invariant run_from(segments, 0, from, min_size) and are_fitted(segments, fitter, kept)
+    invariant count_down(later_ends, kept.values.size, to, min_size)
+    invariant if is_constant(kept.values) { segments.is_empty() and later_ends.is_empty() }
+    decreases (kept.values.size - from, to - from)
 
-    found = search_once(fitter, series, from, to, min_size, penalty)
+    found = search_once(fitter, kept, from, to, min_size, penalty)
     cuts = cuts_for_searching_again(found, penalty)
     if cuts.is_empty() {
       segments.append(found)
@@ -425,25 +484,30 @@ fn cheapest(fitter: Model, series: [F64], min_size: Int, penalty: F64) -> Segmen
 
 fn search_once(
   fitter: Model,
-  series: [F64],
+  kept: Kept,
   from: Int,
   to: Int,
   min_size: Int,
   penalty: F64,
 ) -> List<Segment> {
-  proved require 0 <= from and 1 <= min_size <= to - from and to <= series.size
-  claim run_from(result, from, to, min_size) and are_fitted(result, fitter, series)
-  claim if is_constant(series) { result.size == 1 }
+  proved require 0 <= from and 1 <= min_size <= to - from and to <= kept.values.size
+  claim run_from(result, from, to, min_size) and are_fitted(result, fitter, kept)
+  claim if is_constant(kept.values) { result.size == 1 }
 
   // No split can save more than the whole cost. This also keeps a huge penalty out of the sums.
-  values = series[from..to]
-  whole = fitted(fitter, series, from, to)
+  (indexes, values) = (kept.indexes[from..to], kept.values[from..to])
+  whole = fitted(fitter, kept, from, to)
   if values.all(value => value == values[0]) or penalty >= whole.cost { return [whole] }
 
-  borders = search.cheapest_borders<Summary>(fitter, values, min_size, penalty)
+  borders = if fitter.sees_gaps(indexes) {
+    search.cheapest_borders<Gapped>(fitter, model.points(indexes, values), min_size, penalty)
+  } else {
+    search.cheapest_borders<Summary>(fitter, values, min_size, penalty)
+  }
+
   List.filled_by(
     borders.size - 1,
-    i => fitted(fitter, series, from + borders[i], from + borders[i + 1]),
+    i => fitted(fitter, kept, from + borders[i], from + borders[i + 1]),
   )
 }
 
@@ -477,12 +541,12 @@ fn cuts_for_searching_again(segments: [Segment], penalty: F64) -> List<Int> {
   if any_drowned { cuts } else { [] }
 }
 
-fn fitted(fitter: Model, series: [F64], start: Int, end: Int) -> Segment {
-  proved require 0 <= start < end <= series.size
+fn fitted(fitter: Model, kept: Kept, start: Int, end: Int) -> Segment {
+  proved require 0 <= start < end <= kept.values.size
 
-  own = fitter.for_segment(series[start..end])
-  summary = own.summarize<Summary>(series[start..end])
-  Segment { start, end, fit: own.fit(summary), cost: own.cost(summary) }
+  values = kept.values[start..end]
+  (fit, cost) = fitter.for_segment(values).measure(kept.indexes[start..end], values)
+  Segment { start, end, readings: end - start, fit, cost }
 }
 
 // The claims above are written in terms of these definitions, which are never compiled.
@@ -490,6 +554,24 @@ fn fitted(fitter: Model, series: [F64], start: Int, end: Int) -> Segment {
 // The segments run end to end from 0 to `size`, and each has at least `min_size` values.
 pub spec fn Segmentation.covers(self, size: Int, min_size: Int) -> Bool {
   @segments.size >= 1 and run_from(@segments, 0, size, min_size)
+}
+
+// Each split is at one of these indexes, and each segment has at least `min_size` of them and says
+// how many.
+pub spec fn Segmentation.counts(self, kept: [Int], min_size: Int) -> Bool {
+  every piece in @segments {
+    (piece.start == 0 or kept.has(piece.start))
+      and piece.readings == between(kept, piece.start, piece.end).size
+      and piece.readings >= min_size
+  }
+}
+
+spec fn between(indexes: [Int], start: Int, end: Int) -> [Int] {
+  indexes.filter(at => start <= at < end)
+}
+
+pub spec fn kept_values(series: [F64], missing: [F64], spikes: Spikes?) -> [F64] {
+  values_at(series, kept_indexes(series, missing, spikes))
 }
 
 spec fn run_from(segments: [Segment], from: Int, to: Int, min_size: Int) -> Bool {
@@ -518,45 +600,55 @@ spec fn count_down(ends: [Int], size: Int, to: Int, min_size: Int) -> Bool {
     }
 }
 
-// Each segment has the fit and the cost of its own values, whatever the search worked out for it.
-// Given a spread's precision, the rest of the series counts only toward the lower limit on that.
-// The other kinds are fitted as if there were none.
+// Each segment has the fit and the cost of its own kept readings, whatever the search worked out
+// for it. Given a spread's precision, the other kept readings count only toward the lower limit on
+// that. The other kinds are fitted as if there were none.
+pub spec fn Segmentation.is_fitted_to(
+  self,
+  series: [F64],
+  kept: [Int],
+  change: Change,
+  precision: F64?,
+) -> Bool {
+  all = values_at(series, kept)
+  every piece in @segments {
+    indexes = between(kept, piece.start, piece.end)
+    own = values_at(series, indexes)
+    0 <= piece.start < piece.end <= series.size
+      and if change is :spread and precision is some(q) {
+        piece.is_fit_of(indexes, own, Model(change, own, max(q, model.least_precision(all))))
+      } else {
+        piece.is_fit_of(indexes, own, Model(change, all))
+      }
+  }
+}
+
+// The same for a call that left nothing out.
 pub spec fn Segmentation.is_fitted_with(
   self,
   series: [F64],
   change: Change,
   precision: F64?,
 ) -> Bool {
-  every piece in @segments {
-    0 <= piece.start < piece.end <= series.size
-      and if change is :spread and precision is some(q) {
-        own = series[piece.start..piece.end]
-        piece.is_fit_of(own, Model(change, own, max(q, model.least_precision(series))))
-      } else {
-        piece.is_fit_of(series[piece.start..piece.end], Model(change, series))
-      }
-  }
+  @is_fitted_to(series, range_list(0, series.size), change, precision)
 }
 
-// The same for a call that gave no precision.
+// The same for a call that gave no precision either.
 pub spec fn Segmentation.is_fitted(self, series: [F64], change: Change) -> Bool {
   @is_fitted_with(series, change, none)
 }
 
-spec fn are_fitted(segments: [Segment], fitter: Model, series: [F64]) -> Bool {
+spec fn are_fitted(segments: [Segment], fitter: Model, kept: Kept) -> Bool {
   every piece in segments {
-    0 <= piece.start < piece.end <= series.size
-      and piece.is_fit_of(
-        series[piece.start..piece.end],
-        fitter.for_segment(series[piece.start..piece.end]),
-      )
+    0 <= piece.start < piece.end <= kept.values.size
+      and identical(piece, fitted(fitter, kept, piece.start, piece.end))
   }
 }
 
-spec fn Segment.is_fit_of(self, values: [F64], fitter: Model) -> Bool {
-  not values.is_empty()
-    and identical(@fit, fitter.fit(fitter.summarize<Summary>(values)))
-    and identical(@cost, fitter.cost(fitter.summarize<Summary>(values)))
+spec fn Segment.is_fit_of(self, indexes: [Int], values: [F64], fitter: Model) -> Bool {
+  if not (0 < indexes.size == values.size and 0 <= @start <= indexes[0]) { return false }
+  (fit, cost) = fitter.measure(indexes, values)
+  identical(@fit, fit.after_gap(indexes[0] - @start)) and identical(@cost, cost)
 }
 
 // The answers' penalties run end to end over the range, and each answer has fewer segments than
@@ -621,6 +713,30 @@ pub spec fn is_constant(series: [F64]) -> Bool {
   every value in series { value == series[0] }
 }
 
+pub spec fn is_accepted(
+  series: [F64],
+  change: Change,
+  min_size: Int,
+  precision: F64?,
+  missing: [F64],
+  spikes: Spikes?,
+) -> Bool {
+  is_usable(excused(series, missing), change, min_size)
+    and is_usable_precision(precision)
+    and is_usable_spikes(spikes)
+    and kept_indexes(series, missing, spikes).size >= min_size
+}
+
+// The series with a value that's never refused in place of each missing one.
+pub spec fn excused(series: [F64], missing: [F64]) -> [F64] {
+  series.map(value => if is_missing(value, missing) { 0.0 } else { value })
+}
+
+pub spec fn is_usable_spikes(spikes: Spikes?) -> Bool {
+  rule = spikes else return true
+  rule.width >= 1 and rule.height >= 0.0
+}
+
 pub spec fn is_usable(series: [F64], change: Change, min_size: Int) -> Bool {
   1 <= min_size <= series.size and every value in series { is_usable_value(value, change) }
 }
@@ -632,6 +748,25 @@ pub spec fn is_usable_precision(precision: F64?) -> Bool {
 
 pub spec fn is_usable_value(value: F64, change: Change) -> Bool {
   -1e100 <= value <= 1e100 and (change is not :rate or value >= 0.0)
+}
+
+// A bad spikes setting comes after a bad precision and before a bad value. Too few readings is
+// last.
+pub spec fn is_first_refusal(
+  problem: Problem,
+  series: [F64],
+  change: Change,
+  min_size: Int,
+  precision: F64?,
+  missing: [F64],
+  spikes: Spikes?,
+) -> Bool {
+  if 1 <= min_size <= series.size and is_usable_precision(precision) {
+    if not is_usable_spikes(spikes) { return problem is :bad_spikes }
+    if is_usable(excused(series, missing), change, min_size) { return problem is :too_few_readings }
+  }
+
+  is_first_fault_with(problem, excused(series, missing), change, min_size, precision)
 }
 
 // A bad precision comes after a bad minimum, and before a bad value.

@@ -3,8 +3,8 @@ test "a change of level" {
   expect found.splits() == [3]
   expect found.cost() == 4.0
   expect found.segments == [
-    Segment { start: 0, end: 3, fit: :level(2.0), cost: 2.0 },
-    Segment { start: 3, end: 7, fit: :level(10.0), cost: 2.0 },
+    Segment { start: 0, end: 3, readings: 3, fit: :level(2.0), cost: 2.0 },
+    Segment { start: 3, end: 7, readings: 4, fit: :level(10.0), cost: 2.0 },
   ]
 }
 
@@ -23,8 +23,20 @@ test "a change of spread in tiny values" {
 
 test "a change of slope" {
   expect segment([0.0, 1.0, 2.0, 3.0, 9.0, 6.0, 3.0], :slope, 3, 1.0).segments == [
-    Segment { start: 0, end: 4, fit: :slope(Line { first: 0.0, slope: 1.0 }), cost: 0.0 },
-    Segment { start: 4, end: 7, fit: :slope(Line { first: 9.0, slope: -3.0 }), cost: 0.0 },
+    Segment {
+      start: 0,
+      end: 4,
+      readings: 4,
+      fit: :slope(Line { first: 0.0, slope: 1.0 }),
+      cost: 0.0,
+    },
+    Segment {
+      start: 4,
+      end: 7,
+      readings: 3,
+      fit: :slope(Line { first: 9.0, slope: -3.0 }),
+      cost: 0.0,
+    },
   ]
 }
 

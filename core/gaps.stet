@@ -4,6 +4,32 @@ part of model
 
 pub data Point { index: Int, value: F64 }
 
+pub fn points(indexes: [Int], values: [F64]) -> List<Point> {
+  proved require indexes.size == values.size
+
+  List.filled_by(values.size, i => Point { index: indexes[i], value: values[i] })
+}
+
+// Whether readings at these rising indexes need a Gapped.
+pub fn Model.sees_gaps(self, indexes: [Int]) -> Bool { @change is :slope and has_gaps(indexes) }
+
+fn has_gaps(indexes: [Int]) -> Bool {
+  for i in 1..indexes.size {
+    if indexes[i].checked_sub(indexes[i - 1]) != 1 { return true }
+  }
+
+  false
+}
+
+// The same fit, for a segment that starts `gap` indexes before its first reading.
+pub fn Fit.after_gap(self, gap: Int) -> Fit {
+  if self is :slope(line) and gap > 0 {
+    :slope(Line { ..line, first: line.first - line.slope * F64(gap) })
+  } else {
+    self
+  }
+}
+
 // A summary for a slope, and where its readings are.
 pub type Gapped {
   values: Summary,

@@ -52,6 +52,14 @@ fn Kept.at(series: [F64], take indexes: List<Int>) -> Kept {
   Kept { series_size: series.size, indexes, values }
 }
 
+// Where the series is cut for a segment that begins with this reading, or ends before it. So a gap
+// belongs to the segment before it, and a leading gap to the first.
+pub fn Kept.border(self, reading: Int) -> Int {
+  proved require 0 <= reading <= @indexes.size
+
+  if reading == 0 { 0 } else { @indexes.get(reading) else @series_size }
+}
+
 // The other indexes of the series, in order.
 pub fn Kept.others(self) -> List<Int> {
   var others = List<Int>(), next = 0
@@ -60,4 +68,27 @@ pub fn Kept.others(self) -> List<Int> {
   }
 
   others
+}
+
+// The terms for claims, which follow the rules in README.md. None of this is compiled.
+
+pub spec fn is_missing(value: F64, missing: [F64]) -> Bool {
+  any listed in missing { value == listed or (value.is_nan() and listed.is_nan()) }
+}
+
+pub spec fn present_indexes(series: [F64], missing: [F64]) -> [Int] {
+  range_list(0, series.size).filter(at => not is_missing(series[at], missing))
+}
+
+pub spec fn kept_indexes(series: [F64], missing: [F64], spikes: Spikes?) -> [Int] {
+  present = present_indexes(series, missing)
+  rule = spikes else return present
+  values = values_at(series, present)
+  range_list(0, present.size).filter(i => not rule.is_spike(values, i)).map(i => present[i])
+}
+
+pub spec fn values_at(series: [F64], indexes: [Int]) -> [F64] {
+  require every at in indexes { 0 <= at < series.size }
+
+  indexes.map(at => series[at])
 }

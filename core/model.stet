@@ -131,6 +131,24 @@ fn smallest_step(series: [F64]) -> F64 {
   smallest
 }
 
+// The fit and the cost of these values, which are at these indexes.
+pub fn Model.measure(self, indexes: [Int], values: [F64]) -> (Fit, F64) {
+  proved require 0 < indexes.size == values.size
+
+  if @sees_gaps(indexes) {
+    @measure_as<Gapped>(points(indexes, values))
+  } else {
+    @measure_as<Summary>(values)
+  }
+}
+
+fn Model.measure_as<S: Stretch>(self, readings: [S.Reading]) -> (Fit, F64) {
+  proved require not readings.is_empty()
+
+  stretch = @summarize<S>(readings)
+  (stretch.fit(self), @cost(stretch.summary()))
+}
+
 pub fn Model.summarize<S: Stretch>(self, readings: [S.Reading]) -> S {
   require not readings.is_empty()
   claim result.size() == readings.size

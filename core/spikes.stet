@@ -29,3 +29,20 @@ fn exchange(edit window: List<F64>, leaving: F64, entering: F64) {
   window.remove(window.partition_point(value => value < leaving))
   window.insert(window.partition_point(value => value < entering), entering)
 }
+
+// The rule, for claims.
+pub spec fn Spikes.is_spike(self, values: [F64], at: Int) -> Bool {
+  size = 2 * @width + 1
+  if not (0 <= at < values.size and 1 < size <= values.size) { return false }
+  from = min(max(at - @width, 0), values.size - size)
+  window = values[from..from + size]
+  any median in window {
+    is_median(median, window) and (values[at] - median).abs() > @height
+  }
+}
+
+// At most half of the window is below it, and at most half above.
+spec fn is_median(median: F64, window: [F64]) -> Bool {
+  2 * window.count(value => value < median) <= window.size
+    and 2 * window.count(value => value > median) <= window.size
+}
