@@ -1,6 +1,6 @@
 // Times the search on long series, and fails if it misses a change that was planted in one.
 // Usage: bench SIZE
-import changepoints { Change }
+import changepoints { Change, Spikes }
 import random
 
 data WrongAnswer { splits: Text }
@@ -25,7 +25,26 @@ fn time_search(change: Change, size: Size, parts: Int) {
   started = Clock.monotonic()
   splits = changepoints.segment(series, change, 10, 4.0 * F64(size).ln()).splits()
   Console.print("{change}, {parts} segments: {(Clock.monotonic() - started).ms()} ms")
+  check_planted(splits, size, parts)
+}
 
+// The same with 1% left out, half as missing and half as spikes.
+fn time_dirty_search(change: Change, size: Size, parts: Int) {
+  var rng = random.new(2), series = planted(change, size, parts)
+  for edit value in series {
+    if rng.chance(0.01) {
+      value = if rng.chance(0.5) { F64.nan() } else { value + 1e4 }
+    }
+  }
+
+  (missing, spikes) = ([F64.nan()], Spikes { width: 100, height: 100.0 })
+  started = Clock.monotonic()
+  found = changepoints.segment(series, change, 10, 4.0 * F64(size).ln(), none, missing, spikes)
+  Console.print("  with 1% left out: {(Clock.monotonic() - started).ms()} ms")
+  check_planted(found.splits(), size, parts)
+}
+
+fn check_planted(splits: [Int], size: Size, parts: Int) {
   if splits.size != parts - 1 { fail WrongAnswer { splits: "{splits}" } }
   for i, split in splits {
     if (split - (i + 1) * size.ceil_div(parts)).abs() > 30 {
@@ -69,7 +88,10 @@ fn main() -> u8 {
   }
 
   for change in Change.all {
-    for parts in [1, 10, size / 1000] { time_search(change, size, parts) }
+    for parts in [1, 10, size / 1000] {
+      time_search(change, size, parts)
+      time_dirty_search(change, size, parts)
+    }
   }
 
   time_drift(size)
