@@ -6,7 +6,7 @@ must not panic
 must terminate
 
 import ./core/kept as kept_readings { Kept, Missing, is_missing, kept_indexes, values_at }
-import ./core/model { Gapped, Model, Summary }
+import ./core/model { Model }
 import ./core/search
 import ./core/spikes as spike_rule
 import ./core/total { Total, least_clear_share }
@@ -141,7 +141,9 @@ pub fn segment(
 
   check_penalty(penalty)
   kept = checked_readings(series, change, min_size, precision, missing, spikes)
-  cheapest(Model(change, kept.values, precision), kept, min_size, penalty).in_series(kept)
+  found = cheapest(Model(change, kept.values, precision), kept, min_size, penalty)
+  proof moving_keeps_the_rules(found, series, kept, change, min_size, precision)
+  found.in_series(kept)
 }
 
 // Returns each distinct answer for the penalties from `lowest` to `highest`, weakest penalty first.
@@ -211,6 +213,32 @@ pub fn sweep(
     invariant every waiting in ahead { waiting.found.covers(kept.values.size, min_size) }
     invariant every waiting in ahead { are_fitted(waiting.found.segments, fitter, kept) }
 
+    invariant current.found.covers(kept.values.size, min_size)
+    invariant are_fitted(current.found.segments, fitter, kept)
+    invariant every answer in answers {
+      answer.segmentation.covers(series.size, min_size)
+        and answer.segmentation.counts(kept.indexes, min_size)
+        and answer.segmentation.is_fitted_to(series, kept.indexes, change, precision)
+    }
+
+    // The answers so far run end to end up to `from`, where the current one takes over.
+    invariant lowest <= from <= highest and has_ranges(answers)
+    invariant if answers.last() is some(last) {
+      answers[0].penalties.from == lowest and follows(last, from, current.found)
+    } else {
+      from == lowest
+    }
+
+    invariant every i in 1..answers.size {
+      follows(answers[i - 1], answers[i].penalties.from, answers[i].segmentation)
+    }
+
+    invariant if is_constant(kept.values) {
+      answers.is_empty()
+        and current.count() == 1
+        and every waiting in ahead { waiting.count() == 1 }
+    }
+
     // Each pass moves to an answer with fewer segments, or finds a nearer one, or drops the last.
     invariant every i in 1..ahead.size { ahead[i - 1].count() < ahead[i].count() }
     invariant ahead.size <= 1 or gap(current, ahead) > 0
@@ -226,6 +254,7 @@ pub fn sweep(
         // A tie at the end of the range can put it a rounding error outside.
         to = min(crossing, highest)
         if from < to {
+          proof moving_keeps_the_rules(current.found, series, kept, change, min_size, precision)
           answers.push(Answer {
             penalties: Penalties { from, to },
             segmentation: current.found.in_series(kept),
@@ -240,6 +269,7 @@ pub fn sweep(
   }
 
   penalties = Penalties { from, to: highest, includes_to: true }
+  proof moving_keeps_the_rules(current.found, series, kept, change, min_size, precision)
   answers.push(Answer { penalties, segmentation: current.found.in_series(kept) })
   answers
 }
@@ -393,9 +423,32 @@ fn Survivor.add(edit self, penalties: Penalties) {
 // Lists the readings that `segment` and `sweep` leave out with these settings, in order.
 pub fn left_out(series: [F64], missing: [F64] = [], spikes: Spikes? = none) -> List<LeftOut>
     fails Problem {
+  claim succeeds == (is_usable_spikes(spikes) and are_usable(excused(series, missing), :level))
+  claim if fails problem {
+    is_first_refusal_of_readings(problem, series, :level, missing, spikes)
+  }
+
+  // The list has each index that isn't kept, once and in order, with its reason.
+  claim if succeeds {
+    every at in 0..series.size {
+      kept_indexes(series, missing, spikes).has(at) != any reading in result { reading.at == at }
+    }
+  }
+
+  claim if succeeds {
+    every i in 1..result.size { result[i - 1].at < result[i].at }
+  }
+
+  claim if succeeds {
+    every reading in result {
+      0 <= reading.at < series.size
+        and (reading.reason is :missing) == is_missing(series[reading.at], missing)
+    }
+  }
+
+  check_readings(series, :level, missing, spikes)
   markers = Missing(missing)
-  check_readings(series, :level, markers, spikes)
-  Kept(series, markers, spikes).others().map(at => {
+  Kept(series, missing, spikes).others().map(at => {
     LeftOut { at, reason: if markers.has(series[at]) { :missing } else { :spike } }
   })
 }
@@ -417,21 +470,32 @@ fn checked_readings(
     is_first_refusal(problem, series, change, min_size, precision, missing, spikes)
   }
 
+  claim if succeeds {
+    result.is_from(series) and identical(result.indexes, kept_indexes(series, missing, spikes))
+  }
+
   if min_size < 1 { fail :bad_min_size }
   if series.size < min_size { fail :series_too_short }
   if precision is some(step) and not (0.0 < step <= largest_value) { fail :bad_precision }
 
-  markers = Missing(missing)
-  check_readings(series, change, markers, spikes)
-  kept = Kept(series, markers, spikes)
+  check_readings(series, change, missing, spikes)
+  kept = Kept(series, missing, spikes)
   if kept.values.size < min_size { fail :too_few_readings }
   kept
 }
 
-fn check_readings(series: [F64], change: Change, missing: Missing, spikes: Spikes?) fails Problem {
+fn check_readings(series: [F64], change: Change, missing: [F64], spikes: Spikes?) fails Problem {
+  claim succeeds == (is_usable_spikes(spikes) and are_usable(excused(series, missing), change))
+  claim if fails problem {
+    is_first_refusal_of_readings(problem, series, change, missing, spikes)
+  }
+
   if spikes is some(rule) and not (rule.width >= 1 and rule.height >= 0.0) { fail :bad_spikes }
+  markers = Missing(missing)
   for at, value in series {
-    if missing.has(value) { continue }
+    invariant every i in 0..at { is_usable_value(excused(series, missing)[i], change) }
+
+    if markers.has(value) { continue }
     if not value.is_finite() { fail :not_finite(at) }
     if value.abs() > largest_value { fail :too_large(at) }
     if change is :rate and value < 0.0 { fail :negative_count(at) }
@@ -441,14 +505,18 @@ fn check_readings(series: [F64], change: Change, missing: Missing, spikes: Spike
 // Moves segments of the kept readings to the indexes that those have in the series.
 fn Segmentation.in_series(self, kept: Kept) -> Segmentation {
   proved require every piece in @segments { 0 <= piece.start < piece.end <= kept.values.size }
+  claim result.segments.size == @segments.size
+  claim every i, piece in @segments { identical(result.segments[i], piece.in_series(kept)) }
 
-  segments = @segments.map(piece => {
-    start = kept.border(piece.start)
-    fit = piece.fit.after_gap(kept.indexes[piece.start] - start)
-    Segment { ..piece, start, end: kept.border(piece.end), fit }
-  })
+  Segmentation { segments: @segments.map(piece => piece.in_series(kept)) }
+}
 
-  Segmentation { segments }
+fn Segment.in_series(self, kept: Kept) -> Segment {
+  proved require 0 <= @start < @end <= kept.values.size
+
+  start = kept.border(@start)
+  fit = @fit.after_gap(kept.indexes[@start] - start)
+  Segment { ..self, start, end: kept.border(@end), fit }
 }
 
 // From here down, a segment's `start` and `end` count just the kept readings.
@@ -499,12 +567,7 @@ fn search_once(
   whole = fitted(fitter, kept, from, to)
   if values.all(value => value == values[0]) or penalty >= whole.cost { return [whole] }
 
-  borders = if fitter.sees_gaps(indexes) {
-    search.cheapest_borders<Gapped>(fitter, model.points(indexes, values), min_size, penalty)
-  } else {
-    search.cheapest_borders<Summary>(fitter, values, min_size, penalty)
-  }
-
+  borders = search.cheapest_borders(fitter, indexes, values, min_size, penalty)
   List.filled_by(
     borders.size - 1,
     i => fitted(fitter, kept, from + borders[i], from + borders[i + 1]),
@@ -559,14 +622,19 @@ pub spec fn Segmentation.covers(self, size: Int, min_size: Int) -> Bool {
 // Each split is at one of these indexes, and each segment has at least `min_size` of them and says
 // how many.
 pub spec fn Segmentation.counts(self, kept: [Int], min_size: Int) -> Bool {
+  opaque
+
   every piece in @segments {
-    (piece.start == 0 or kept.has(piece.start))
+    0 <= piece.start < piece.end <= 1 << 56
+      and (piece.start == 0 or kept.has(piece.start))
       and piece.readings == between(kept, piece.start, piece.end).size
       and piece.readings >= min_size
   }
 }
 
-spec fn between(indexes: [Int], start: Int, end: Int) -> [Int] {
+spec fn between(indexes: [Int], start: Size, end: Size) -> [Size] {
+  claim every at in result { start <= at < end and indexes.has(at) }
+
   indexes.filter(at => start <= at < end)
 }
 
@@ -610,16 +678,31 @@ pub spec fn Segmentation.is_fitted_to(
   change: Change,
   precision: F64?,
 ) -> Bool {
+  opaque
+
+  if not every at in kept { 0 <= at < series.size } { return false }
   all = values_at(series, kept)
   every piece in @segments {
-    indexes = between(kept, piece.start, piece.end)
-    own = values_at(series, indexes)
     0 <= piece.start < piece.end <= series.size
-      and if change is :spread and precision is some(q) {
-        piece.is_fit_of(indexes, own, Model(change, own, max(q, model.least_precision(all))))
-      } else {
-        piece.is_fit_of(indexes, own, Model(change, all))
-      }
+      and piece.is_fitted_to(series, between(kept, piece.start, piece.end), all, change, precision)
+  }
+}
+
+spec fn Segment.is_fitted_to(
+  self,
+  series: [F64],
+  indexes: [Size],
+  all: [F64],
+  change: Change,
+  precision: F64?,
+) -> Bool {
+  require every at in indexes { 0 <= at < series.size }
+
+  own = values_at(series, indexes)
+  if change is :spread and precision is some(q) {
+    @is_fit_of(indexes, own, Model(change, own, max(q, model.least_precision(all))))
+  } else {
+    @is_fit_of(indexes, own, Model(change, all))
   }
 }
 
@@ -645,8 +728,9 @@ spec fn are_fitted(segments: [Segment], fitter: Model, kept: Kept) -> Bool {
   }
 }
 
-spec fn Segment.is_fit_of(self, indexes: [Int], values: [F64], fitter: Model) -> Bool {
-  if not (0 < indexes.size == values.size and 0 <= @start <= indexes[0]) { return false }
+spec fn Segment.is_fit_of(self, indexes: [Size], values: [F64], fitter: Model) -> Bool {
+  if indexes.is_empty() or indexes.size != values.size { return false }
+  if not (0 <= @start <= indexes[0]) { return false }
   (fit, cost) = fitter.measure(indexes, values)
   identical(@fit, fit.after_gap(indexes[0] - @start)) and identical(@cost, cost)
 }
@@ -738,7 +822,11 @@ pub spec fn is_usable_spikes(spikes: Spikes?) -> Bool {
 }
 
 pub spec fn is_usable(series: [F64], change: Change, min_size: Int) -> Bool {
-  1 <= min_size <= series.size and every value in series { is_usable_value(value, change) }
+  1 <= min_size <= series.size and are_usable(series, change)
+}
+
+pub spec fn are_usable(series: [F64], change: Change) -> Bool {
+  every value in series { is_usable_value(value, change) }
 }
 
 pub spec fn is_usable_precision(precision: F64?) -> Bool {
@@ -750,8 +838,7 @@ pub spec fn is_usable_value(value: F64, change: Change) -> Bool {
   -1e100 <= value <= 1e100 and (change is not :rate or value >= 0.0)
 }
 
-// A bad spikes setting comes after a bad precision and before a bad value. Too few readings is
-// last.
+// The readings' faults come after the minimum's and the precision's, and too few readings last.
 pub spec fn is_first_refusal(
   problem: Problem,
   series: [F64],
@@ -761,12 +848,27 @@ pub spec fn is_first_refusal(
   missing: [F64],
   spikes: Spikes?,
 ) -> Bool {
-  if 1 <= min_size <= series.size and is_usable_precision(precision) {
-    if not is_usable_spikes(spikes) { return problem is :bad_spikes }
-    if is_usable(excused(series, missing), change, min_size) { return problem is :too_few_readings }
+  if not (1 <= min_size <= series.size and is_usable_precision(precision)) {
+    return is_first_fault_with(problem, series, change, min_size, precision)
   }
 
-  is_first_fault_with(problem, excused(series, missing), change, min_size, precision)
+  if is_usable_spikes(spikes) and are_usable(excused(series, missing), change) {
+    return problem is :too_few_readings
+  }
+
+  is_first_refusal_of_readings(problem, series, change, missing, spikes)
+}
+
+// A bad spikes setting comes before a bad value.
+pub spec fn is_first_refusal_of_readings(
+  problem: Problem,
+  series: [F64],
+  change: Change,
+  missing: [F64],
+  spikes: Spikes?,
+) -> Bool {
+  if not is_usable_spikes(spikes) { return problem is :bad_spikes }
+  is_first_fault(problem, excused(series, missing), change, 1)
 }
 
 // A bad precision comes after a bad minimum, and before a bad value.
@@ -807,4 +909,44 @@ pub spec fn is_first_bad(at: Int, series: [F64], change: Change) -> Bool {
 spec fn gap(current: Trial, ahead: [Trial]) -> Int {
   nearest = ahead.last() else return 0
   max(current.count() - nearest.count(), 0)
+}
+
+// What holds of a segmentation of the kept readings still holds once it has the series' indexes.
+proof fn moving_keeps_the_rules(
+  found: Segmentation,
+  series: [F64],
+  kept: Kept,
+  change: Change,
+  min_size: Int,
+  precision: F64?,
+) {
+  require kept.is_from(series), min_size >= 1, found.covers(kept.values.size, min_size)
+  require every piece in found.segments { 0 <= piece.start < piece.end <= kept.values.size }
+  require are_fitted(found.segments, Model(change, kept.values, precision), kept)
+
+  spec moved = found.in_series(kept)
+  claim moved.covers(series.size, min_size)
+  claim moved.counts(kept.indexes, min_size)
+  claim moved.is_fitted_to(series, kept.indexes, change, precision)
+
+  prove every i, piece in found.segments {
+    own = between(kept.indexes, moved.segments[i].start, moved.segments[i].end)
+    identical(own, kept.indexes[piece.start..piece.end])
+      and identical(values_at(series, own), kept.values[piece.start..piece.end])
+  } by {
+    borders_enclose(kept, piece.start, piece.end)
+  }
+}
+
+proof fn borders_enclose(kept: Kept, from: Int, to: Int) {
+  require 0 <= from < to <= kept.indexes.size
+  claim identical(between(kept.indexes, kept.border(from), kept.border(to)), kept.indexes[from..to])
+
+  spec start = kept.border(from)
+  spec end = kept.border(to)
+  filter_none(kept.indexes[..from], at => start <= at < end)
+  filter_all(kept.indexes[from..to], at => start <= at < end)
+  filter_none(kept.indexes[to..], at => start <= at < end)
+  filter_join(kept.indexes[..from], kept.indexes[from..to], at => start <= at < end)
+  filter_join(kept.indexes[..to], kept.indexes[to..], at => start <= at < end)
 }

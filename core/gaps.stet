@@ -48,6 +48,7 @@ pub Gapped is Stretch {
     Gapped { values, first_index: F64(reading.index), index_offset: 0.0, index_squares: 0.0 }
   }
 
+  fn size(self) -> Int { @values.size }
   fn summary(self) -> Summary { @values }
 
   // As in `join_lines`, the slope is a weighted mean of three.

@@ -1,10 +1,14 @@
 // Which readings of a series count, and where they are in it.
-import ./spikes { Spikes }
+import ./spikes { Spikes, has_no_nan }
 
 // The values that mean "no reading". They're in a set, since a caller may list any number.
 pub type Missing { keys: Set<u64> }
 
-pub fn Missing.new(listed: [F64]) -> Missing { Missing { keys: Set.of(listed.map(key_of)) } }
+pub fn Missing.new(listed: [F64]) -> Missing {
+  claim every value: F64 { result.has(value) == is_missing(value, listed) }
+
+  Missing { keys: Set.of(listed.map(key_of)) }
+}
 
 pub fn Missing.has(self, value: F64) -> Bool { @keys.has(key_of(value)) }
 
@@ -20,10 +24,12 @@ pub type Kept {
   pub readonly indexes: List<Int>,
   pub readonly values: List<F64>,
 }
-  claim @values.size == @indexes.size
+  claim @values.size == @indexes.size and are_rising(@indexes, @series_size)
 
-pub fn Kept.new(series: [F64], missing: Missing, spikes: Spikes?) -> Kept {
+pub fn Kept.new(series: [F64], missing: [F64], spikes: Spikes?) -> Kept {
   proved require if spikes is some(rule) { rule.width >= 1 }
+  proved require every value in series { is_missing(value, missing) or not value.is_nan() }
+  claim result.is_from(series) and identical(result.indexes, kept_indexes(series, missing, spikes))
 
   present = Kept.present(series, missing)
   rule = spikes else return present
@@ -31,23 +37,40 @@ pub fn Kept.new(series: [F64], missing: Missing, spikes: Spikes?) -> Kept {
 
   var indexes = List<Int>()
   for i, at in present.indexes {
+    invariant are_rising(indexes, present.indexes.get(i) else series.size)
+    invariant identical(
+      indexes,
+      range_list(0, i)
+        .filter(k => not rule.is_spike(present.values, k))
+        .map(k => present.indexes[k]),
+    )
+
     if not is_spike[i] { indexes.push(at) }
   }
 
   Kept.at(series, indexes)
 }
 
-fn Kept.present(series: [F64], missing: Missing) -> Kept {
+fn Kept.present(series: [F64], missing: [F64]) -> Kept {
+  claim result.is_from(series) and identical(result.indexes, present_indexes(series, missing))
+
+  markers = Missing(missing)
   var indexes = List<Int>()
   indexes.reserve(series.size)
   for at, value in series {
-    if not missing.has(value) { indexes.push(at) }
+    invariant are_rising(indexes, at)
+    invariant identical(indexes, range_list(0, at).filter(i => not is_missing(series[i], missing)))
+
+    if not markers.has(value) { indexes.push(at) }
   }
 
   Kept.at(series, indexes)
 }
 
 fn Kept.at(series: [F64], take indexes: List<Int>) -> Kept {
+  proved require are_rising(indexes, series.size)
+  claim result.is_from(series) and identical(result.indexes, indexes)
+
   values = indexes.map(at => series[at])
   Kept { series_size: series.size, indexes, values }
 }
@@ -62,8 +85,15 @@ pub fn Kept.border(self, reading: Int) -> Int {
 
 // The other indexes of the series, in order.
 pub fn Kept.others(self) -> List<Int> {
+  claim are_rising(result, @series_size)
+  claim every at in 0..@series_size { result.has(at) != @indexes.has(at) }
+
   var others = List<Int>(), next = 0
   for at in 0..@series_size {
+    invariant are_rising(others, at) and 0 <= next <= @indexes.size
+    invariant every i in 0..@indexes.size { (@indexes[i] < at) == (i < next) }
+    invariant every done in 0..at { others.has(done) != @indexes.has(done) }
+
     if @indexes.get(next) == at { next += 1 } else { others.push(at) }
   }
 
@@ -77,14 +107,30 @@ pub spec fn is_missing(value: F64, missing: [F64]) -> Bool {
 }
 
 pub spec fn present_indexes(series: [F64], missing: [F64]) -> [Int] {
+  claim every at in result { 0 <= at < series.size }
+
   range_list(0, series.size).filter(at => not is_missing(series[at], missing))
 }
 
 pub spec fn kept_indexes(series: [F64], missing: [F64], spikes: Spikes?) -> [Int] {
+  claim every at in result { 0 <= at < series.size }
+
   present = present_indexes(series, missing)
   rule = spikes else return present
   values = values_at(series, present)
   range_list(0, present.size).filter(i => not rule.is_spike(values, i)).map(i => present[i])
+}
+
+pub spec fn Kept.is_from(self, series: [F64]) -> Bool {
+  @series_size == series.size and identical(@values, values_at(series, @indexes))
+}
+
+// These are different indexes of a list of this size, in order.
+pub spec fn are_rising(indexes: [Int], size: Int) -> Bool {
+  (every i in 0..indexes.size { i <= indexes[i] <= size - (indexes.size - i) })
+    and every j in 0..indexes.size {
+      every i in 0..j { indexes[j] - indexes[i] >= j - i }
+    }
 }
 
 pub spec fn values_at(series: [F64], indexes: [Int]) -> [F64] {

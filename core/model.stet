@@ -46,7 +46,11 @@ pub trait Stretch: Plain {
   single(reading: Self.Reading) -> Self
     claim result.size() == 1
 
+  size(self) -> Int
+    claim result >= 1
+
   summary(self) -> Summary
+    claim result.size == @size()
 
   joined(self, right: Self, model: Model) -> Self
     proved require @size() + right.size() <= Int.max_value()
@@ -55,12 +59,11 @@ pub trait Stretch: Plain {
   fit(self, model: Model) -> Fit
 }
 
-pub fn Stretch.size(self) -> Int { @summary().size }
-
 pub Summary is Stretch {
   Reading = F64
 
   fn single(reading: F64) -> Summary { Summary.of(reading) }
+  fn size(self) -> Int { @size }
   fn summary(self) -> Summary { self }
   inline fn joined(self, right: Summary, model: Model) -> Summary { model.join(self, right) }
   fn fit(self, model: Model) -> Fit { model.fit(self) }

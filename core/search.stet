@@ -14,7 +14,7 @@ part search_terms
 
 import ./choice { Choice, Score }
 import ./costs { Costs, largest_whole }
-import ./model { Model, Stretch }
+import ./model { Gapped, Model, Stretch, Summary, points }
 import ./pruning { are_hopeless, cutting_never_costs_more, is_floor, is_no_worse }
 import ./tails { Tails }
 import ./unpruned { Puzzle, best_is_best }
@@ -270,8 +270,27 @@ fn Search.discard_overtaken(edit self, end: Int) {
   @first_hopeful.push(first)
 }
 
-// Returns 0, then each split, and then the size of the series.
-pub fn cheapest_borders<S: Stretch>(
+// Returns 0, then each split, and then the number of values. They're at these indexes of the
+// series, but the borders count just the values.
+pub fn cheapest_borders(
+  model: Model,
+  indexes: [Int],
+  values: [F64],
+  min_size: Int,
+  penalty: F64,
+) -> List<Int> {
+  proved require 1 <= min_size <= values.size == indexes.size
+  claim result.size >= 2 and result[0] == 0 and result[result.size - 1] == values.size
+  claim every i in 1..result.size { result[i] - result[i - 1] >= min_size }
+
+  if model.sees_gaps(indexes) {
+    borders_as<Gapped>(model, points(indexes, values), min_size, penalty)
+  } else {
+    borders_as<Summary>(model, values, min_size, penalty)
+  }
+}
+
+fn borders_as<S: Stretch>(
   model: Model,
   series: [S.Reading],
   min_size: Int,

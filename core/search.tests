@@ -1,6 +1,6 @@
 import ../tests/plain
 import ../tests/samples
-import ./model { Change, Gapped, Point, Summary }
+import ./model { Change }
 
 // Tries every start. It shares the package's costs, so it can take longer series than plain.tests.
 fn unpruned_total<S: Stretch>(
@@ -33,7 +33,7 @@ test "skipping large blocks costs nothing" {
     model = Model(change, series)
     penalty = 3.0.powi(seed + 1)
     splits =
-      cheapest_borders<Summary>(model, series, min_size, penalty).filter(at => 0 < at < series.size)
+      borders_as<Summary>(model, series, min_size, penalty).filter(at => 0 < at < series.size)
     least = unpruned_total<Summary>(model, series, min_size, penalty)
     expect plain.is_close(plain.total(series, change, splits, penalty), least)
   }
@@ -46,9 +46,8 @@ test "nor does it for a slope across gaps" {
     series = samples.shifting(min_size + seed, 1000)
     indexes = samples.indexes_with_gaps(seed, 1000)
     values = indexes.map(index => series[index])
-    points = indexes.map(index => Point { index, value: series[index] })
     (model, penalty) = (Model(:slope, values), 3.0.powi(seed + 1))
-    borders = cheapest_borders<Gapped>(model, points, min_size, penalty)
+    borders = cheapest_borders(model, indexes, values, min_size, penalty)
 
     var total = penalty * F64(borders.size - 2)
     for i in 1..borders.size {
@@ -56,7 +55,10 @@ test "nor does it for a slope across gaps" {
       total += plain.line(indexes[start..end], values[start..end]).1
     }
 
-    expect plain.is_close(total, unpruned_total<Gapped>(model, points, min_size, penalty))
+    expect plain.is_close(
+      total,
+      unpruned_total<Gapped>(model, points(indexes, values), min_size, penalty),
+    )
   }
 }
 
