@@ -142,7 +142,7 @@ pub fn segment(
   check_penalty(penalty)
   kept = checked_readings(series, change, min_size, precision, missing, spikes)
   found = cheapest(Model(change, kept.values, precision), kept, min_size, penalty)
-  proof moving_keeps_the_rules(found, series, kept, change, min_size, precision)
+  proof moving_keeps_the_rules(found, kept, change, min_size, precision)
   found.in_series(kept)
 }
 
@@ -202,6 +202,26 @@ pub fn sweep(
   check_penalty(highest)
   if lowest > highest { fail :penalties_reversed }
   kept = checked_readings(series, change, min_size, precision, missing, spikes)
+  sweep_kept(kept, change, min_size, lowest, highest, precision)
+}
+
+fn sweep_kept(
+  kept: Kept,
+  change: Change,
+  min_size: Int,
+  lowest: F64,
+  highest: F64,
+  precision: F64?,
+) -> List<Answer> {
+  proved require 1 <= min_size <= kept.values.size and lowest <= highest
+  claim spans(result, lowest, highest) and has_ranges(result)
+  claim every answer in result {
+    answer.segmentation.keeps_the_rules(kept, change, min_size, precision)
+  }
+
+  claim if is_constant(kept.values) {
+    result.size == 1 and result[0].segmentation.segments.size == 1
+  }
 
   fitter = Model(change, kept.values, precision)
   var answers = List<Answer>(), from = lowest
@@ -216,9 +236,7 @@ pub fn sweep(
     invariant current.found.covers(kept.values.size, min_size)
     invariant are_fitted(current.found.segments, fitter, kept)
     invariant every answer in answers {
-      answer.segmentation.covers(series.size, min_size)
-        and answer.segmentation.counts(kept.indexes, min_size)
-        and answer.segmentation.is_fitted_to(series, kept.indexes, change, precision)
+      answer.segmentation.keeps_the_rules(kept, change, min_size, precision)
     }
 
     // The answers so far run end to end up to `from`, where the current one takes over.
@@ -254,7 +272,7 @@ pub fn sweep(
         // A tie at the end of the range can put it a rounding error outside.
         to = min(crossing, highest)
         if from < to {
-          proof moving_keeps_the_rules(current.found, series, kept, change, min_size, precision)
+          proof moving_keeps_the_rules(current.found, kept, change, min_size, precision)
           answers.push(Answer {
             penalties: Penalties { from, to },
             segmentation: current.found.in_series(kept),
@@ -269,7 +287,7 @@ pub fn sweep(
   }
 
   penalties = Penalties { from, to: highest, includes_to: true }
-  proof moving_keeps_the_rules(current.found, series, kept, change, min_size, precision)
+  proof moving_keeps_the_rules(current.found, kept, change, min_size, precision)
   answers.push(Answer { penalties, segmentation: current.found.in_series(kept) })
   answers
 }
@@ -911,30 +929,52 @@ spec fn gap(current: Trial, ahead: [Trial]) -> Int {
   max(current.count() - nearest.count(), 0)
 }
 
+// The rules for one answer, in terms of just the kept readings.
+spec fn Segmentation.keeps_the_rules(
+  self,
+  kept: Kept,
+  change: Change,
+  min_size: Int,
+  precision: F64?,
+) -> Bool {
+  @covers(kept.series_size, min_size)
+    and @counts(kept.indexes, min_size)
+    and every series: List<F64> {
+      if kept.is_from(series) { @is_fitted_to(series, kept.indexes, change, precision) }
+    }
+}
+
 // What holds of a segmentation of the kept readings still holds once it has the series' indexes.
 proof fn moving_keeps_the_rules(
   found: Segmentation,
-  series: [F64],
   kept: Kept,
   change: Change,
   min_size: Int,
   precision: F64?,
 ) {
-  require kept.is_from(series), min_size >= 1, found.covers(kept.values.size, min_size)
+  require min_size >= 1, found.covers(kept.values.size, min_size)
   require every piece in found.segments { 0 <= piece.start < piece.end <= kept.values.size }
   require are_fitted(found.segments, Model(change, kept.values, precision), kept)
 
   spec moved = found.in_series(kept)
-  claim moved.covers(series.size, min_size)
-  claim moved.counts(kept.indexes, min_size)
-  claim moved.is_fitted_to(series, kept.indexes, change, precision)
+  claim moved.keeps_the_rules(kept, change, min_size, precision)
 
   prove every i, piece in found.segments {
     own = between(kept.indexes, moved.segments[i].start, moved.segments[i].end)
     identical(own, kept.indexes[piece.start..piece.end])
-      and identical(values_at(series, own), kept.values[piece.start..piece.end])
   } by {
     borders_enclose(kept, piece.start, piece.end)
+  }
+
+  prove every series: List<F64> {
+    if kept.is_from(series) { moved.is_fitted_to(series, kept.indexes, change, precision) }
+  } by {
+    prove every piece in found.segments {
+      identical(
+        values_at(series, kept.indexes[piece.start..piece.end]),
+        kept.values[piece.start..piece.end],
+      )
+    }
   }
 }
 
