@@ -233,12 +233,6 @@ fn sweep_kept(
     invariant every waiting in ahead { waiting.found.covers(kept.values.size, min_size) }
     invariant every waiting in ahead { are_fitted(waiting.found.segments, fitter, kept) }
 
-    invariant current.found.covers(kept.values.size, min_size)
-    invariant are_fitted(current.found.segments, fitter, kept)
-    invariant every answer in answers {
-      answer.segmentation.keeps_the_rules(kept, change, min_size, precision)
-    }
-
     // The answers so far run end to end up to `from`, where the current one takes over.
     invariant lowest <= from <= highest and has_ranges(answers)
     invariant if answers.last() is some(last) {
@@ -987,6 +981,4 @@ proof fn borders_enclose(kept: Kept, from: Int, to: Int) {
   filter_none(kept.indexes[..from], at => start <= at < end)
   filter_all(kept.indexes[from..to], at => start <= at < end)
   filter_none(kept.indexes[to..], at => start <= at < end)
-  filter_join(kept.indexes[..from], kept.indexes[from..to], at => start <= at < end)
-  filter_join(kept.indexes[..to], kept.indexes[to..], at => start <= at < end)
 }

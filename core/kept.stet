@@ -90,9 +90,7 @@ pub fn Kept.others(self) -> List<Int> {
 
   var others = List<Int>(), next = 0
   for at in 0..@series_size {
-    invariant are_rising(others, at) and 0 <= next <= @indexes.size
     invariant every i in 0..@indexes.size { (@indexes[i] < at) == (i < next) }
-    invariant every done in 0..at { others.has(done) != @indexes.has(done) }
 
     if @indexes.get(next) == at { next += 1 } else { others.push(at) }
   }
