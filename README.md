@@ -29,19 +29,23 @@ demo/main.stet is a longer example. Build it with `stet build demo/main.stet -o 
 
 | Call | What it returns |
 |-|-|
-| `segment(series, change, min_size, penalty)` | The segments whose costs, plus `penalty` for each split, add up to the least. Each has its `start`, its `end` (not included), its `fit` and its `cost`. `splits()` and `cost()` sum them up. |
+| `segment(series, change, min_size, penalty)` | The segments whose costs, plus `penalty` for each split, add up to the least. Each has its `start`, its `end` (not included), its number of kept `readings`, its `fit` and its `cost`. `splits()` and `cost()` sum them up. |
 | `sweep(series, change, min_size, lowest, highest)` | Each distinct answer over that range of penalties, with the penalties that give it. Those include `from`, and `to` only if `includes_to` says so, as it does in the last answer. |
 | `survivors(answers)` | Each split in a sweep, with the ranges of penalties that keep it. The one that lasts longest is first. |
+| `left_out(series, missing, spikes)` | Each index that those two settings leave out, in order, with its `reason`: `:missing` or `:spike`. |
 
-`segment` and `sweep` also take an optional `precision`, which you should give for `:spread` (see below).
+`segment` and `sweep` also take an optional `precision`, which you should give for `:spread`, and
+optional `missing` and `spikes` settings, which leave readings out (see below).
 
 They fail with a `Problem` if `min_size` is under 1 or over the size of the series, a penalty is
-negative or NaN, `lowest` is above `highest`, a precision is 0, negative, NaN or above 1e100, a value is
-NaN or beyond ±1e100, or a count is negative.
+negative or NaN, `lowest` is above `highest`, a precision is 0, negative, NaN or above 1e100, a spike's
+width is under 1 or its height is negative or NaN, a value is NaN or beyond ±1e100, a count is negative,
+or fewer than `min_size` readings are kept. A value that's listed as missing is never refused.
+`left_out` refuses the same spikes settings and values, apart from a negative count.
 
 ## Kinds of change, and penalties
-The values are taken to be evenly spaced. Below, n is the size of the series and σ² is the variance of
-its noise. If you don't know σ², sweep, and look for an answer that holds over a wide range.
+The indexes are taken to be evenly spaced. Below, n is the number of readings and σ² is the variance of
+their noise. If you don't know σ², sweep, and look for an answer that holds over a wide range.
 
 | `change` | A segment's `fit` | Its cost | A first penalty |
 |-|-|-|-|
@@ -91,29 +95,88 @@ fn main() {
 20 splits by the guess, and 0 when told
 ```
 
+## Missing readings and spikes
+```stet
+import stats/changepoints { Spikes }
+
+fn main() {
+  nan = F64.nan()
+  series = [nan, 10.0, 11.0, 70.0, 9.0, 10.0, -999.0, nan, 30.0, 31.0, 29.0, 30.0]
+  missing = [nan, -999.0]
+  spikes = Spikes { width: 2, height: 25.0 }
+
+  found = changepoints.segment(series, :level, 3, penalty: 20.0, missing: missing, spikes: spikes)
+  for part in found.segments {
+    Console.print("{part.start}..{part.end}: {part.fit} from {part.readings} readings")
+  }
+
+  for reading in changepoints.left_out(series, missing, spikes) {
+    Console.print("left out {reading.at}: {reading.reason}")
+  }
+}
+```
+```text
+0..8: level(10) from 4 readings
+8..12: level(30) from 4 readings
+left out 0: missing
+left out 3: spike
+left out 6: missing
+left out 7: missing
+```
+`missing` lists the values that mean "no reading". Any value may be listed, and NaN matches any NaN.
+
+Among the other readings, a spike is one that's more than `height` above or below the median of its
+window. That's itself and the `width` readings on each side, reaching across gaps, or near an end the
+first or last 2 × `width` + 1. Spikes count in each other's windows. With too few readings for one
+window, nothing is a spike.
+
+The rest are kept, and only they count toward `min_size`, a fit, a cost and a spread's q. So a rate is
+per kept interval. Every index is still that of your series, and a slope is fitted against those. A split
+is always at a kept reading, so a gap belongs to the segment before it, and a leading gap to the first.
+
+- **Choose a `width`** of at least the longest burst of bad readings, and more if bursts come close
+  together. 3 to 5 suits lone spikes.
+- **A real shift of `width` readings or fewer is taken for spikes,** if it's higher than `height`. So keep
+  `width` under the shortest change that you care about, and look at what `left_out` lists.
+- **Choose a `height`** that noise never reaches and your spikes do, such as 6σ. Take σ from the noisiest
+  stretch, or you'll trim a real rise in spread. For counts, allow about 6 × √rate + 3. On a trend, add
+  `width` × the slope, since the readings at an end or a peak are up to that far from their median.
+
 ## Speed
-A million values take 1 to 2 seconds and about 220 MB, whether they have a thousand changes or none
+A million values take 1 to 2 seconds and about 240 MB, whether they have a thousand changes or none
 (bench/main.stet). A steady drift takes several times as long, and more if the penalty leaves it only a
 few segments: a ramp of 80,000 values can take 7 seconds. The worst case is still quadratic, as when a
 `min_size` in the thousands meets a penalty that's small enough to split noise. A sweep usually takes up
 to two searches for each answer, and near a penalty of 0 there can be almost an answer for each value.
 
+Finding the spikes in a million values adds about 0.15 seconds at a `width` of 100, and a slope with gaps
+takes about 300 MB. That time grows with the width, to 5 seconds at 10,000 and 40 at 100,000.
+
 ## What's proved
 Every call ends, and none panics, unless memory runs out. For `segment` and `sweep`:
-- The segments cover every index once, in order, and none is shorter than the minimum.
-- With a precision, a spread's segment has the fit and cost that come from just its own values and that
-  precision. The rest of the series counts only toward the lower limit on q. That the limit is about
-  1e-298 of the largest value is only tested.
-- Otherwise each segment's fit and cost are worked out from its own values, and for a spread from a floor
-  and a scale that come from the whole series. For the other kinds, a precision has no part in them.
-  The formulas are only tested.
-- A constant series is never split.
+- The segments cover every index once, in order. Each split is at a kept reading, and each segment has
+  at least the minimum of those, and says how many.
+- The kept readings are just those that the rules above call neither missing nor spikes.
+- What's left out has no say. Two series of one size that keep the same readings at the same indexes get
+  the same answer. So it doesn't matter which listed value marks a gap, or if spikes are marked as
+  missing instead (proved.stet).
+- With a precision, a spread's segment has the fit and cost that come from just its own kept readings and
+  that precision. The other kept readings count only toward the lower limit on q. That the limit is about
+  1e-298 of the largest one is only tested.
+- Otherwise each segment's fit and cost are worked out from its own kept readings and their indexes, and
+  for a spread from a floor and a scale that come from all the kept readings. For the other kinds, a
+  precision has no part in them. The formulas are only tested.
+- If the kept readings are all equal, there's no split.
 - Input is refused exactly when the list above says so. The problem that's reported is the penalty's,
-  or else the minimum's, or else the precision's, or else that of the first bad value.
+  or else the minimum's, or else the precision's, or else the spikes setting's, or else that of the first
+  bad value, or else that too few readings are kept.
 - A sweep's ranges run from `lowest` to `highest` with no gap or overlap, and each answer has fewer
   segments than the one before.
 
 Code that never split anything would meet all of those. That changes are found is only tested.
+
+`left_out` lists each index that isn't kept once, in order, with the right reason, and refuses just what
+the list above says.
 
 For `survivors`, given the answers of a sweep:
 - It lists each of their splits once, and nothing else. `strongest` is where the last answer with that
@@ -129,17 +192,19 @@ so it rules out a slip in the search's logic, and doesn't say how much rounding 
 
 ## What's only tested
 - With the real costs, `segment` gives the cheapest answer apart from rounding. It's compared with the
-  unpruned calculation, also with a precision, with large offsets and between wild values. That covers
-  what the proof leaves out: that cutting never raises a real cost, that the search is given the right
-  costs and its splits are the ones returned, that it's skipped only where no split could pay, and that
-  it's run again wherever wild values drowned a stretch.
+  unpruned calculation, also with a precision, gaps or large offsets, and between wild values. That
+  covers what the proof leaves out: that cutting never raises a real cost, that the search is given the
+  right costs and its splits are the ones returned, that it's skipped only where no split could pay, and
+  that it's run again wherever wild values drowned a stretch.
 - With the real costs, ties go to fewer segments. Every kind of change is compared with the unpruned
   calculation on up to a few hundred small counts, and level and slope with every segmentation of short
-  series. The 12 digits of a tie are tested from both sides.
+  series. A slope with gaps is compared on up to 50 small counts. The 12 digits of a tie are tested from
+  both sides.
 - The formulas for costs and fitted values, also with large offsets, steep trends and wild values, and
-  that `cost()` adds the costs up.
+  that `cost()` adds the costs up. That includes a slope across gaps, and its `first` after a leading
+  gap.
 - A spread's floor is q² / 12 for a given precision, and a precision moves no split of the other kinds.
 - A spread gives the same answer in any unit, when any precision is in that unit too.
 - A sweep misses no answer, and agrees with `segment`, apart from the splits beside a wild value.
   `survivors` joins ranges that touch.
-- The speed. test/large.sh runs series of 500,000 values.
+- The speed. test/large.sh runs series of 500,000 values, both clean and with 1% left out.
