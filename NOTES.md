@@ -6,7 +6,8 @@ None.
 ## Rules that must always hold
 1. My segments cover every index of my original series once, in order. Each split is at a kept
    reading, and no segment has fewer kept readings than my minimum.
-2. Pruning never gives me a costlier answer than the unpruned calculation, apart from rounding.
+2. Pruning never gives me a costlier answer than the unpruned calculation, apart from rounding. With
+   boundaries, that's the cheapest of the answers that they allow.
 3. A series whose kept readings are all equal is never split, even at a penalty of 0.
 4. Of two answers that cost the same, I get the one with fewer segments. Rounding may settle a
    tie only where a segment costs some 10¹⁰ times both the penalty and the series' finest detail.
@@ -19,6 +20,9 @@ None.
    in that unit too.
 9. What's left out has no say. My answer is the same whichever listed value marks a gap, and the same
    if I mark the spikes as missing instead.
+10. When I list boundaries, two kept readings with no boundary between them are always in the same
+    segment.
+11. Listing every index as a boundary gives the same answer as giving no list.
 
 ## Other rules
 - A spread's segments each keep their own mean, so a shift of level is a split too.
@@ -29,9 +33,13 @@ None.
 - Of tied answers with equally many segments, the one whose last split is earliest wins, and so on
   backward.
 - If a call has several faults, the penalty's is reported first, then the minimum's (which include a
-  series that's too short), then the precision's, then the spikes setting's, then that of the first bad
-  value, and last that too few readings are kept. In a sweep, a bad penalty comes before a reversed
-  range.
+  series that's too short), then the precision's, then the spikes setting's, then a boundary's, then
+  that of the first bad value, and last that too few readings are kept. In a sweep, a bad penalty comes
+  before a reversed range.
+- A boundary at a reading that's left out still allows its cut. By rule 1 the split is then at the next
+  kept reading, which needn't be in my list. Boundaries with no kept reading between them allow the same
+  one split, and one with no kept reading on one side allows none.
+- Boundaries have no say in which readings are spikes, or in a spread's q.
 - 0 and -0 are equal, so listing either as missing leaves out both.
 - A spike's distance from its median is rounded as any F64 subtraction is. So 0.4 is more than 0.3
   above 0.1. An infinite height is accepted, and nothing is then a spike.
