@@ -579,7 +579,8 @@ fn search_once(
   whole = fitted(fitter, kept, from, to)
   if values.all(value => value == values[0]) or penalty >= whole.cost { return [whole] }
 
-  borders = search.cheapest_borders(fitter, indexes, values, min_size, penalty)
+  may_start = List.filled(to - from, true)
+  borders = search.cheapest_borders(fitter, indexes, values, may_start, min_size, penalty)
   List.filled_by(
     borders.size - 1,
     i => fitted(fitter, kept, from + borders[i], from + borders[i + 1]),

@@ -41,6 +41,7 @@ pub fn exact_borders(puzzle: Puzzle) -> List<Int> {
   search.pruned_borders(
     Lookup { table: puzzle.table },
     List.filled(puzzle.size, 0.0),
+    puzzle.may_start,
     puzzle.min_size,
     F64(puzzle.penalty),
     F64.infinity(),

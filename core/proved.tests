@@ -1,4 +1,5 @@
 import random
+import ../tests/samples
 import ./costs { Whole }
 
 // Any costs will do if cutting never raises them. These rise by little, so they're full of ties.
@@ -17,11 +18,13 @@ fn random_table(edit rng: random.Rng, size: Size) -> Table {
 }
 
 // Tries every start. The borders come last first, so that comparing them follows the rule for ties.
-fn unpruned_borders(table: Table, size: Size, min_size: Int, penalty: Int) -> List<Int> {
+fn unpruned_borders(table: Table, may_start: [Bool], min_size: Int, penalty: Int) -> List<Int> {
+  size = may_start.size
   var best = List<(Int, Int, List<Int>)>()
   for end in 0..=size {
     var winner: (Int, Int, List<Int>) = (table.cost(0, end), 1, [end, 0])
     for start in min_size..end - min_size + 1 {
+      if not may_start[start] { continue }
       (total, segments, borders) = best[start]
       rival = (total + penalty + table.cost(start, end), segments + 1, [end].list() + borders)
       if rival < winner { winner = rival }
@@ -40,9 +43,12 @@ test "on exact costs, the search gives the unpruned calculation's answer" {
   for round in 0..200 {
     size = 20 + round % 30
     table = random_table(edit rng, size)
-    for penalty in 0..4 {
-      expect exact_borders(Puzzle { table, size, min_size, penalty })
-        == unpruned_borders(table, size, min_size, penalty)
+    for share in [1.0, 0.8, 0.4, 0.1] {
+      may_start = samples.starts(round, size, share)
+      for penalty in 0..4 {
+        expect exact_borders(Puzzle { table, size, may_start, min_size, penalty })
+          == unpruned_borders(table, may_start, min_size, penalty)
+      }
     }
   }
 }

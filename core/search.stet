@@ -8,10 +8,14 @@
 //   records its best total once. That floor, plus the cost of the values since, is a lower bound
 //   for all of its starts, and a block whose bound loses is skipped.
 //
+// A segment runs from one border to another. So nothing is chosen at any other end, and a block
+// with no border is skipped.
+//
 // The claims that begin `if @exact` say that pruning loses nothing. They only apply to the exact
 // costs in core/proved.stet, so `stet prove` notes that they're empty for the package's own.
 part search_terms
 
+import ./borders { Borders, Everywhere, Marked, are_marked_by, is_border }
 import ./choice { Choice, Score }
 import ./costs { Costs, largest_whole }
 import ./model { Gapped, Model, Stretch, Summary, points }
@@ -22,16 +26,19 @@ import ./unpruned { Puzzle, best_is_best }
 // A floor covers this many values from its block's last start, or `min_size` if that's less. The
 // bound gets a free cut there, which gains a lot if it's far from the block and the series drifts.
 // Right at the block it would gain a lot too, since one or two values have almost no spread.
+// It then goes on to the next border, since a cut inside a daily cycle would gain a lot as well.
 const floor_reach = 8
 
-type Search<C: Costs + Copy + Owned> {
+type Search<C: Costs + Copy + Owned, B: Borders + Owned> {
   min_size: Size,
   penalty: F64,
   history_cap: F64,
+  borders: B,
   tails: C,
   // The same costs, but only as far as the newest floors reach.
   floor_tails: C,
   // The best choice for each number of values. Those for fewer than `min_size` are never followed.
+  // Between borders, it repeats the last border's.
   best: List<Choice>,
   // For each number of values, the first start after 0 that hadn't yet been overtaken.
   first_hopeful: List<Size>,
@@ -41,7 +48,7 @@ type Search<C: Costs + Copy + Owned> {
   // What the search is solving, if its costs are exact.
   exact: ProofOnly<Puzzle?>,
 }
-  claim 1 <= @min_size <= @floors.size
+  claim 1 <= @min_size <= @floors.size == @borders.size()
   claim every end, chosen in @best { is_allowed(chosen, end, @min_size) }
   claim every end, first in @first_hopeful {
     @min_size <= first <= max(@min_size, end - @min_size + 1)
@@ -59,13 +66,14 @@ type Level = Int where 0 <= it <= 56
 
 fn Search.new(
   costs: C,
+  take borders: B,
   size: Size,
   min_size: Int,
   penalty: F64,
   history_cap: F64,
   exact: ProofOnly<Puzzle?>,
-) -> Search<C> {
-  proved require 1 <= min_size <= size
+) -> Search<C, B> {
+  proved require 1 <= min_size <= size == borders.size()
   proved require if exact is some(puzzle) {
     is_posed(puzzle, costs, size, min_size, penalty, history_cap)
   }
@@ -74,6 +82,7 @@ fn Search.new(
     min_size,
     penalty,
     history_cap,
+    borders,
     tails: costs,
     floor_tails: costs,
     best: [Choice.unsplit(0.0)],
@@ -81,6 +90,12 @@ fn Search.new(
     floors: List.filled(size, Choice.unsplit(0.0)),
     exact,
   }
+}
+
+fn Search.is_border(self, at: Int) -> Bool {
+  proved require 0 <= at <= @floors.size
+
+  @borders.next(at) == at
 }
 
 // The choice to start a segment at `start`, with the split paid for but none of its values yet.
@@ -115,16 +130,24 @@ fn Search.advance(edit self, series: [C.Reading]) {
 
   end = @best.size
   @tails.push(series[end - 1])
-  floor_end = @floor_end(end - @min_size)
-  if floor_end > 0 { @floor_tails.push(series[floor_end - 1]) }
+  newest = end - @min_size
+  if newest > -@reach() {
+    for reading in series[@floor_end(newest - 1)..@floor_end(newest)] { @floor_tails.push(reading) }
+  }
+
+  if newest >= @min_size { @record_floors(@first_hopeful[newest], newest + 1) }
+
+  if not @is_border(end) {
+    @best.push(@best[end - 1])
+    @first_hopeful.push(@first_hopeful[end - 1])
+    return
+  }
 
   var winner = Choice.unsplit(@tails.cost_from(0))
   spec unsplit = winner
-  if end >= 2 * @min_size {
+  if newest >= @min_size {
     // A start that was overtaken at some split can still win until that split is allowed.
-    newest = end - @min_size
     first = @first_hopeful[newest]
-    @record_floors(first, newest + 1)
 
     // The last winner usually wins again, and a good winner lets the most blocks be skipped.
     if @best[end - 1].start > 0 { @try_start(@best[end - 1].start, edit winner) }
@@ -170,6 +193,7 @@ fn Search.try_block(edit self, first: Int, to: Int, level: Level, edit winner: C
   decreases level
 
   from = to - (1 << level)
+  if @borders.next(from) >= to { return }
   if level == 0 {
     if from != winner.start { @try_start(from, edit winner) }
     return
@@ -188,11 +212,13 @@ fn Search.try_block(edit self, first: Int, to: Int, level: Level, edit winner: C
   if has_floor { @try_block(first, middle, level - 1, edit winner) }
 }
 
+fn Search.reach(self) -> Int { min(@min_size, floor_reach) }
+
 // Where the floor of a block with this last start stops counting values.
 fn Search.floor_end(self, last_start: Int) -> Int {
-  proved require last_start <= @floors.size
+  proved require -@reach() <= last_start <= @floors.size - @min_size
 
-  last_start + min(@min_size, floor_reach)
+  @borders.next(last_start + @reach())
 }
 
 fn Search.floor_from(edit self, start: Int) -> Choice {
@@ -231,7 +257,7 @@ fn Search.record_floors(edit self, first: Int, to: Int) {
   claim @is_choosing() and @floors.size == old @floors.size
 
   if to % 2 == 1 { return }
-  var floor = @floor_from(to - 1)
+  var floor: Choice? = if @is_border(to - 1) { @floor_from(to - 1) } else { none }
   for level in 0..to.trailing_zeros() {
     invariant @is_choosing() and @floors.size == old @floors.size
     invariant @is_below(floor, max(first, to - (1 << level)), to)
@@ -242,12 +268,15 @@ fn Search.record_floors(edit self, first: Int, to: Int) {
     for start in reverse max(first, middle - half)..middle {
       invariant @is_choosing() and @is_below(floor, start, to)
 
-      floor = floor.best_of_both(@floor_from(start))
+      if not @is_border(start) { continue }
+      rival = @floor_from(start)
+      floor = floor?.best_of_both(rival) else rival
     }
 
+    lowest = floor else continue
     proof middle_of_block(to, level)
-    proof if @exact is some(puzzle) { unfold is_block_floor(puzzle, floor, middle) }
-    @floors[middle] = floor
+    proof if @exact is some(puzzle) { unfold is_block_floor(puzzle, lowest, middle) }
+    @floors[middle] = lowest
   }
 }
 
@@ -259,10 +288,11 @@ fn Search.discard_overtaken(edit self, end: Int) {
 
   fresh = @opening(end)
   var first = @first_hopeful[end - 1]
-  while first <= end - @min_size and @starting_at(first).is_behind(fresh, @history_cap) {
+  while first <= end - @min_size {
     invariant @is_at(end, end)
     invariant if @exact is some(puzzle) { are_hopeless(puzzle, first, end) }
 
+    if @is_border(first) and not @starting_at(first).is_behind(fresh, @history_cap) { break }
     proof if @exact is some(puzzle) { pruning.overtaken_is_hopeless(puzzle, first, end) }
     first += 1
   }
@@ -271,49 +301,60 @@ fn Search.discard_overtaken(edit self, end: Int) {
 }
 
 // Returns 0, then each split, and then the number of values. They're at these indexes of the
-// series, but the borders count just the values.
+// series, but the borders count just the values. A split is only at a value that `may_start` marks.
 pub fn cheapest_borders(
   model: Model,
   indexes: [Int],
   values: [F64],
+  may_start: [Bool],
   min_size: Int,
   penalty: F64,
 ) -> List<Int> {
-  proved require 1 <= min_size <= values.size == indexes.size
+  proved require 1 <= min_size <= values.size == indexes.size and may_start.size == values.size
   claim result.size >= 2 and result[0] == 0 and result[result.size - 1] == values.size
   claim every i in 1..result.size { result[i] - result[i - 1] >= min_size }
 
   if model.sees_gaps(indexes) {
-    borders_as<Gapped>(model, points(indexes, values), min_size, penalty)
+    borders_as<Gapped>(model, points(indexes, values), may_start, min_size, penalty)
   } else {
-    borders_as<Summary>(model, values, min_size, penalty)
+    borders_as<Summary>(model, values, may_start, min_size, penalty)
   }
 }
 
 fn borders_as<S: Stretch>(
   model: Model,
   series: [S.Reading],
+  may_start: [Bool],
   min_size: Int,
   penalty: F64,
 ) -> List<Int> {
-  proved require 1 <= min_size <= series.size
+  proved require 1 <= min_size <= series.size == may_start.size
   claim result.size >= 2 and result[0] == 0 and result[result.size - 1] == series.size
   claim every i in 1..result.size { result[i] - result[i - 1] >= min_size }
 
   history_cap = 1e6 * (penalty + model.finest_cost<S>(series))
-  pruned_borders(Tails<S>(model), series, min_size, penalty, history_cap, proof_only(none))
+  pruned_borders(
+    Tails<S>(model),
+    series,
+    may_start,
+    min_size,
+    penalty,
+    history_cap,
+    proof_only(none),
+  )
 }
 
 // The same for any costs, which mustn't have been given a value yet.
 internal fn pruned_borders<C: Costs + Copy + Owned>(
   costs: C,
   series: [C.Reading],
+  may_start: [Bool],
   min_size: Int,
   penalty: F64,
   history_cap: F64,
   exact: ProofOnly<Puzzle?>,
 ) -> List<Int> {
-  proved require 1 <= min_size <= series.size and costs.size() == 0
+  proved require 1 <= min_size <= series.size == may_start.size and costs.size() == 0
   proved require if exact is some(puzzle) {
     is_posed(puzzle, costs, series.size, min_size, penalty, history_cap)
   }
@@ -322,7 +363,40 @@ internal fn pruned_borders<C: Costs + Copy + Owned>(
   claim result.size >= 2 and result[0] == 0 and result[result.size - 1] == series.size
   claim every i in 1..result.size { result[i] - result[i - 1] >= min_size }
 
-  var search = Search<C>(costs, series.size, min_size, penalty, history_cap, exact)
+  if may_start.all(may => may) {
+    borders_among(
+      costs,
+      series,
+      Everywhere { count: series.size },
+      min_size,
+      penalty,
+      history_cap,
+      exact,
+    )
+  } else {
+    borders_among(costs, series, Marked(may_start), min_size, penalty, history_cap, exact)
+  }
+}
+
+fn borders_among<C: Costs + Copy + Owned, B: Borders + Owned>(
+  costs: C,
+  series: [C.Reading],
+  take allowed: B,
+  min_size: Int,
+  penalty: F64,
+  history_cap: F64,
+  exact: ProofOnly<Puzzle?>,
+) -> List<Int> {
+  proved require 1 <= min_size <= series.size == allowed.size() and costs.size() == 0
+  proved require if exact is some(puzzle) {
+    is_posed(puzzle, costs, series.size, min_size, penalty, history_cap)
+  }
+
+  claim if exact is some(puzzle) { puzzle.is_solved_by(result) }
+  claim result.size >= 2 and result[0] == 0 and result[result.size - 1] == series.size
+  claim every i in 1..result.size { result[i] - result[i - 1] >= min_size }
+
+  var search = Search<C, B>(costs, allowed, series.size, min_size, penalty, history_cap, exact)
   for done in 0..series.size {
     invariant search.is_at(done, done) and search.first_hopeful.size == done + 1
     invariant search.min_size == min_size and search.floors.size == series.size

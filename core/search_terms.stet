@@ -13,7 +13,7 @@ spec fn Search.is_at(self, end: Int, done: Int) -> Bool {
   0 <= done <= end <= @floors.size
     and @best.size == done + 1
     and @tails.size() == end
-    and @floor_tails.size() == max(0, end - @min_size + min(@min_size, floor_reach))
+    and @floor_tails.size() == @floor_end(max(end - @min_size, -@reach()))
 }
 
 // The search is choosing the last segment of `@best.size` values.
@@ -70,11 +70,14 @@ spec fn Search.has_tried(self, from: Int, to: Int, before: Choice, winner: Choic
 }
 
 // As far as the newest floors reach, this is no worse in any way than the starts in `from..to`.
-spec fn Search.is_below(self, floor: Choice, from: Int, to: Int) -> Bool {
+spec fn Search.is_below(self, lowest: Choice?, from: Int, to: Int) -> Bool {
   puzzle = @exact else return true
+  floor = lowest else return every start in from..to { not puzzle.is_border(start) }
   end = @floor_tails.size()
   floor.is_whole() and floor.score().total <= 3 * largest_whole and every start in from..to {
-    0 < start < end and is_no_worse(floor.score(), puzzle.starting_at(start, end))
+    if puzzle.is_border(start) {
+      0 < start < end and is_no_worse(floor.score(), puzzle.starting_at(start, end))
+    }
   }
 }
 

@@ -1,11 +1,14 @@
 // The unpruned calculation in exact arithmetic, and why it finds the cheapest segmentation. Its
 // functions are only for proofs.
+import ./borders { is_border }
 import ./choice { Score }
 import ./costs { Table, Whole, largest_whole }
 
-// A series of `size` values to cut, of which only the costs matter.
-pub data Puzzle { table: Table, size: Size, min_size: Size, penalty: Whole }
-  where 1 <= min_size <= size
+// A series of `size` values to cut, of which only the costs matter, and where a segment may start.
+pub data Puzzle { table: Table, size: Size, may_start: List<Bool>, min_size: Size, penalty: Whole }
+  where 1 <= min_size <= size == may_start.size
+
+pub spec fn Puzzle.is_border(self, at: Int) -> Bool { is_border(@may_start, at) }
 
 pub spec fn Puzzle.cost(self, start: Int, end: Int) -> Int {
   claim 0 <= result <= largest_whole and (start < end or result == 0)
@@ -15,7 +18,7 @@ pub spec fn Puzzle.cost(self, start: Int, end: Int) -> Int {
 
 // Whether a last segment may run from `start` to `end`. It has to leave room for one before it.
 pub spec fn Puzzle.allows(self, start: Int, end: Int) -> Bool {
-  start == 0 or @min_size <= start <= end - @min_size
+  start == 0 or (@min_size <= start <= end - @min_size and @is_border(start))
 }
 
 // The best way to cut the first `end` values.
@@ -34,7 +37,7 @@ spec fn Puzzle.best_up_to(self, last: Int, end: Int) -> Score {
 
   if last < @min_size { return @starting_at(0, end) }
   (rival, winner) = (@starting_at(last, end), @best_up_to(last - 1, end))
-  if rival.beats(winner) { rival } else { winner }
+  if @is_border(last) and rival.beats(winner) { rival } else { winner }
 }
 
 // The best of those whose last segment starts at `start`.
@@ -75,12 +78,14 @@ proof fn best_so_far(puzzle: Puzzle, start: Int, last: Int, end: Int) {
   if last >= puzzle.min_size { best_so_far(puzzle, start, last - 1, end) }
 }
 
-// The borders are 0, then each split, and then the size, with no segment under the minimum.
+// The borders are 0, then each split, and then the size, with no segment under the minimum and no
+// split where the puzzle has no border.
 pub spec fn Puzzle.is_cut_by(self, borders: [Int]) -> Bool {
   borders.size >= 2
     and borders[0] == 0
     and borders[borders.size - 1] == @size
-    and every i in 1..borders.size { borders[i] - borders[i - 1] >= @min_size }
+    and (every i in 1..borders.size { borders[i] - borders[i - 1] >= @min_size })
+    and every at in borders { @is_border(at) }
 }
 
 // The costs of the first `count` segments, and a penalty for each split between them.

@@ -28,3 +28,9 @@ pub fn indexes_with_gaps(seed: Int, size: Size) -> List<Int> {
 
   indexes
 }
+
+// Marks about this share of the values as ones at which a segment may start.
+pub fn starts(seed: Int, size: Size, share: F64) -> List<Bool> {
+  var rng = random.new(seed)
+  List.filled_by(size, _ => rng.chance(share))
+}
