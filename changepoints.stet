@@ -77,6 +77,7 @@ pub type Problem =
   | penalties_reversed
   | bad_precision
   | bad_spikes
+  | bad_boundary
   | not_finite(Int)
   | too_large(Int)
   | negative_count(Int)
@@ -91,6 +92,7 @@ Problem is Shown {
       :penalties_reversed => "the lowest penalty is above the highest"
       :bad_precision => "a precision must be above 0 and at most {largest_value}"
       :bad_spikes => "a spike's width must be at least 1, and its height 0 or more"
+      :bad_boundary => "a boundary must be an index from 0 to the size of the series"
       :not_finite(at) => "the value at index {at} isn't finite"
       :too_large(at) => "the value at index {at} is further from 0 than {largest_value}"
       :negative_count(at) => "the count at index {at} is negative"
@@ -107,6 +109,10 @@ Problem is Shown {
 //
 // `missing` lists the values that mean "no reading", and `spikes` says which others to leave out.
 // Every index in the answer is still that of `series`.
+//
+// `boundaries` lists the only indexes at which the series may be cut, in any order. An empty list
+// allows no split, and no list allows any. If a boundary's reading is left out, its split is at the
+// next kept one.
 pub fn segment(
   series: [F64],
   change: Change,
@@ -115,12 +121,17 @@ pub fn segment(
   precision: F64? = none,
   missing: [F64] = [],
   spikes: Spikes? = none,
+  boundaries: [Int]? = none,
 ) -> Segmentation fails Problem {
   claim succeeds
-    == (penalty >= 0.0 and is_accepted(series, change, min_size, precision, missing, spikes))
+    == (penalty >= 0.0
+      and is_accepted(series, change, min_size, precision, missing, spikes)
+      and are_usable_boundaries(boundaries, series.size))
   claim if fails problem {
     if penalty >= 0.0 {
-      is_first_refusal(problem, series, change, min_size, precision, missing, spikes)
+      is_first_refusal_with(
+        problem, series, change, min_size, precision, missing, spikes, boundaries,
+      )
     } else {
       problem is :bad_penalty
     }
@@ -140,7 +151,7 @@ pub fn segment(
   }
 
   check_penalty(penalty)
-  kept = checked_readings(series, change, min_size, precision, missing, spikes)
+  kept = checked_readings(series, change, min_size, precision, missing, spikes, boundaries)
   found = cheapest(Model(change, kept.values, precision), kept, min_size, penalty)
   proof moving_keeps_the_rules(found, kept, change, min_size, precision)
   found.in_series(kept)
@@ -158,17 +169,21 @@ pub fn sweep(
   precision: F64? = none,
   missing: [F64] = [],
   spikes: Spikes? = none,
+  boundaries: [Int]? = none,
 ) -> List<Answer> fails Problem {
   claim succeeds
     == (0.0 <= lowest <= highest
-      and is_accepted(series, change, min_size, precision, missing, spikes))
+      and is_accepted(series, change, min_size, precision, missing, spikes)
+      and are_usable_boundaries(boundaries, series.size))
   claim if fails problem {
     if not (lowest >= 0.0 and highest >= 0.0) {
       problem is :bad_penalty
     } else if lowest > highest {
       problem is :penalties_reversed
     } else {
-      is_first_refusal(problem, series, change, min_size, precision, missing, spikes)
+      is_first_refusal_with(
+        problem, series, change, min_size, precision, missing, spikes, boundaries,
+      )
     }
   }
 
@@ -201,7 +216,7 @@ pub fn sweep(
   check_penalty(lowest)
   check_penalty(highest)
   if lowest > highest { fail :penalties_reversed }
-  kept = checked_readings(series, change, min_size, precision, missing, spikes)
+  kept = checked_readings(series, change, min_size, precision, missing, spikes, boundaries)
   sweep_kept(kept, change, min_size, lowest, highest, precision)
 }
 
@@ -458,7 +473,8 @@ pub fn left_out(series: [F64], missing: [F64] = [], spikes: Spikes? = none) -> L
     }
   }
 
-  check_readings(series, :level, missing, spikes)
+  check_spikes(spikes)
+  check_values(series, :level, missing)
   markers = Missing(missing)
   Kept(series, missing, spikes).others().map(at => {
     LeftOut { at, reason: if markers.has(series[at]) { :missing } else { :spike } }
@@ -476,10 +492,13 @@ fn checked_readings(
   precision: F64?,
   missing: [F64],
   spikes: Spikes?,
+  boundaries: [Int]?,
 ) -> Kept fails Problem {
-  claim succeeds == is_accepted(series, change, min_size, precision, missing, spikes)
+  claim succeeds
+    == (is_accepted(series, change, min_size, precision, missing, spikes)
+      and are_usable_boundaries(boundaries, series.size))
   claim if fails problem {
-    is_first_refusal(problem, series, change, min_size, precision, missing, spikes)
+    is_first_refusal_with(problem, series, change, min_size, precision, missing, spikes, boundaries)
   }
 
   claim if succeeds {
@@ -489,20 +508,26 @@ fn checked_readings(
   if min_size < 1 { fail :bad_min_size }
   if series.size < min_size { fail :series_too_short }
   if precision is some(step) and not (0.0 < step <= largest_value) { fail :bad_precision }
+  check_spikes(spikes)
+  if boundaries is some(listed) and listed.any(at => at < 0 or at > series.size) {
+    fail :bad_boundary
+  }
 
-  check_readings(series, change, missing, spikes)
-  kept = Kept(series, missing, spikes)
+  check_values(series, change, missing)
+  var kept = Kept(series, missing, spikes)
   if kept.values.size < min_size { fail :too_few_readings }
+  if boundaries is some(listed) { kept.split_only_at(listed) }
   kept
 }
 
-fn check_readings(series: [F64], change: Change, missing: [F64], spikes: Spikes?) fails Problem {
-  claim succeeds == (is_usable_spikes(spikes) and are_usable(excused(series, missing), change))
-  claim if fails problem {
-    is_first_refusal_of_readings(problem, series, change, missing, spikes)
-  }
-
+fn check_spikes(spikes: Spikes?) fails Problem {
   if spikes is some(rule) and not (rule.width >= 1 and rule.height >= 0.0) { fail :bad_spikes }
+}
+
+fn check_values(series: [F64], change: Change, missing: [F64]) fails Problem {
+  claim succeeds == are_usable(excused(series, missing), change)
+  claim if fails problem { is_first_fault(problem, excused(series, missing), change, 1) }
+
   markers = Missing(missing)
   for at, value in series {
     invariant every i in 0..at { is_usable_value(excused(series, missing)[i], change) }
@@ -579,7 +604,7 @@ fn search_once(
   whole = fitted(fitter, kept, from, to)
   if values.all(value => value == values[0]) or penalty >= whole.cost { return [whole] }
 
-  may_start = List.filled(to - from, true)
+  may_start = kept.may_start[from..to]
   borders = search.cheapest_borders(fitter, indexes, values, may_start, min_size, penalty)
   List.filled_by(
     borders.size - 1,
@@ -834,6 +859,11 @@ pub spec fn is_usable_spikes(spikes: Spikes?) -> Bool {
   rule.width >= 1 and rule.height >= 0.0
 }
 
+pub spec fn are_usable_boundaries(boundaries: [Int]?, size: Int) -> Bool {
+  listed = boundaries else return true
+  every at in listed { 0 <= at <= size }
+}
+
 pub spec fn is_usable(series: [F64], change: Change, min_size: Int) -> Bool {
   1 <= min_size <= series.size and are_usable(series, change)
 }
@@ -849,6 +879,24 @@ pub spec fn is_usable_precision(precision: F64?) -> Bool {
 
 pub spec fn is_usable_value(value: F64, change: Change) -> Bool {
   -1e100 <= value <= 1e100 and (change is not :rate or value >= 0.0)
+}
+
+// A bad boundary comes after the other settings' faults, and before a bad value.
+pub spec fn is_first_refusal_with(
+  problem: Problem,
+  series: [F64],
+  change: Change,
+  min_size: Int,
+  precision: F64?,
+  missing: [F64],
+  spikes: Spikes?,
+  boundaries: [Int]?,
+) -> Bool {
+  if 1 <= min_size <= series.size and is_usable_precision(precision) and is_usable_spikes(spikes) {
+    if not are_usable_boundaries(boundaries, series.size) { return problem is :bad_boundary }
+  }
+
+  is_first_refusal(problem, series, change, min_size, precision, missing, spikes)
 }
 
 // The readings' faults come after the minimum's and the precision's, and too few readings last.

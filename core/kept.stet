@@ -1,4 +1,4 @@
-// Which readings of a series count, and where they are in it.
+// Which readings of a series count, where they are in it, and where they may be split.
 import ./spikes { Spikes, has_no_nan }
 
 // The values that mean "no reading". They're in a set, since a caller may list any number.
@@ -23,8 +23,10 @@ pub type Kept {
   pub readonly series_size: Size,
   pub readonly indexes: List<Int>,
   pub readonly values: List<F64>,
+  // Whether a segment may start at each reading.
+  pub readonly may_start: List<Bool>,
 }
-  claim @values.size == @indexes.size and are_rising(@indexes, @series_size)
+  claim @values.size == @indexes.size == @may_start.size and are_rising(@indexes, @series_size)
 
 pub fn Kept.new(series: [F64], missing: [F64], spikes: Spikes?) -> Kept {
   proved require if spikes is some(rule) { rule.width >= 1 }
@@ -72,7 +74,16 @@ fn Kept.at(series: [F64], take indexes: List<Int>) -> Kept {
   claim result.is_from(series) and identical(result.indexes, indexes)
 
   values = indexes.map(at => series[at])
-  Kept { series_size: series.size, indexes, values }
+  Kept { series_size: series.size, indexes, values, may_start: List.filled(values.size, true) }
+}
+
+// Allows a split only where one of these indexes parts a reading from the one before it.
+pub fn Kept.split_only_at(edit self, boundaries: [Int]) {
+  @may_start = List.filled_by(@indexes.size, reading => reading == 0)
+  for boundary in boundaries {
+    reading = @indexes.partition_point(at => at < boundary)
+    if reading < @indexes.size { @may_start[reading] = true }
+  }
 }
 
 // Where the series is cut for a segment that begins with this reading, or ends before it. So a gap
