@@ -1,9 +1,11 @@
-// Times the search on long series, and fails if it misses a change that was planted in one.
+// Times the search on long series, and fails if it misses a change that was planted in one, or
+// if listing a year's midnights doubles its time.
 // Usage: bench SIZE
 import changepoints { Change, Spikes }
 import random
 
 data WrongAnswer { splits: Text }
+data TooSlow { change: Change }
 
 // Noisy values that alternate between two behaviors, in `parts` stretches of equal length.
 fn planted(change: Change, size: Size, parts: Int) -> List<F64> {
@@ -73,6 +75,34 @@ fn time_steady(size: Size) {
   if not splits.is_empty() { fail WrongAnswer { splits: "{splits}" } }
 }
 
+// A year by the minute with four changes, first with no list and then with each midnight listed.
+fn time_year(change: Change) {
+  (size, penalty) = (365 * 1440, 4.0 * F64(365 * 1440).ln())
+  (series, midnights) = (planted(change, size, 5), List.filled_by(366, day => 1440 * day))
+  started = Clock.monotonic()
+  check_planted(changepoints.segment(series, change, 10, penalty).splits(), size, 5)
+  halfway = Clock.monotonic()
+  splits = changepoints.segment(series, change, 10, penalty, boundaries: midnights).splits()
+  (free, listed) = (halfway - started, Clock.monotonic() - halfway)
+  Console.print("{change}, a year: {free.ms()} ms, and {listed.ms()} ms with its midnights")
+  check_planted(splits, size, 5)
+  if listed > free * 2 { fail TooSlow { change } }
+}
+
+// Hourly values. A cut inside a day would always pay, which mustn't stop the pruning.
+fn time_daily_cycle(size: Size) {
+  var series = planted(:level, size, 1)
+  for at, edit value in series {
+    if 8 <= at % 24 <= 19 { value += 10.0 }
+  }
+
+  (days, midnights) = (series[..size - size % 24], List.filled_by(size / 24, day => 24 * day))
+  started = Clock.monotonic()
+  splits = changepoints.segment(days, :level, 6, 100.0, boundaries: midnights).splits()
+  Console.print("daily cycle, {midnights.size} days: {(Clock.monotonic() - started).ms()} ms")
+  if not splits.is_empty() { fail WrongAnswer { splits: "{splits}" } }
+}
+
 fn time_sweep(size: Size) {
   series = planted(:level, size, 10)
   started = Clock.monotonic()
@@ -97,5 +127,7 @@ fn main() -> u8 {
   time_drift(size)
   time_steady(size)
   time_sweep(size)
+  for change in Change.all { time_year(change) }
+  time_daily_cycle(size)
   0
 }
