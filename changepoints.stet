@@ -5,7 +5,8 @@ pub module
 must not panic
 must terminate
 
-import ./core/kept as kept_readings { Kept, Missing, is_missing, kept_indexes, values_at }
+import ./core/borders { is_border }
+import ./core/kept as kept_readings { Kept, Missing, is_missing, kept_indexes, may_part, values_at }
 import ./core/model { Model }
 import ./core/search
 import ./core/spikes as spike_rule
@@ -143,6 +144,10 @@ pub fn segment(
   }
 
   claim if succeeds {
+    result.keeps_to(boundaries, kept_indexes(series, missing, spikes))
+  }
+
+  claim if succeeds {
     result.is_fitted_to(series, kept_indexes(series, missing, spikes), change, precision)
   }
 
@@ -195,6 +200,12 @@ pub fn sweep(
   claim if succeeds {
     every answer in result {
       answer.segmentation.counts(kept_indexes(series, missing, spikes), min_size)
+    }
+  }
+
+  claim if succeeds {
+    every answer in result {
+      answer.segmentation.keeps_to(boundaries, kept_indexes(series, missing, spikes))
     }
   }
 
@@ -502,7 +513,9 @@ fn checked_readings(
   }
 
   claim if succeeds {
-    result.is_from(series) and identical(result.indexes, kept_indexes(series, missing, spikes))
+    result.is_from(series)
+      and identical(result.indexes, kept_indexes(series, missing, spikes))
+      and result.has_boundaries(boundaries)
   }
 
   if min_size < 1 { fail :bad_min_size }
@@ -569,6 +582,8 @@ fn cheapest(fitter: Model, kept: Kept, min_size: Int, penalty: F64) -> Segmentat
   var later_ends = List<Int>()  // Where the stretches after this one end, with the nearest on top.
   loop {
     invariant run_from(segments, 0, from, min_size) and are_fitted(segments, fitter, kept)
+    invariant is_border(kept.may_start, from) and is_border(kept.may_start, to)
+    invariant every end in later_ends { is_border(kept.may_start, end) }
     invariant count_down(later_ends, kept.values.size, to, min_size)
     invariant if is_constant(kept.values) { segments.is_empty() and later_ends.is_empty() }
     decreases (kept.values.size - from, to - from)
@@ -596,6 +611,7 @@ fn search_once(
   penalty: F64,
 ) -> List<Segment> {
   proved require 0 <= from and 1 <= min_size <= to - from and to <= kept.values.size
+  proved require is_border(kept.may_start, from) and is_border(kept.may_start, to)
   claim run_from(result, from, to, min_size) and are_fitted(result, fitter, kept)
   claim if is_constant(kept.values) { result.size == 1 }
 
@@ -620,12 +636,20 @@ fn cuts_for_searching_again(segments: [Segment], penalty: F64) -> List<Int> {
 
   spec from = segments[0].start
   spec to = segments[segments.size - 1].end
+  claim every at in result {
+    any piece in segments { piece.start == at }
+  }
+
   claim every min_size: Size {
     if run_from(segments, from, to, min_size) { are_spaced(result, from, to, min_size) }
   }
 
   var cuts = List<Int>(), before = segments[0].cost, was_drowned = false, any_drowned = false
   for done, piece in segments[1..] {
+    invariant every at in cuts {
+      any other in segments { other.start == at }
+    }
+
     invariant every min_size: Size {
       if run_from(segments, from, to, min_size) {
         are_spaced(cuts, from, segments[done].end, min_size)
@@ -667,6 +691,21 @@ pub spec fn Segmentation.counts(self, kept: [Int], min_size: Int) -> Bool {
       and (piece.start == 0 or kept.has(piece.start))
       and piece.readings == between(kept, piece.start, piece.end).size
       and piece.readings >= min_size
+  }
+}
+
+// Two of these indexes with no boundary between them are always in the same segment.
+pub spec fn Segmentation.keeps_to(self, boundaries: [Int]?, kept: [Int]) -> Bool {
+  opaque
+
+  every earlier in kept {
+    every later in kept {
+      if earlier < later and not may_part(boundaries, earlier, later) {
+        every piece in @segments {
+          (piece.start <= earlier < piece.end) == (piece.start <= later < piece.end)
+        }
+      }
+    }
   }
 }
 
@@ -759,9 +798,12 @@ pub spec fn Segmentation.is_fitted(self, series: [F64], change: Change) -> Bool 
   @is_fitted_with(series, change, none)
 }
 
+// Each segment runs from one of the kept readings' borders to another, and has its own fit.
 spec fn are_fitted(segments: [Segment], fitter: Model, kept: Kept) -> Bool {
   every piece in segments {
     0 <= piece.start < piece.end <= kept.values.size
+      and is_border(kept.may_start, piece.start)
+      and is_border(kept.may_start, piece.end)
       and identical(piece, fitted(fitter, kept, piece.start, piece.end))
   }
 }
@@ -982,6 +1024,9 @@ spec fn Segmentation.keeps_the_rules(
 ) -> Bool {
   @covers(kept.series_size, min_size)
     and @counts(kept.indexes, min_size)
+    and (every boundaries: List<Int>? {
+      if kept.has_boundaries(boundaries) { @keeps_to(boundaries, kept.indexes) }
+    })
     and every series: List<F64> {
       if kept.is_from(series) { @is_fitted_to(series, kept.indexes, change, precision) }
     }

@@ -32,6 +32,7 @@ pub fn Kept.new(series: [F64], missing: [F64], spikes: Spikes?) -> Kept {
   proved require if spikes is some(rule) { rule.width >= 1 }
   proved require every value in series { is_missing(value, missing) or not value.is_nan() }
   claim result.is_from(series) and identical(result.indexes, kept_indexes(series, missing, spikes))
+  claim result.has_boundaries(none)
 
   present = Kept.present(series, missing)
   rule = spikes else return present
@@ -55,6 +56,7 @@ pub fn Kept.new(series: [F64], missing: [F64], spikes: Spikes?) -> Kept {
 
 fn Kept.present(series: [F64], missing: [F64]) -> Kept {
   claim result.is_from(series) and identical(result.indexes, present_indexes(series, missing))
+  claim result.has_boundaries(none)
 
   markers = Missing(missing)
   var indexes = List<Int>()
@@ -72,6 +74,7 @@ fn Kept.present(series: [F64], missing: [F64]) -> Kept {
 fn Kept.at(series: [F64], take indexes: List<Int>) -> Kept {
   proved require are_rising(indexes, series.size)
   claim result.is_from(series) and identical(result.indexes, indexes)
+  claim result.has_boundaries(none)
 
   values = indexes.map(at => series[at])
   Kept { series_size: series.size, indexes, values, may_start: List.filled(values.size, true) }
@@ -79,8 +82,12 @@ fn Kept.at(series: [F64], take indexes: List<Int>) -> Kept {
 
 // Allows a split only where one of these indexes parts a reading from the one before it.
 pub fn Kept.split_only_at(edit self, boundaries: [Int]) {
+  claim identical(self, Kept { ..old self, may_start: @may_start }) and @has_boundaries(boundaries)
+
   @may_start = List.filled_by(@indexes.size, reading => reading == 0)
-  for boundary in boundaries {
+  for done, boundary in boundaries {
+    invariant @may_start.size == @indexes.size and @has_boundaries(boundaries[..done])
+
     reading = @indexes.partition_point(at => at < boundary)
     if reading < @indexes.size { @may_start[reading] = true }
   }
@@ -132,6 +139,19 @@ pub spec fn kept_indexes(series: [F64], missing: [F64], spikes: Spikes?) -> [Int
 
 pub spec fn Kept.is_from(self, series: [F64]) -> Bool {
   @series_size == series.size and identical(@values, values_at(series, @indexes))
+}
+
+// A segment may start at the first reading, and at each that may be parted from the one before.
+pub spec fn Kept.has_boundaries(self, boundaries: [Int]?) -> Bool {
+  every i in 0..@indexes.size {
+    @may_start[i] == (i == 0 or may_part(boundaries, @indexes[i - 1], @indexes[i]))
+  }
+}
+
+// Whether there's a boundary between the readings at these two indexes. With no list, there is.
+pub spec fn may_part(boundaries: [Int]?, earlier: Int, later: Int) -> Bool {
+  listed = boundaries else return true
+  any at in listed { earlier < at <= later }
 }
 
 // These are different indexes of a list of this size, in order.

@@ -49,14 +49,19 @@ type Search<C: Costs + Copy + Owned, B: Borders + Owned> {
   exact: ProofOnly<Puzzle?>,
 }
   claim 1 <= @min_size <= @floors.size == @borders.size()
-  claim every end, chosen in @best { is_allowed(chosen, end, @min_size) }
+  claim every end, chosen in @best {
+    is_allowed(chosen, end, @min_size) and @borders.has(chosen.start)
+  }
   claim every end, first in @first_hopeful {
     @min_size <= first <= max(@min_size, end - @min_size + 1)
   }
   claim if @exact is some(puzzle) {
     is_posed(puzzle, @tails, @floors.size, @min_size, @penalty, @history_cap)
+      and are_marked_by(@borders, puzzle.may_start)
       and identical(@floor_tails.table(), @tails.table())
-      and (every end, chosen in @best { chosen.has_score(puzzle.best(end)) })
+      and (every end, chosen in @best {
+        if @borders.has(end) { chosen.has_score(puzzle.best(end)) }
+      })
       and (every split, first in @first_hopeful { are_hopeless(puzzle, first, split) })
       and every middle, floor in @floors { is_block_floor(puzzle, floor, middle) }
   }
@@ -73,9 +78,10 @@ fn Search.new(
   history_cap: F64,
   exact: ProofOnly<Puzzle?>,
 ) -> Search<C, B> {
-  proved require 1 <= min_size <= size == borders.size()
+  proved require 1 <= min_size <= size == borders.size() and borders.has(0)
   proved require if exact is some(puzzle) {
     is_posed(puzzle, costs, size, min_size, penalty, history_cap)
+      and are_marked_by(borders, puzzle.may_start)
   }
 
   Search {
@@ -94,13 +100,14 @@ fn Search.new(
 
 fn Search.is_border(self, at: Int) -> Bool {
   proved require 0 <= at <= @floors.size
+  claim result == @borders.has(at)
 
   @borders.next(at) == at
 }
 
 // The choice to start a segment at `start`, with the split paid for but none of its values yet.
 fn Search.opening(self, start: Int) -> Choice {
-  proved require 0 <= start < @best.size
+  proved require 0 <= start < @best.size and @borders.has(start)
   claim result.start == start and result.segments == @best[start].segments + 1
   claim if @exact is some(puzzle) {
     result.is_whole() and result.score().total == puzzle.best(start).total + puzzle.penalty
@@ -112,7 +119,9 @@ fn Search.opening(self, start: Int) -> Choice {
 }
 
 fn Search.starting_at(edit self, start: Int) -> Choice {
-  proved require 0 < start < @best.size and start < @tails.size() <= @floors.size
+  proved require 0 < start < @best.size
+    and start < @tails.size() <= @floors.size
+    and @borders.has(start)
   claim @tails.size() == old @tails.size()
   claim result.start == start and result.segments <= start + 1 and @is_right(result, @tails.size())
 
@@ -171,7 +180,7 @@ fn Search.advance(edit self, series: [C.Reading]) {
 }
 
 fn Search.try_start(edit self, start: Int, edit winner: Choice) {
-  proved require @is_choosing() and @allows(start) and @may_win(winner)
+  proved require @is_choosing() and @allows(start) and @borders.has(start) and @may_win(winner)
   claim @is_choosing() and @may_win(winner)
   claim @has_tried(start, start + 1, old winner, winner)
 
@@ -187,7 +196,7 @@ fn Search.try_start(edit self, start: Int, edit winner: Choice) {
 // Tries the starts in the block that ends before `to`, apart from those before `first`.
 fn Search.try_block(edit self, first: Int, to: Int, level: Level, edit winner: Choice) {
   proved require @is_choosing() and @min_size <= first < to and @allows(to - 1)
-  proved require level <= to.trailing_zeros() and @may_win(winner)
+  proved require level <= to.trailing_zeros() and @borders.has(@best.size) and @may_win(winner)
   claim @is_choosing() and @may_win(winner)
   claim @has_tried(max(first, to - (1 << level)), to, old winner, winner)
   decreases level
@@ -222,14 +231,14 @@ fn Search.floor_end(self, last_start: Int) -> Int {
 }
 
 fn Search.floor_from(edit self, start: Int) -> Choice {
-  proved require @is_choosing() and @allows(start)
+  proved require @is_choosing() and @allows(start) and @borders.has(start)
   claim @is_choosing() and result.start == start and @is_right(result, @floor_tails.size())
 
   @opening(start).extended(@floor_tails.cost_from(start))
 }
 
 fn Search.lower_bound(edit self, middle: Int, to: Int) -> Choice {
-  proved require @is_choosing() and 0 < middle < to and @allows(to - 1)
+  proved require @is_choosing() and @borders.has(@best.size) and 0 < middle < to and @allows(to - 1)
   proved require to - middle == 1 << middle.trailing_zeros()
   claim @is_choosing()
   claim if @exact is some(puzzle) {
@@ -283,7 +292,7 @@ fn Search.record_floors(edit self, first: Int, to: Int) {
 // A start that costs more than a fresh split at `end` can never catch up with that split. This is
 // the rule of PELT (Killick, 2012), applied to the oldest starts.
 fn Search.discard_overtaken(edit self, end: Int) {
-  proved require @is_at(end, end) and 1 <= end == @first_hopeful.size
+  proved require @is_at(end, end) and 1 <= end == @first_hopeful.size and @borders.has(end)
   claim @is_at(end, end) and @first_hopeful.size == end + 1
 
   fresh = @opening(end)
@@ -293,7 +302,10 @@ fn Search.discard_overtaken(edit self, end: Int) {
     invariant if @exact is some(puzzle) { are_hopeless(puzzle, first, end) }
 
     if @is_border(first) and not @starting_at(first).is_behind(fresh, @history_cap) { break }
-    proof if @exact is some(puzzle) { pruning.overtaken_is_hopeless(puzzle, first, end) }
+    proof if @exact is some(puzzle) and @borders.has(first) {
+      pruning.overtaken_is_hopeless(puzzle, first, end)
+    }
+
     first += 1
   }
 
@@ -313,6 +325,7 @@ pub fn cheapest_borders(
   proved require 1 <= min_size <= values.size == indexes.size and may_start.size == values.size
   claim result.size >= 2 and result[0] == 0 and result[result.size - 1] == values.size
   claim every i in 1..result.size { result[i] - result[i - 1] >= min_size }
+  claim every at in result { is_border(may_start, at) }
 
   if model.sees_gaps(indexes) {
     borders_as<Gapped>(model, points(indexes, values), may_start, min_size, penalty)
@@ -331,6 +344,7 @@ fn borders_as<S: Stretch>(
   proved require 1 <= min_size <= series.size == may_start.size
   claim result.size >= 2 and result[0] == 0 and result[result.size - 1] == series.size
   claim every i in 1..result.size { result[i] - result[i - 1] >= min_size }
+  claim every at in result { is_border(may_start, at) }
 
   history_cap = 1e6 * (penalty + model.finest_cost<S>(series))
   pruned_borders(
@@ -357,11 +371,13 @@ internal fn pruned_borders<C: Costs + Copy + Owned>(
   proved require 1 <= min_size <= series.size == may_start.size and costs.size() == 0
   proved require if exact is some(puzzle) {
     is_posed(puzzle, costs, series.size, min_size, penalty, history_cap)
+      and identical(puzzle.may_start, may_start)
   }
 
   claim if exact is some(puzzle) { puzzle.is_solved_by(result) }
   claim result.size >= 2 and result[0] == 0 and result[result.size - 1] == series.size
   claim every i in 1..result.size { result[i] - result[i - 1] >= min_size }
+  claim every at in result { is_border(may_start, at) }
 
   if may_start.all(may => may) {
     borders_among(
@@ -388,19 +404,23 @@ fn borders_among<C: Costs + Copy + Owned, B: Borders + Owned>(
   exact: ProofOnly<Puzzle?>,
 ) -> List<Int> {
   proved require 1 <= min_size <= series.size == allowed.size() and costs.size() == 0
+  proved require allowed.has(0) and allowed.has(series.size)
   proved require if exact is some(puzzle) {
     is_posed(puzzle, costs, series.size, min_size, penalty, history_cap)
+      and are_marked_by(allowed, puzzle.may_start)
   }
 
   claim if exact is some(puzzle) { puzzle.is_solved_by(result) }
   claim result.size >= 2 and result[0] == 0 and result[result.size - 1] == series.size
   claim every i in 1..result.size { result[i] - result[i - 1] >= min_size }
+  claim every at in result { (old allowed).has(at) }
 
+  spec given = allowed
   var search = Search<C, B>(costs, allowed, series.size, min_size, penalty, history_cap, exact)
   for done in 0..series.size {
     invariant search.is_at(done, done) and search.first_hopeful.size == done + 1
     invariant search.min_size == min_size and search.floors.size == series.size
-    invariant identical(search.exact, exact)
+    invariant identical(search.exact, exact) and identical(search.borders, given)
 
     search.advance(series)
   }
@@ -408,7 +428,7 @@ fn borders_among<C: Costs + Copy + Owned, B: Borders + Owned>(
   var borders: List<Int> = [series.size], end = series.size
   for at in reverse 0..series.size {
     invariant borders.size >= 1 and borders[0] == series.size and borders[borders.size - 1] == end
-    invariant at <= end <= series.size
+    invariant at <= end <= series.size and every border in borders { given.has(border) }
     invariant end == 0 or (min_size <= end and search.best[end].start < at)
 
     // The borders are found last first, and each step back is a segment that was allowed.

@@ -45,7 +45,7 @@ spec fn is_block_floor(puzzle: Puzzle, floor: Choice, middle: Int) -> Bool {
 
   if not (0 < middle <= puzzle.size) { return true }
   half = 1 << middle.trailing_zeros()
-  floor_end = middle + half - 1 + min(puzzle.min_size, floor_reach)
+  floor_end = puzzle.next_border(middle + half - 1 + min(puzzle.min_size, floor_reach))
   floor.is_whole()
     and floor.score().total <= 3 * largest_whole
     and is_floor(puzzle, floor.score(), middle - half, middle + half, floor_end)
@@ -59,7 +59,9 @@ spec fn Search.is_right(self, chosen: Choice, end: Int) -> Bool {
 
 // This is an allowed way to cut the values so far, and its score is right.
 spec fn Search.may_win(self, winner: Choice) -> Bool {
-  is_allowed(winner, @best.size, @min_size) and @is_right(winner, @best.size)
+  is_allowed(winner, @best.size, @min_size)
+    and @borders.has(winner.start)
+    and @is_right(winner, @best.size)
 }
 
 // If the best start was the winner's before, or is in `from..to`, then it's the winner's now.

@@ -10,6 +10,15 @@ pub data Puzzle { table: Table, size: Size, may_start: List<Bool>, min_size: Siz
 
 pub spec fn Puzzle.is_border(self, at: Int) -> Bool { is_border(@may_start, at) }
 
+// The first border from `at` on. Past the series' end, that's `at` itself.
+pub spec fn Puzzle.next_border(self, at: Int) -> Int {
+  claim at <= result and (result >= @size or @is_border(result))
+  claim every i in at..result { i < @size and not @is_border(i) }
+  decreases @size - at
+
+  if at >= @size or @is_border(at) { at } else { @next_border(at + 1) }
+}
+
 pub spec fn Puzzle.cost(self, start: Int, end: Int) -> Int {
   claim 0 <= result <= largest_whole and (start < end or result == 0)
 
