@@ -1,6 +1,7 @@
-// Rules that compare two calls: what's left out has no say in an answer.
+// Rules that compare two calls: what's left out has no say in an answer, and nor has a list of
+// every index.
 import ./changepoints { Change, Spikes, segment, sweep }
-import ./core/kept { is_missing, kept_indexes, present_indexes, values_at }
+import ./core/kept { is_missing, kept_indexes, may_part, present_indexes, values_at }
 
 // A series, and what to leave out of it.
 pub data Input { series: List<F64>, missing: List<F64>, spikes: Spikes? }
@@ -20,12 +21,15 @@ pub proof fn only_kept_readings_decide_a_search(
   min_size: Int,
   penalty: F64,
   precision: F64?,
+  boundaries: [Int]?,
 ) {
   require keep_the_same(a, b)
   claim if segment(
-    a.series, change, min_size, penalty, precision, a.missing, a.spikes,
+    a.series, change, min_size, penalty, precision, a.missing, a.spikes, boundaries,
   ) returns found {
-    if segment(b.series, change, min_size, penalty, precision, b.missing, b.spikes) returns other {
+    if segment(
+      b.series, change, min_size, penalty, precision, b.missing, b.spikes, boundaries,
+    ) returns other {
       identical(found, other)
     }
   }
@@ -39,13 +43,14 @@ pub proof fn only_kept_readings_decide_a_sweep(
   lowest: F64,
   highest: F64,
   precision: F64?,
+  boundaries: [Int]?,
 ) {
   require keep_the_same(a, b)
   claim if sweep(
-    a.series, change, min_size, lowest, highest, precision, a.missing, a.spikes,
+    a.series, change, min_size, lowest, highest, precision, a.missing, a.spikes, boundaries,
   ) returns found {
     if sweep(
-      b.series, change, min_size, lowest, highest, precision, b.missing, b.spikes,
+      b.series, change, min_size, lowest, highest, precision, b.missing, b.spikes, boundaries,
     ) returns other {
       identical(found, other)
     }
@@ -90,4 +95,61 @@ pub proof fn spikes_may_be_marked(a: Input, b: Input) {
     present_indexes(b.series, b.missing),
     (i, j) => i < j,
   )
+}
+
+// The two ends needn't be listed.
+pub spec fn lists_every_index(listed: [Int], size: Int) -> Bool {
+  every at in 1..size { listed.has(at) }
+}
+
+proof fn every_index_parts_all(listed: [Int], size: Int) {
+  require lists_every_index(listed, size)
+  claim every later in 0..size {
+    every earlier in 0..later { may_part(listed, earlier, later) }
+  } by {
+    prove listed.has(later)
+  }
+}
+
+pub proof fn every_index_is_no_list_in_a_search(
+  a: Input,
+  change: Change,
+  min_size: Int,
+  penalty: F64,
+  precision: F64?,
+  listed: [Int],
+) {
+  require lists_every_index(listed, a.series.size)
+  claim if segment(
+    a.series, change, min_size, penalty, precision, a.missing, a.spikes, listed,
+  ) returns found {
+    if segment(a.series, change, min_size, penalty, precision, a.missing, a.spikes) returns other {
+      identical(found, other)
+    }
+  }
+
+  every_index_parts_all(listed, a.series.size)
+}
+
+pub proof fn every_index_is_no_list_in_a_sweep(
+  a: Input,
+  change: Change,
+  min_size: Int,
+  lowest: F64,
+  highest: F64,
+  precision: F64?,
+  listed: [Int],
+) {
+  require lists_every_index(listed, a.series.size)
+  claim if sweep(
+    a.series, change, min_size, lowest, highest, precision, a.missing, a.spikes, listed,
+  ) returns found {
+    if sweep(
+      a.series, change, min_size, lowest, highest, precision, a.missing, a.spikes,
+    ) returns other {
+      identical(found, other)
+    }
+  }
+
+  every_index_parts_all(listed, a.series.size)
 }
