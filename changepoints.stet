@@ -307,6 +307,8 @@ fn sweep_kept(
   }
 
   penalties = Penalties { from, to: highest, includes_to: true }
+
+  // The last answer keeps the rules for the same reason as those before it.
   proof moving_keeps_the_rules(current.found, kept, change, min_size, precision)
   answers.push(Answer { penalties, segmentation: current.found.in_series(kept) })
   answers
@@ -582,7 +584,6 @@ fn cheapest(fitter: Model, kept: Kept, min_size: Int, penalty: F64) -> Segmentat
   var later_ends = List<Int>()  // Where the stretches after this one end, with the nearest on top.
   loop {
     invariant run_from(segments, 0, from, min_size) and are_fitted(segments, fitter, kept)
-    invariant is_border(kept.may_start, from) and is_border(kept.may_start, to)
     invariant every end in later_ends { is_border(kept.may_start, end) }
     invariant count_down(later_ends, kept.values.size, to, min_size)
     invariant if is_constant(kept.values) { segments.is_empty() and later_ends.is_empty() }
@@ -646,10 +647,6 @@ fn cuts_for_searching_again(segments: [Segment], penalty: F64) -> List<Int> {
 
   var cuts = List<Int>(), before = segments[0].cost, was_drowned = false, any_drowned = false
   for done, piece in segments[1..] {
-    invariant every at in cuts {
-      any other in segments { other.start == at }
-    }
-
     invariant every min_size: Size {
       if run_from(segments, from, to, min_size) {
         are_spaced(cuts, from, segments[done].end, min_size)

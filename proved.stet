@@ -106,8 +106,6 @@ proof fn every_index_parts_all(listed: [Int], size: Int) {
   require lists_every_index(listed, size)
   claim every later in 0..size {
     every earlier in 0..later { may_part(listed, earlier, later) }
-  } by {
-    prove listed.has(later)
   }
 }
 

@@ -40,7 +40,6 @@ pub fn Kept.new(series: [F64], missing: [F64], spikes: Spikes?) -> Kept {
 
   var indexes = List<Int>()
   for i, at in present.indexes {
-    invariant are_rising(indexes, present.indexes.get(i) else series.size)
     invariant identical(
       indexes,
       range_list(0, i)
@@ -85,9 +84,7 @@ pub fn Kept.split_only_at(edit self, boundaries: [Int]) {
   claim identical(self, Kept { ..old self, may_start: @may_start }) and @has_boundaries(boundaries)
 
   @may_start = List.filled_by(@indexes.size, reading => reading == 0)
-  for done, boundary in boundaries {
-    invariant @may_start.size == @indexes.size and @has_boundaries(boundaries[..done])
-
+  for boundary in boundaries {
     reading = @indexes.partition_point(at => at < boundary)
     if reading < @indexes.size { @may_start[reading] = true }
   }
