@@ -34,13 +34,15 @@ demo/main.stet is a longer example. Build it with `stet build demo/main.stet -o 
 | `survivors(answers)` | Each split in a sweep, with the ranges of penalties that keep it. The one that lasts longest is first. |
 | `left_out(series, missing, spikes)` | Each index that those two settings leave out, in order, with its `reason`: `:missing` or `:spike`. |
 
-`segment` and `sweep` also take an optional `precision`, which you should give for `:spread`, and
-optional `missing` and `spikes` settings, which leave readings out (see below).
+`segment` and `sweep` also take an optional `precision`, which you should give for `:spread`, optional
+`missing` and `spikes` settings, which leave readings out, and optional `boundaries`, which say where a
+split may fall (see below).
 
 They fail with a `Problem` if `min_size` is under 1 or over the size of the series, a penalty is
 negative or NaN, `lowest` is above `highest`, a precision is 0, negative, NaN or above 1e100, a spike's
-width is under 1 or its height is negative or NaN, a value is NaN or beyond ±1e100, a count is negative,
-or fewer than `min_size` readings are kept. A value that's listed as missing is never refused.
+width is under 1 or its height is negative or NaN, a boundary is negative or above the size of the
+series, a value is NaN or beyond ±1e100, a count is negative, or fewer than `min_size` readings are
+kept. A value that's listed as missing is never refused.
 `left_out` refuses the same spikes settings and values, apart from a negative count.
 
 ## Kinds of change, and penalties
@@ -142,6 +144,39 @@ is always at a kept reading, so a gap belongs to the segment before it, and a le
   stretch, or you'll trim a real rise in spread. For counts, allow about 6 × √rate + 3. On a trend, add
   `width` × the slope, since the readings at an end or a peak are up to that far from their median.
 
+## Where a split may fall
+```stet
+import stats/changepoints
+
+fn main() {
+  // A year by the minute. It's 10 higher each day from 8:00 to 20:00, and rises by 6 on day 100.
+  minutes = List.filled_by(365 * 1440, at => {
+    (if at < 100 * 1440 { 100.0 } else { 106.0 }) + if 480 <= at % 1440 < 1200 { 10.0 } else { 0.0 }
+  })
+
+  midnights = List.filled_by(365, day => day * 1440)
+  anywhere = changepoints.segment(minutes, :level, min_size: 60, penalty: 100.0)
+  by_day = changepoints.segment(minutes, :level, min_size: 60, penalty: 100.0, boundaries: midnights)
+  Console.print("{anywhere.splits().size} splits with no list")
+  Console.print("with each midnight listed, on days {by_day.splits().map(at => at / 1440)}")
+}
+```
+```text
+731 splits with no list
+with each midnight listed, on days [100]
+```
+`boundaries` lists indexes of your series, in any order and with any repeats. A boundary at i allows a cut
+between the readings before i and those from i on, and you get the cheapest answer that's cut nowhere
+else. An empty list allows no split, and no list allows any. 0 and the size of the series have no effect.
+If you list your releases and sweep, `survivors` ranks them.
+
+- **A change between two boundaries may come back as a split at each,** since the stretch between them
+  is like neither of its neighbors.
+- **If a boundary's reading is left out, its split is at the next kept reading,** which needn't be in
+  your list. Several boundaries in one gap allow the same one split.
+- `min_size` still counts readings, and a cycle still counts in each cost. Whole days have the same
+  level, spread and rate, but a line can follow part of a daily cycle, so `:slope` may split every day.
+
 ## Speed
 A million values take 1 to 2 seconds and about 240 MB, whether they have a thousand changes or none
 (bench/main.stet). A steady drift takes several times as long, and more if the penalty leaves it only a
@@ -152,14 +187,19 @@ to two searches for each answer, and near a penalty of 0 there can be almost an 
 Finding the spikes in a million values adds about 0.15 seconds at a `width` of 100, and a slope with gaps
 takes about 300 MB. That time grows with the width, to 5 seconds at 10,000 and 40 at 100,000.
 
+Boundaries usually save time. A year by the minute, with each midnight listed, takes about 0.1 seconds,
+and 0.6 to 1 with no list.
+
 ## What's proved
 Every call ends, and none panics, unless memory runs out. For `segment` and `sweep`:
 - The segments cover every index once, in order. Each split is at a kept reading, and each segment has
   at least the minimum of those, and says how many.
 - The kept readings are just those that the rules above call neither missing nor spikes.
+- Two kept readings with no boundary between them are in the same segment.
+- Listing every index gives the same answer as giving no list (proved.stet).
 - What's left out has no say. Two series of one size that keep the same readings at the same indexes get
-  the same answer. So it doesn't matter which listed value marks a gap, or if spikes are marked as
-  missing instead (proved.stet).
+  the same answer from the same boundaries. So it doesn't matter which listed value marks a gap, or if
+  spikes are marked as missing instead (proved.stet).
 - With a precision, a spread's segment has the fit and cost that come from just its own kept readings and
   that precision. The other kept readings count only toward the lower limit on q. That the limit is about
   1e-298 of the largest one is only tested.
@@ -168,8 +208,8 @@ Every call ends, and none panics, unless memory runs out. For `segment` and `swe
   precision has no part in them. The formulas are only tested.
 - If the kept readings are all equal, there's no split.
 - Input is refused exactly when the list above says so. The problem that's reported is the penalty's,
-  or else the minimum's, or else the precision's, or else the spikes setting's, or else that of the first
-  bad value, or else that too few readings are kept.
+  or else the minimum's, or else the precision's, or else the spikes setting's, or else a boundary's,
+  or else that of the first bad value, or else that too few readings are kept.
 - A sweep's ranges run from `lowest` to `highest` with no gap or overlap, and each answer has fewer
   segments than the one before.
 
@@ -185,21 +225,22 @@ For `survivors`, given the answers of a sweep:
   and otherwise they're in the order of the series.
 
 **Pruning loses nothing when nothing is rounded.** core/proved.stet runs the package's own search on a
-table of costs. For any table in which cutting a segment never raises its cost, it gives the unpruned
-calculation's answer. No segmentation is cheaper, and none that costs the same has fewer segments.
+table of costs. For any table in which cutting a segment never raises its cost, and any choice of where
+a split may fall, it gives the unpruned calculation's answer. No allowed segmentation is cheaper, and
+none that costs the same has fewer segments.
 That proof stops at costs and penalties that are whole numbers up to 10¹⁰. The real costs are rounded,
 so it rules out a slip in the search's logic, and doesn't say how much rounding can cost.
 
 ## What's only tested
 - With the real costs, `segment` gives the cheapest answer apart from rounding. It's compared with the
-  unpruned calculation, also with a precision, gaps or large offsets, and between wild values. That
-  covers what the proof leaves out: that cutting never raises a real cost, that the search is given the
-  right costs and its splits are the ones returned, that it's skipped only where no split could pay, and
-  that it's run again wherever wild values drowned a stretch.
+  unpruned calculation, also with a precision, gaps, boundaries or large offsets, and between wild
+  values. That covers what the proof leaves out: that cutting never raises a real cost, that the search
+  is given the right costs and every allowed cut, that its splits are the ones returned, that it's
+  skipped only where no split could pay, and that it's run again wherever wild values drowned a stretch.
 - With the real costs, ties go to fewer segments. Every kind of change is compared with the unpruned
   calculation on up to a few hundred small counts, and level and slope with every segmentation of short
-  series. A slope with gaps is compared on up to 50 small counts. The 12 digits of a tie are tested from
-  both sides.
+  series. A slope with gaps is compared on up to 50 small counts, and each kind with boundaries on 60.
+  The 12 digits of a tie are tested from both sides.
 - The formulas for costs and fitted values, also with large offsets, steep trends and wild values, and
   that `cost()` adds the costs up. That includes a slope across gaps, and its `first` after a leading
   gap.
@@ -207,4 +248,5 @@ so it rules out a slip in the search's logic, and doesn't say how much rounding 
 - A spread gives the same answer in any unit, when any precision is in that unit too.
 - A sweep misses no answer, and agrees with `segment`, apart from the splits beside a wild value.
   `survivors` joins ranges that touch.
-- The speed. test/large.sh runs series of 500,000 values, both clean and with 1% left out.
+- The speed. test/large.sh runs series of 500,000 values, both clean and with 1% left out, and fails if
+  listing a year's midnights doubles its time.
