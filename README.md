@@ -191,45 +191,47 @@ Boundaries usually save time. A year by the minute, with each midnight listed, t
 and 0.6 to 1 with no list.
 
 ## What's proved
-Every call ends, and none panics, unless memory runs out. For `segment` and `sweep`:
-- The segments cover every index once, in order. Each split is at a kept reading, and each segment has
-  at least the minimum of those, and says how many.
-- The kept readings are just those that the rules above call neither missing nor spikes.
+Every call ends, and none panics, unless memory runs out.
+
+For `segment` and `sweep`:
+- The segments cover every index once, in order. Each split is at a kept reading. Each segment has at
+  least `min_size` kept readings, and says how many.
+- A reading is kept exactly when the rules above call it neither missing nor a spike.
 - Two kept readings with no boundary between them are in the same segment.
-- Listing every index gives the same answer as giving no list (proved.stet).
-- What's left out has no say. Two series of one size that keep the same readings at the same indexes get
-  the same answer from the same boundaries. So it doesn't matter which listed value marks a gap, or if
-  spikes are marked as missing instead (proved.stet).
-- With a precision, a spread's segment has the fit and cost that come from just its own kept readings and
-  that precision. The other kept readings count only toward the lower limit on q. That the limit is about
-  1e-298 of the largest one is only tested.
-- Otherwise each segment's fit and cost are worked out from its own kept readings and their indexes, and
-  for a spread from a floor and a scale that come from all the kept readings. For the other kinds, a
-  precision has no part in them. The formulas are only tested.
+- Listing every index as a boundary gives the same answer as giving no list (proved.stet).
+- What's left out has no say. It doesn't matter which listed value marks a gap, or if you mark the spikes
+  as missing instead (proved.stet).
+- Each segment's fit and cost are what the package's formulas give for its own kept readings and their
+  indexes. A precision changes those formulas only for a spread.
+- If you give a spread's precision, readings in other segments can't change a segment's fit or cost,
+  except by raising a precision that's too small to work with. Without one, they can.
 - If the kept readings are all equal, there's no split.
-- Input is refused exactly when the list above says so. The problem that's reported is the penalty's,
-  or else the minimum's, or else the precision's, or else the spikes setting's, or else a boundary's,
-  or else that of the first bad value, or else that too few readings are kept.
+- Input is refused exactly when the list of problems above says so. If it has several, you get the first
+  in this order: the penalties, the minimum, the precision, the spikes setting, a boundary, the first bad
+  value, and too few kept readings.
 - A sweep's ranges run from `lowest` to `highest` with no gap or overlap, and each answer has fewer
   segments than the one before.
 
-Code that never split anything would meet all of those. That changes are found is only tested.
+Code that never split anything would meet all of those. That the formulas are right, that changes are
+found and that an answer is the cheapest are only tested.
 
-`left_out` lists each index that isn't kept once, in order, with the right reason, and refuses just what
-the list above says.
+`left_out` lists each index that isn't kept, once and in order, with the right reason. It refuses just
+what the list of problems says.
 
-For `survivors`, given the answers of a sweep:
-- It lists each of their splits once, and nothing else. `strongest` is where the last answer with that
-  split ends, and its ranges have just the penalties of the answers with it.
+`survivors` sums up a sweep faithfully, so it's only as right as that sweep:
+- It lists each of the sweep's splits once, and nothing else. A split's ranges are the penalties of the
+  answers that have it, and `strongest` is where the last of those ends.
 - The strongest comes first. Of equally strong ones, those that survive `highest` itself come first,
   and otherwise they're in the order of the series.
 
-**Pruning loses nothing when nothing is rounded.** core/proved.stet runs the package's own search on a
-table of costs. For any table in which cutting a segment never raises its cost, and any choice of where
-a split may fall, it gives the unpruned calculation's answer. No allowed segmentation is cheaper, and
-none that costs the same has fewer segments.
-That proof stops at costs and penalties that are whole numbers up to 10¹⁰. The real costs are rounded,
-so it rules out a slip in the search's logic, and doesn't say how much rounding can cost.
+**Pruning loses nothing when nothing is rounded.** core/proved.stet runs the package's own search, at one
+penalty, on a table of exact costs. Wherever splits are allowed, it gives the unpruned calculation's
+answer: no allowed segmentation is cheaper, and none that costs the same has fewer segments. That holds
+if the costs and the penalty are whole numbers up to 10¹⁰, and cutting a segment never raises its cost.
+
+A real series' costs are rounded, even if its readings are whole. So this proof rules out a slip in the
+search's logic, but doesn't say how much rounding can cost. Nor does it cover how a sweep chooses its
+answers and their ranges.
 
 ## What's only tested
 - With the real costs, `segment` gives the cheapest answer apart from rounding. It's compared with the
@@ -244,9 +246,13 @@ so it rules out a slip in the search's logic, and doesn't say how much rounding 
 - The formulas for costs and fitted values, also with large offsets, steep trends and wild values, and
   that `cost()` adds the costs up. That includes a slope across gaps, and its `first` after a leading
   gap.
-- A spread's floor is q² / 12 for a given precision, and a precision moves no split of the other kinds.
+- A spread's floor is q² / 12 for a given precision, and a precision is raised only if it's under about
+  1e-298 of the largest kept reading. A precision moves no split of the other kinds.
 - A spread gives the same answer in any unit, when any precision is in that unit too.
 - A sweep misses no answer, and agrees with `segment`, apart from the splits beside a wild value.
-  `survivors` joins ranges that touch.
+  **This is known to fail** when one change dwarfs the rest, as where a counter's rate changes. The sweep
+  can then misplace that split, and make a weak one look far stronger (REVIEWS.md). Check the answer that
+  you choose with `segment`.
+- `survivors` joins ranges that touch.
 - The speed. test/large.sh runs series of 500,000 values, both clean and with 1% left out, and fails if
   listing a year's midnights doubles its time.
