@@ -63,3 +63,68 @@ README.md or NOTES.md names the first four, so they aren't counted as bugs.
 - **A gap in a daily cycle looks like a change.** Take 30 equal days of hourly values, 10 higher from 8:00
   to 20:00, with those 12 hours missing on one day. For level, with midnights listed, minimum 6 and penalty
   100, that day is split off (240 and 264). That's the cheapest answer, but README.md doesn't warn of it.
+
+## 2027-01-07, a second look at the same code (844df4d)
+One new bug, in `:slope` on long, steep series. The sweep's bug above is still open.
+
+### What was tried
+The first review checked answers on series of up to 2,000 values, so this one looked mostly at longer ones.
+It called the package from another program, by `stet add`. Only the steep lines showed a bug.
+- Steep lines of up to a million whole values, against exact arithmetic, and against the same series with
+  its trend taken off.
+- 320 searches of 10,000 to 525,600 values, against an unpruned calculation from exact sums. They had every
+  kind, with steps, walks, cycles, drifts and sparse counts. Those of over 10,000 values had boundaries.
+- 480 searches of exactly repeating days at a penalty of 0, for level, spread and rate. Every allowed answer
+  ties, and none was split.
+- 1,600 sweeps of 300 to 3,000 values, some with gaps, boundaries or fill values, against `segment` at the
+  start and the middle of each range.
+- 4,800 calls with no list, against the version before boundaries (2a026ce). Every answer was the same, and
+  a year's search took from 9% less time to 14% more.
+- Times for a year by the minute, for 13 shapes, every kind and six settings. Also with dense lists, and for
+  sweeps with midnights listed. README.md's four examples print what it says.
+
+### Bug: `:slope` finds changes in a steady, steep line, and ranks them above a real one
+Take an hour of timestamps in nanoseconds, at exactly 30 frames a second:
+```stet
+stamps = List.filled_by(108_000, i => F64(i * 1_000_000_000 / 30))
+found = changepoints.segment(stamps, :slope, min_size: 10, penalty: 50.0)
+```
+The right answer is one segment, of cost 8000. An F64 holds each value exactly, and each is within a third
+of a nanosecond of one line. In exact arithmetic the two splits below save 0.00002 in all, and their penalties
+are 100. With 33,333,333 × i taken off each value, which changes no slope's cost, `segment` gives the right
+answer.
+
+| Penalty | The right answer | The program's |
+|-|-|-|
+| 4 (about README.md's first penalty) | No split | **16653, 50433, 83883** |
+| 50 | No split | **34816, 72201** |
+| 90,000 | No split | **34452** |
+| 1,000,000 | No split, cost 8000 | No split, **cost 113,780** |
+
+Now add 1 to each value from index 100,000 on, and sweep from 50 to infinity. The one survivor should be
+100000, which lasts until 5883. `survivors` lists five, and puts first a false one at 49181, which lasts until
+63,211. So neither a stronger penalty nor a sweep tells the false changes from the real one.
+
+That breaks SPEC.md's "cheapest segmentation", and README.md's cost for a slope, which it says is tested with
+steep trends. Rounding is the likely cause, but I don't think "apart from rounding" covers a cost that's 14
+times too high. README.md's warning about a value that's 10⁷ times the noise is about the splits beside a wild
+value, and none here is wild.
+
+Other forms of it, all with minimum 10 unless it says otherwise:
+- **It can take 100 times as long.** For 525,600 frames in microseconds, `i * 1_000_000 / 30`, a penalty of 5
+  took 89 s and gave a false split at 262146. With 33,333 × i taken off, it took 0.9 s and gave none.
+- Random noise shows it too. Take 525,600 or 604,800 ticks of a second, in nanoseconds, with normal noise of
+  10 and a penalty of 5800. All four seeds gave a false split. The two with minimum 5 took 41 and 55 s.
+- A shorter case is 10,800 values of `i * 1_000_000_000 / 3`, which a penalty of 5 splits at 5763.
+
+I saw it only where the line rises by over 10¹⁰ times its noise.
+
+### For the owner to decide
+README.md names both, so they aren't counted as bugs.
+- **A fill value can change a sweep far from itself.** With one to four values of 1e20 or 1e37, 30 sweeps
+  differed from `segment` by up to 10 splits that weren't beside any of them. Those were weak splits, and the
+  real change kept its strength in 1,080 simpler series. README.md allows for a few such splits, but under
+  "What's only tested" it excepts just those beside the wild value.
+- **A search of a year's drift can take over a minute.** For 0, 1, … 525,599, a spread with minimum 60 and
+  penalty 10,000 took 99 s (104 splits). A spread of a noisy daily sine, with minimum 1440 and penalty 50, took
+  24 s. README.md warns of drifts, but its example takes just 7 s.
