@@ -1,0 +1,34 @@
+// Checks sweeps of series in which one change, or one wild value, dwarfs the rest.
+import changepoints { Answer, survivors, sweep }
+
+const infinity = F64.infinity()
+
+// Each answer's splits, and the penalty at which it takes over, to within this share.
+fn expect_answers(answers: [Answer], expected: [(F64, List<Int>)], share: F64) {
+  expect answers.map(answer => answer.segmentation.splits()) == expected.map(pair => pair.1)
+  for i, (from, _) in expected { expect answers[i].penalties.from.is_near(from, share * from) }
+}
+
+test "a counter's change of rate outlasts one extra count" {
+  boundaries: List<Int>? = each(none, [5000, 5001, 9990])
+  series = List.filled_by(10_000, i => {
+    F64((if i <= 5000 { 100 * i } else { 1000 * i - 4_499_970 }) + if i >= 9990 { 1 } else { 0 })
+  })
+
+  answers = sweep(series, :slope, 5, 1.0, infinity, boundaries: boundaries)
+  expect_answers(answers, [(1.0, [5001, 9990]), (9.92, [5001]), (4.21875e15, [])], 1e-4)
+  expect survivors(answers).map(split => split.at) == [5001, 9990]
+}
+
+test "of two splits that tie at a huge penalty, a sweep has the cheaper" {
+  series = [2.0, 3000001.0, 3000002.0, 3000002.0, 3000000.0, 3000002.0]
+  answers = sweep(series, :slope, 1, 0.0, infinity, boundaries: [1, 2, 3])
+  expect_answers(answers, [(0.0, [1, 3]), (0.13333, [2]), (4.2857e12, [])], 1e-4)
+  expect answers[1].segmentation.cost().is_near(2.8, 1e-9)
+}
+
+test "a sweep past a fill value's own strength starts as a lower one does" {
+  series = [2.0, 1.0, 4.0, 0.0, 1.0, 1e20, 1.0, 12.0, 14.0, 10.0, 14.0, 11.0]
+  answers = sweep(series, :slope, 1, 1.0, each(1e6, infinity))
+  expect_answers(answers.first_items(2), [(1.0, [2, 4, 6, 8, 10]), (6.9, [5, 7])], 1e-9)
+}
