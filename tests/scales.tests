@@ -1,5 +1,7 @@
 // Checks sweeps of series in which one change, or one wild value, dwarfs the rest.
-import changepoints { Answer, survivors, sweep }
+import changepoints { Answer, Change, Segmentation, segment, survivors, sweep }
+import random
+import ./samples
 
 const infinity = F64.infinity()
 
@@ -31,4 +33,42 @@ test "a sweep past a fill value's own strength starts as a lower one does" {
   series = [2.0, 1.0, 4.0, 0.0, 1.0, 1e20, 1.0, 12.0, 14.0, 10.0, 14.0, 11.0]
   answers = sweep(series, :slope, 1, 1.0, each(1e6, infinity))
   expect_answers(answers.first_items(2), [(1.0, [2, 4, 6, 8, 10]), (6.9, [5, 7])], 1e-9)
+}
+
+fn total(found: Segmentation, penalty: F64) -> F64 {
+  found.cost() + penalty * F64(found.segments.size - 1)
+}
+
+// An answer that's cheapest at both ends of its range is cheapest all through it.
+fn finite_ends(answer: Answer) -> List<F64> {
+  [answer.penalties.from, answer.penalties.to].filter(penalty => penalty.is_finite())
+}
+
+// Small counts, with a few jumps and bends that are each up to 1e12 times as large.
+fn lopsided(seed: Int, size: Size) -> List<F64> {
+  var rng = random.new(seed), series = List.filled_by(size, _ => F64(rng.below(4)))
+  for _ in 0..=rng.below(3) {
+    (start, step, is_bend) = (rng.below(size), 10.0.powi(rng.below(13)), rng.chance(0.7))
+    for i, edit value in series[start..] {
+      value += if is_bend { step * F64(i) } else { step }
+    }
+  }
+
+  series
+}
+
+test "each answer is as cheap as a search's throughout its range, however high the sweep goes" {
+  set_time_limit(120s)
+  (change, min_size, highest) = (each(Change.all), each(1, 2, 5), each(1e3, 1e15, infinity))
+  for seed in 0..30 {
+    series = lopsided(seed, 30)
+    marks = samples.starts(seed, 30, [1.0, 0.5][seed % 2])
+    listed = List.filled_by(30, at => at).filter(at => marks[at])
+    for answer in sweep(series, change, min_size, 0.0, highest, boundaries: listed) {
+      for penalty in finite_ends(answer) {
+        least = total(segment(series, change, min_size, penalty, boundaries: listed), penalty)
+        expect total(answer.segmentation, penalty) <= least * (1.0 + 2e-11)
+      }
+    }
+  }
 }
