@@ -23,6 +23,8 @@ None.
 10. When I list boundaries, two kept readings with no boundary between them are always in the same
     segment.
 11. Listing every index as a boundary gives the same answer as giving no list.
+12. At any penalty in a sweep's range, its answer is as cheap as a search's, apart from a tie and from
+    which neighbors share a wild value's segment. How high I sweep doesn't change that.
 
 ## Other rules
 - A spread's segments each keep their own mean, so a shift of level is a split too.
@@ -49,6 +51,7 @@ None.
 - Segments before the last add at most about a millionth of the penalty to the margin for a tie (or
   of the least cost of three neighbors, at a penalty near 0). So one wild value doesn't turn every
   later comparison into a tie.
+- A sweep's margin for a tie is up to ten times a search's, so their totals agree to about 11 digits.
 - An answer that never does better than tie with one of fewer segments isn't in a sweep. If `highest`
   is exactly where an answer takes over, that answer is listed, from `highest` to `highest`.
 - Where two answers of a sweep differ in segments that cost over 10⁷ times what one saves, the penalty

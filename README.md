@@ -249,10 +249,8 @@ answers and their ranges.
 - A spread's floor is q² / 12 for a given precision, and a precision is raised only if it's under about
   1e-298 of the largest kept reading. A precision moves no split of the other kinds.
 - A spread gives the same answer in any unit, when any precision is in that unit too.
-- A sweep misses no answer, and agrees with `segment`, apart from the splits beside a wild value.
-  **This is known to fail** when one change dwarfs the rest, as where a counter's rate changes. The sweep
-  can then misplace that split, and make a weak one look far stronger (REVIEWS.md). Check the answer that
-  you choose with `segment`.
+- A sweep misses no answer, and agrees with `segment`, apart from a tie and the splits beside a wild
+  value. That includes sweeps to infinity where one change is up to 10¹² times the rest.
 - `survivors` joins ranges that touch.
 - The speed. test/large.sh runs series of 500,000 values, both clean and with 1% left out, and fails if
   listing a year's midnights doubles its time.

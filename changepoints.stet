@@ -53,7 +53,8 @@ fn total_of(segments: [Segment]) -> Total {
 // The penalties from `from` up to `to`. Only a sweep's last answer, and its splits, include `to`.
 pub data Penalties { from: F64, to: F64, includes_to: Bool = false }
 
-// What `segment` returns for each of these penalties, apart from rounding.
+// What `segment` returns for each of these penalties, apart from a tie and from which neighbors
+// share a wild value's segment.
 pub data Answer { penalties: Penalties, segmentation: Segmentation }
 
 // A split, and the penalties whose answers have it. There may be several ranges, since a split can
@@ -253,7 +254,7 @@ fn sweep_kept(
   var answers = List<Answer>(), from = lowest
   var current = try_penalty(fitter, kept, min_size, lowest)
 
-  // Answers for stronger penalties than the current one's, with the nearest on top.
+  // Trials at stronger penalties than the current one's, with the nearest on top.
   var ahead: List<Trial> = [try_penalty(fitter, kept, min_size, highest)]
   while ahead.pop() is some(next) {
     invariant every waiting in ahead { waiting.found.covers(kept.values.size, min_size) }
@@ -277,16 +278,21 @@ fn sweep_kept(
         and every waiting in ahead { waiting.count() == 1 }
     }
 
-    // Each pass moves to an answer with fewer segments, or finds a nearer one, or drops the last.
-    invariant every i in 1..ahead.size { ahead[i - 1].count() < ahead[i].count() }
-    invariant ahead.size <= 1 or gap(current, ahead) > 0
-    decreases (current.count(), gap(current, ahead), ahead.size)
+    // Each pass moves to an answer with fewer segments, or to a stronger penalty, or tries a nearer
+    // one.
+    invariant every i in 1..ahead.size { ahead[i - 1].place() > ahead[i].place() }
+    invariant ahead.size <= 1 or current.place() < ahead[ahead.size - 1].place()
+    decreases (current.count(), room(current, ahead), nearest(ahead))
 
-    if current.count() <= next.count() { continue }
-    match look_between(fitter, kept, min_size, current, next) {
-      :another(between) => {
+    if current.count() <= next.count() {
+      current.penalty = next.penalty
+      continue
+    }
+
+    match look_between(fitter, kept, current, next) {
+      :search_at(penalty) => {
         ahead.push(next)
-        ahead.push(between)
+        ahead.push(try_penalty(fitter, kept, min_size, penalty))
       }
       :crossing(crossing) => {
         // A tie at the end of the range can put it a rounding error outside.
@@ -319,14 +325,18 @@ type Trial { penalty: F64, found: Segmentation }
 
 fn Trial.count(self) -> Int { @found.segments.size }
 
+// Where its penalty comes in the order of all F64s.
+fn Trial.place(self) -> u64 { @penalty.ordered_bits() }
+
 fn try_penalty(fitter: Model, kept: Kept, min_size: Int, penalty: F64) -> Trial {
   proved require 1 <= min_size <= kept.values.size
 
   Trial { penalty, found: cheapest(fitter, kept, min_size, penalty) }
 }
 
-// Between two answers there's another, or else just the penalty at which the second takes over.
-type Between = another(Trial) | crossing(F64)
+// Between two trials there's a penalty still to try, or else the one at which the second takes
+// over.
+type Between = search_at(F64) | crossing(F64)
 
 // Costs are good to 12 digits, so a saving that's this share of them is good to five.
 const least_trusted_saving = 1e-7
@@ -334,18 +344,15 @@ const least_trusted_saving = 1e-7
 // Two penalties whose bits are this close agree to about five digits.
 const near_in_bits: u64 = 1 << 36
 
-fn look_between(
-  fitter: Model,
-  kept: Kept,
-  min_size: Int,
-  weaker: Trial,
-  stronger: Trial,
-) -> Between {
-  proved require 1 <= min_size <= kept.values.size
-  claim if result is :another(trial) {
-    stronger.count() < trial.count() < weaker.count()
-      and trial.found.covers(kept.values.size, min_size)
-      and are_fitted(trial.found.segments, fitter, kept)
+// A search's margin for a tie grows with its penalty, so what ties at a strong one can be far from
+// the cheapest at a weak one. An answer is only used down to its own penalty divided by this.
+const reach = 10.0
+
+fn look_between(fitter: Model, kept: Kept, weaker: Trial, stronger: Trial) -> Between {
+  proved require are_fitted(weaker.found.segments, fitter, kept)
+  proved require weaker.found.covers(kept.values.size, 1)
+  claim if result is :search_at(penalty) {
+    weaker.place() < penalty.ordered_bits() < stronger.place()
   }
 
   // The two cost the same at this penalty, so any answer between them has to win there.
@@ -353,36 +360,49 @@ fn look_between(
   own_cost = weaker.found.total_apart_from(stronger.found)
   saving = stronger.found.total_apart_from(weaker.found).minus(own_cost)
   crossing = max(saving / F64(extra_splits), weaker.penalty)
+  (low, guess, high) = (weaker.place(), crossing.ordered_bits(), stronger.place())
   if saving >= least_trusted_saving * own_cost.value() {
-    if extra_splits > 1 {
-      trial = try_penalty(fitter, kept, min_size, crossing)
-      if stronger.count() < trial.count() < weaker.count() { return :another(trial) }
+    // The unsplit answer has no rival to tie with.
+    is_in_reach = stronger.count() == 1 or stronger.penalty <= reach * crossing
+    if (extra_splits == 1 and is_in_reach) or not (low < guess < high) {
+      return :crossing(crossing)
     }
 
-    return :crossing(crossing)
+    // What's found at a distant crossing may have to be found again. The next answer takes over by
+    // the time that the weakest split stops paying, so a search just past that saves one.
+    if crossing > reach * weaker.penalty {
+      nearer = 2.0 * weaker.found.least_saving(fitter, kept)
+      if low < nearer.ordered_bits() < guess { return :search_at(nearer) }
+    }
+
+    return :search_at(crossing)
   }
 
   // This saving may be all rounding, as when the two cut around a wild value differently. So the
   // crossing is only a first guess for a bisection, which goes by bits to reach 0 and infinity.
-  guess = crossing.ordered_bits()
-  var low = weaker.penalty.ordered_bits(), high = stronger.penalty.ordered_bits()
-  while low < high and high - low > near_in_bits {
-    decreases high - low
-
-    middle = if low < guess < high {
-      guess
-    } else if high == guess {
-      high - near_in_bits
-    } else {
-      low + (high - low) / 2
-    }
-
-    trial = try_penalty(fitter, kept, min_size, F64.from_ordered_bits(middle))
-    if stronger.count() < trial.count() < weaker.count() { return :another(trial) }
-    if trial.count() <= stronger.count() { high = middle } else { low = middle }
+  if high <= low or high - low <= near_in_bits { return :crossing(stronger.penalty) }
+  middle = if low < guess < high {
+    guess
+  } else if high == guess {
+    high - near_in_bits
+  } else {
+    low + (high - low) / 2
   }
 
-  :crossing(F64.from_ordered_bits(high))
+  :search_at(F64.from_ordered_bits(middle))
+}
+
+// The least that any one split saves, if the others stay where they are.
+fn Segmentation.least_saving(self, fitter: Model, kept: Kept) -> F64 {
+  proved require are_fitted(@segments, fitter, kept) and @covers(kept.values.size, 1)
+
+  var least = F64.infinity()
+  for i in 1..@segments.size {
+    (left, right) = (@segments[i - 1], @segments[i])
+    least = min(least, fitted(fitter, kept, left.start, right.end).cost - left.cost - right.cost)
+  }
+
+  least
 }
 
 // Lists each split in the answers of a `sweep`, with those that survive the strongest penalties
@@ -1005,11 +1025,12 @@ pub spec fn is_first_bad(at: Int, series: [F64], change: Change) -> Bool {
     and every i in 0..at { is_usable_value(series[i], change) }
 }
 
-// How many fewer segments the nearest of the answers ahead has.
-spec fn gap(current: Trial, ahead: [Trial]) -> Int {
-  nearest = ahead.last() else return 0
-  max(current.count() - nearest.count(), 0)
+// How far the current trial's penalty can still rise.
+spec fn room(current: Trial, ahead: [Trial]) -> Int {
+  if ahead.is_empty() { 0 } else { (1 << 64) - current.place() }
 }
+
+spec fn nearest(ahead: [Trial]) -> Int { ahead.last()?.place() else 0 }
 
 // The rules for one answer, in terms of just the kept readings.
 spec fn Segmentation.keeps_the_rules(
