@@ -1,10 +1,11 @@
-// Times the search on long series, and fails if it misses a change that was planted in one, or
-// if listing a year's midnights doubles its time.
+// Times the search on long series, and fails if it misses a change that was planted in one, if
+// listing a year's midnights doubles its time, or if a steep trend triples it.
 // Usage: bench SIZE
 import changepoints { Change, Spikes }
 import random
 
 data WrongAnswer { splits: Text }
+data WrongCost { cost: F64 }
 data TooSlow { change: Change }
 
 // Noisy values that alternate between two behaviors, in `parts` stretches of equal length.
@@ -103,6 +104,21 @@ fn time_daily_cycle(size: Size) {
   if not splits.is_empty() { fail WrongAnswer { splits: "{splits}" } }
 }
 
+// The times of frames at 30 a second, in microseconds, first with their trend taken off.
+fn time_frames() {
+  series = List.filled_by(525_600, i => F64(i * 1_000_000 / 30))
+  level = List.filled_by(series.size, i => series[i] - 33_333.0 * F64(i))
+  started = Clock.monotonic()
+  check_planted(changepoints.segment(level, :slope, 10, 5.0).splits(), series.size, 1)
+  halfway = Clock.monotonic()
+  found = changepoints.segment(series, :slope, 10, 5.0)
+  (gentle, steep) = (halfway - started, Clock.monotonic() - halfway)
+  Console.print("frames: {gentle.ms()} ms, and {steep.ms()} ms with their trend")
+  check_planted(found.splits(), series.size, 1)
+  if not found.cost().is_near(38_933.3, 0.05) { fail WrongCost { cost: found.cost() } }
+  if steep > gentle * 3 { fail TooSlow { change: :slope } }
+}
+
 fn time_sweep(size: Size) {
   series = planted(:level, size, 10)
   started = Clock.monotonic()
@@ -129,5 +145,6 @@ fn main() -> u8 {
   time_sweep(size)
   for change in Change.all { time_year(change) }
   time_daily_cycle(size)
+  time_frames()
   0
 }
