@@ -1,5 +1,7 @@
 // Checks that a steep trend changes neither a slope's splits nor its costs.
 import changepoints { Segmentation, segment, survivors, sweep }
+import random
+import ./samples
 
 const nan = F64.nan()
 
@@ -45,4 +47,40 @@ test "a change from 30 frames a second to 24 is the only split" {
   series = frames(54_000, 1_000_000_000, 30)
     + frames(54_000, 1_000_000_000, 24).map(time => 1_801_000_000_000.0 + time)
   expect outline(segment(series, :slope, 10, 50.0)) == [(0, "4000.0"), (54_000, "4000.0")]
+}
+
+// The values at these indexes, with the others missing.
+fn with_gaps(indexes: [Int], values: [F64]) -> List<F64> {
+  var series = List.filled(indexes[indexes.size - 1] + 1, nan)
+  for i, at in indexes { series[at] = values[i] }
+  series
+}
+
+// Every value is whole and under 2^50, so it stays exact.
+test "adding a straight line of any steepness changes no split and no cost" {
+  set_time_limit(120s)
+  (has_gaps, min_size, penalty) = (each(false, true), each(1, 3, 10), each(0.0, 5.0, 1e4))
+  for seed in 0..39 {
+    var rng = random.new(seed)
+    places = if has_gaps {
+      samples.indexes_with_gaps(seed, 300)
+    } else {
+      List.filled_by(300, i => i)
+    }
+
+    // With gaps, the slope is a number of thirds. Some series have a steep bend of their own.
+    indexes = places.map(place => if has_gaps { 3 * place } else { place })
+    (noise, bend) = (samples.shifting(seed, 300), F64(rng.below(2) * rng.below(1 << seed)))
+    values = places.map(place => noise[place].round() + bend * F64(max(place - 150, 0)))
+    rise = rng.below(16 << seed) / 2 - (4 << seed)
+    offset = rng.below(1 << 48) * rng.below(2)
+    tilted = List.filled_by(places.size, i => values[i] + F64(offset + rise * places[i]))
+
+    expected = segment(with_gaps(indexes, values), :slope, min_size, penalty, missing: [nan])
+    found = segment(with_gaps(indexes, tilted), :slope, min_size, penalty, missing: [nan])
+    expect (seed, found.splits()) == (seed, expected.splits())
+    for i, piece in expected.segments {
+      expect found.segments[i].cost.is_near(piece.cost, 1e-12 * piece.cost)
+    }
+  }
 }
