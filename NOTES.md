@@ -25,6 +25,8 @@ None.
 11. Listing every index as a boundary gives the same answer as giving no list.
 12. At any penalty in a sweep's range, its answer is as cheap as a search's, apart from a tie and from
     which neighbors share a wild value's segment. How high I sweep doesn't change that.
+13. For slope, adding a straight line to my series changes no split, apart from a tie, and no cost's
+    first six digits, while its values stay exact and within README.md's limits.
 
 ## Other rules
 - A spread's segments each keep their own mean, so a shift of level is a split too.

@@ -60,6 +60,8 @@ their noise. If you don't know σ², sweep, and look for an answer that holds ov
   5 or more, since a few values are often close by chance. The floor is q² / 12, where q is the
   `precision`. A segment with less variance costs size × variance / floor.
 - `:slope` fits each segment's line alone, so the lines needn't meet. `first` is the value at `start`.
+  A steep trend changes neither the splits nor the costs nor the time, so long as an F64 holds your
+  values exactly. For whole numbers that's up to 2⁵³, or about 9e15.
 - `:rate` takes the count of events in each interval. Counts that come in bursts need more penalty.
 - Totals that agree to about 12 digits are a tie, and a tie goes to fewer segments. But where a segment
   costs some 10¹⁰ times both the penalty and the series' finest detail, rounding can settle a tie for
@@ -246,6 +248,8 @@ answers and their ranges.
 - The formulas for costs and fitted values, also with large offsets, steep trends and wild values, and
   that `cost()` adds the costs up. That includes a slope across gaps, and its `first` after a leading
   gap.
+- Adding a straight line changes no split of a slope, and no cost's first 12 digits. That's tested on whole
+  values of up to about 1e15, with gaps and without.
 - A spread's floor is q² / 12 for a given precision, and a precision is raised only if it's under about
   1e-298 of the largest kept reading. A precision moves no split of the other kinds.
 - A spread gives the same answer in any unit, when any precision is in that unit too.
@@ -253,4 +257,4 @@ answers and their ranges.
   value. That includes sweeps to infinity where one change is up to 10¹² times the rest.
 - `survivors` joins ranges that touch.
 - The speed. test/large.sh runs series of 500,000 values, both clean and with 1% left out, and fails if
-  listing a year's midnights doubles its time.
+  listing a year's midnights doubles its time, or a steep trend triples it.

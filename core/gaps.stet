@@ -52,51 +52,53 @@ pub Gapped is Stretch {
   fn summary(self) -> Summary { @values }
 
   // As in `join_lines`, the slope is a weighted mean of three.
-  inline fn joined(self, right: Gapped, _model: Model) -> Gapped {
-    size = @values.size + right.values.size
-    right_share = F64(right.values.size) / F64(size)
-    step = (right.values.first - @values.first) + (right.values.mean_offset - @values.mean_offset)
-    distance = (right.first_index - @first_index) + (right.index_offset - @index_offset)
+  inline fn joined(self, later: Gapped, _model: Model) -> Gapped {
+    size = @values.size + later.values.size
+    right_share = F64(later.values.size) / F64(size)
+    apart = later.first_index - @first_index
+    distance = apart + (later.index_offset - @index_offset)
     between_weight = square(distance) * right_share * F64(@values.size)
-    index_squares = @index_squares + right.index_squares + between_weight
-
-    (slope, added) = if @common_slope(right) is some(common) {
-      (common, 0.0)
-    } else {
-      between = step / distance
-      (left_bend, right_bend) = (@values.slope - between, right.values.slope - between)
-      bend = (@index_squares * left_bend + right.index_squares * right_bend) / index_squares
-      (
-        between + bend,
-        @index_squares * square(left_bend - bend)
-          + right.index_squares * square(right_bend - bend)
-          + between_weight * square(bend),
-      )
-    }
-
-    values = Summary {
-      size,
-      first: @values.first,
-      mean_offset: @values.mean_offset + step * right_share,
-      slope,
-      misfit: @values.misfit + right.values.misfit + added,
-    }
-
+    index_squares = @index_squares + later.index_squares + between_weight
     index_offset = @index_offset + distance * right_share
+
+    values = if @common_slope(later) is some((trend, slope)) {
+      Summary { ..@values, size, trend, mean_offset: slope * index_offset, slope }
+    } else {
+      (left, right) = on_one_trend(@values, @index_offset, later.values, later.index_offset, apart)
+      step = right.mean_offset - left.mean_offset
+      between = step / distance
+      (left_bend, right_bend) = (left.slope - between, right.slope - between)
+      bend = (@index_squares * left_bend + later.index_squares * right_bend) / index_squares
+      added = @index_squares * square(left_bend - bend)
+        + later.index_squares * square(right_bend - bend)
+        + between_weight * square(bend)
+
+      Summary {
+        ..left,
+        size,
+        mean_offset: left.mean_offset + step * right_share,
+        slope: between + bend,
+        misfit: left.misfit + right.misfit + added,
+      }
+    }
+
     Gapped { values, first_index: @first_index, index_offset, index_squares }
   }
 
-  fn fit(self, _model: Model) -> Fit {
-    :slope(Line { first: @values.mean() - @values.slope * @index_offset, slope: @values.slope })
-  }
+  fn fit(self, _model: Model) -> Fit { :slope(@values.line(@index_offset)) }
 }
 
-// The slope of the line that goes through every reading of both, if there is one. Uneven indexes
-// have rounded means, which would give such a line a tiny cost, and a penalty of 0 would split it.
-inline fn Gapped.common_slope(self, right: Gapped) -> F64? {
+// The trend and the rest of the slope of the line that goes through every reading of both, if there
+// is one. Uneven indexes have rounded means, which would give such a line a tiny cost, and a
+// penalty of 0 would split it.
+inline fn Gapped.common_slope(self, right: Gapped) -> (F64, F64)? {
   if @values.misfit > 0.0 or right.values.misfit > 0.0 { return none }
-  slope = (right.values.first - @values.first) / (right.first_index - @first_index)
-  if @allows_slope(slope) and right.allows_slope(slope) { slope } else { none }
+  distance = right.first_index - @first_index
+  trend = (right.values.first - @values.first) / distance
+  rest = height_above(@values.first, trend, distance, right.values.first) / distance
+  if @allows_slope(trend, rest) and right.allows_slope(trend, rest) { (trend, rest) } else { none }
 }
 
-fn Gapped.allows_slope(self, slope: F64) -> Bool { @values.size == 1 or @values.slope == slope }
+fn Gapped.allows_slope(self, trend: F64, rest: F64) -> Bool {
+  @values.size == 1 or (@values.trend == trend and @values.slope == rest)
+}

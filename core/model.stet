@@ -4,6 +4,8 @@
 // its cost. Both hold because a cost is the misfit of the best parameters from a fixed set.
 part gaps
 
+import ./total { two_sum }
+
 pub type Change = level | spread | slope | rate
 
 pub type Fit =
@@ -25,19 +27,27 @@ type Count = Int where it >= 1
 pub type Summary {
   pub readonly size: Count,
   first: F64,
-  // The mean less `first`, so that a large offset in the series takes none of its digits.
+  // A rough slope, which stays 0 unless the change is one of slope.
+  trend: F64,
+  // The mean and the slope of what's left when the line from `first` at that trend is taken off the
+  // values. So neither a large offset nor a steep trend takes any of their digits.
   mean_offset: F64,
-  // This stays 0 unless the change is one of slope.
   slope: F64,
   // The squared distances from the mean or the line, or for a rate the Poisson deviance.
   misfit: F64,
 }
 
 pub fn Summary.of(value: F64) -> Summary {
-  Summary { size: 1, first: value, mean_offset: 0.0, slope: 0.0, misfit: 0.0 }
+  Summary { size: 1, first: value, trend: 0.0, mean_offset: 0.0, slope: 0.0, misfit: 0.0 }
 }
 
-fn Summary.mean(self) -> F64 { @first + @mean_offset }
+// For a stretch with no gaps, its mean index less its first.
+fn Summary.middle(self) -> F64 { F64(@size - 1) / 2.0 }
+
+// The least-squares line, if the mean index is `middle` after the first.
+fn Summary.line(self, middle: F64) -> Line {
+  Line { first: @first + (@mean_offset - @slope * middle), slope: @trend + @slope }
+}
 
 // A way to summarize readings: a Summary, or for a slope across gaps, a Gapped.
 pub trait Stretch: Plain {
@@ -161,9 +171,15 @@ pub fn Model.summarize<S: Stretch>(self, readings: [S.Reading]) -> S {
   stretch
 }
 
-// Summarizes `left` followed by `right`. The misfit only gains terms that can't be negative.
-pub inline fn Model.join(self, left: Summary, right: Summary) -> Summary {
-  proved require left.size + right.size <= Int.max_value()
+// Summarizes `earlier` followed by `later`. The misfit only gains terms that can't be negative.
+pub inline fn Model.join(self, earlier: Summary, later: Summary) -> Summary {
+  proved require earlier.size + later.size <= Int.max_value()
+
+  (left, right) = if @change is :slope {
+    on_one_trend(earlier, earlier.middle(), later, later.middle(), F64(earlier.size))
+  } else {
+    (earlier, later)
+  }
 
   size = left.size + right.size
   (left_size, right_size) = (F64(left.size), F64(right.size))
@@ -186,10 +202,50 @@ pub inline fn Model.join(self, left: Summary, right: Summary) -> Summary {
   Summary {
     size,
     first: left.first,
+    trend: left.trend,
     mean_offset,
     slope,
     misfit: left.misfit + right.misfit + added,
   }
+}
+
+// Measures two stretches from one line, which runs from the left's first value to about the right's
+// mean. What's left is then only as large as the noise and any real bend. `distance` is between
+// their first indexes, and each middle is a mean index less the first.
+inline fn on_one_trend(
+  left: Summary,
+  left_middle: F64,
+  right: Summary,
+  right_middle: F64,
+  distance: F64,
+) -> (Summary, Summary) {
+  // This multiplies by a reciprocal so that the division needn't wait for the values.
+  trend =
+    (right.first - left.first + right.trend * right_middle) * (1.0 / (distance + right_middle))
+  (left_turn, right_turn) = (left.trend - trend, right.trend - trend)
+  lift = height_above(left.first, trend, distance, right.first)
+  (
+    Summary {
+      ..left,
+      trend,
+      mean_offset: left.mean_offset + left_turn * left_middle,
+      slope: left.slope + left_turn,
+    },
+    Summary {
+      ..right,
+      first: left.first,
+      trend,
+      mean_offset: right.mean_offset + right_turn * right_middle + lift,
+      slope: right.slope + right_turn,
+    },
+  )
+}
+
+// How far `value` is above the line from `first`, at this distance along it. Only that height is
+// rounded, and not the much larger rise and product that it's the difference of.
+inline fn height_above(first: F64, slope: F64, distance: F64, value: F64) -> F64 {
+  (rise, lost) = two_sum(value, -first)
+  slope.mul_add(-distance, rise) + lost
 }
 
 // Returns the slope of one line through both stretches, and how much worse it fits than their own.
@@ -204,14 +260,14 @@ inline fn join_lines(left: Summary, right: Summary, step: F64) -> (F64, F64) {
   left_weight = left_size * (left_size * left_size - 1.0)
   right_weight = right_size * (right_size * right_size - 1.0)
   between_weight = 3.0 * left_size * right_size * size
-  bend = (left_weight * left_bend + right_weight * right_bend)
-    / (left_weight + right_weight + between_weight)
+  per_weight = 1.0 / (left_weight + right_weight + between_weight)
+  bend = (left_weight * left_bend + right_weight * right_bend) * per_weight
 
   added = left_weight * square(left_bend - bend)
     + right_weight * square(right_bend - bend)
     + between_weight * square(bend)
 
-  (between + bend, added / 12.0)
+  (between + bend, added * (1.0 / 12.0))
 }
 
 fn square(x: F64) -> F64 { x * x }
@@ -259,12 +315,11 @@ pub fn Model.finest_cost<S: Stretch>(self, series: [S.Reading]) -> F64 {
 
 pub fn Model.fit(self, summary: Summary) -> Fit {
   size = F64(summary.size)
-  mean = summary.mean()
+  mean = summary.first + summary.mean_offset
   match @change {
     :level => :level(mean)
     :spread => :spread(Scatter { mean, deviation: (summary.misfit / size).sqrt() / @scale })
-    :slope =>
-      :slope(Line { first: mean - summary.slope * (size - 1.0) / 2.0, slope: summary.slope })
+    :slope => :slope(summary.line(summary.middle()))
     :rate => :rate(mean)
   }
 }

@@ -28,7 +28,7 @@ pub fn Total.plus(self, cost: F64) -> Total {
 }
 
 // Returns the rounded sum and exactly what it lost (Knuth). The order of the operations matters.
-fn two_sum(a: F64, b: F64) -> (F64, F64) {
+pub fn two_sum(a: F64, b: F64) -> (F64, F64) {
   claim if is_whole(a) and is_whole(b) { result.0 == F64(whole(a) + whole(b)) and result.1 == 0.0 }
 
   sum = a + b
