@@ -1,6 +1,7 @@
 // Checks sweeps of series in which one change, or one wild value, dwarfs the rest.
 import changepoints { Answer, Change, Segmentation, segment, survivors, sweep }
 import random
+import ./plain
 import ./samples
 
 const infinity = F64.infinity()
@@ -71,4 +72,37 @@ test "each answer is as cheap as a search's throughout its range, however high t
       }
     }
   }
+}
+
+fn numbers(text: Str) -> List<F64> {
+  text.words().map(word => word.to_float() else panic("a number"))
+}
+
+test "a fill value doesn't make noise far from it last as long as a real shift" {
+  series = numbers("3 3 1 3 3 2 0 1e20 0 1 1 10 14 12 11 11 13 12 12 13")
+  found = survivors(sweep(series, :level, 3, 1.0, infinity))
+  expect found.all(split => split.at <= 13 or split.strongest <= 2.4 + 1e-9)
+  expect found.any(split => split.at == 11 and split.strongest > 100.0)
+}
+
+// A wild value's cost would hide any error in the total, so this checks each run of segments that
+// has none. Beside such a cost, the end of a range is only good to about five digits.
+fn expect_cheapest_around_wild(series: [F64], change: Change, min_size: Int, highest: F64) {
+  for answer in sweep(series, change, min_size, 0.1, highest) {
+    segments = answer.segmentation.segments
+    for run in segments.split_where(piece => series[piece.start..piece.end].any(x => x > 1e3)) {
+      if run.is_empty() { continue }
+      (from, to) = (run[0].start, run[run.size - 1].end)
+      costs = run.sum(piece => plain.cost(series, change, piece.start, piece.end))
+      for penalty in finite_ends(answer) {
+        least = plain.unpruned_part(series, from, to, change, min_size, penalty)
+        expect costs + penalty * F64(run.size - 1) <= least + 2e-5 * penalty
+      }
+    }
+  }
+}
+
+test "nor does it keep a weak split of counts past its penalty" {
+  series = numbers("0 1 0 3 5 12 12 11 14 14 15 12 11 12 1e34 14 9 10 11 9 9 9 9")
+  expect_cheapest_around_wild(series, :rate, 4, 1e6)
 }
