@@ -106,3 +106,16 @@ test "nor does it keep a weak split of counts past its penalty" {
   series = numbers("0 1 0 3 5 12 12 11 14 14 15 12 11 12 1e34 14 9 10 11 9 9 9 9")
   expect_cheapest_around_wild(series, :rate, 4, 1e6)
 }
+
+test "the stretches between wild values are cut in the cheapest way throughout each range" {
+  set_time_limit(120s)
+  (change, min_size, highest) = (each(Change.all), each(2, 3, 5), each(100.0, infinity))
+  for seed in 0..24 {
+    var rng = random.new(seed), series = samples.shifting(seed, 60)
+    for _ in 0..=rng.below(5) {
+      series[rng.below(60)] = [4294967295.0, 1e20, 3.4e38, 10.0.powi(4 + rng.below(96))][seed % 4]
+    }
+
+    expect_cheapest_around_wild(series, change, min_size, highest)
+  }
+}
