@@ -33,7 +33,8 @@ None.
 - A rate is given as counts, one for each equal interval.
 - A series that's shorter than the minimum, or empty, is refused.
 - Wild values are accepted. Rounding may choose which neighbors share a wild value's segment, but the
-  stretches between such segments are cut in the cheapest way.
+  stretches between such segments are cut in the cheapest way. In a sweep that holds throughout each
+  answer's range.
 - Of tied answers with equally many segments, the one whose last split is earliest wins, and so on
   backward.
 - If a call has several faults, the penalty's is reported first, then the minimum's (which include a

@@ -69,8 +69,9 @@ their noise. If you don't know σ², sweep, and look for an answer that holds ov
 - Wild values, such as a fill value of 3.4e38, don't hide the changes between them or after them. They
   can double the time, since those stretches are searched again.
 - If a value is 10⁷ or so times the noise, rounding can decide which neighbors share its segment, and
-  differently at each penalty. Don't rely on the splits beside it. A sweep then takes several times
-  as long, and an answer can differ from `segment`'s by a few splits.
+  differently at each penalty. Don't rely on the splits beside it. The stretches between such segments
+  are still cut in the cheapest way, throughout the range of a sweep's answer too. A sweep then takes
+  several times as long, so list a fill value as `missing` if you can.
 
 ## The precision of a spread
 `precision` is the step that your readings are good to, in their own unit. It sets a spread's floor,
@@ -254,7 +255,8 @@ answers and their ranges.
   1e-298 of the largest kept reading. A precision moves no split of the other kinds.
 - A spread gives the same answer in any unit, when any precision is in that unit too.
 - A sweep misses no answer, and agrees with `segment`, apart from a tie and the splits beside a wild
-  value. That includes sweeps to infinity where one change is up to 10¹² times the rest.
+  value. That includes sweeps to infinity where one change is up to 10¹² times the rest. The
+  stretches between wild values are compared with the unpruned calculation at both ends of each range.
 - `survivors` joins ranges that touch.
 - The speed. test/large.sh runs series of 500,000 values, both clean and with 1% left out, and fails if
   listing a year's midnights doubles its time, or a steep trend triples it.

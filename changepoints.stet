@@ -38,10 +38,14 @@ pub fn Segmentation.splits(self) -> List<Int> {
 // The sum of the segments' costs, without any penalty.
 pub fn Segmentation.cost(self) -> F64 { total_of(@segments).value() }
 
-// The cost of the segments that `other` doesn't have too.
-fn Segmentation.total_apart_from(self, other: Segmentation) -> Total {
+// The segments that `other` doesn't have too.
+fn apart_from(segments: [Segment], other: Segmentation) -> List<Segment> {
   others = Set.of(other.segments.map(piece => (piece.start, piece.end)))
-  total_of(@segments.filter(piece => not others.has((piece.start, piece.end))))
+  segments.filter(piece => not others.has((piece.start, piece.end)))
+}
+
+fn Segmentation.total_apart_from(self, other: Segmentation) -> Total {
+  total_of(apart_from(@segments, other))
 }
 
 fn total_of(segments: [Segment]) -> Total {
@@ -256,9 +260,8 @@ fn sweep_kept(
 
   // Trials at stronger penalties than the current one's, with the nearest on top.
   var ahead: List<Trial> = [try_penalty(fitter, kept, min_size, highest)]
-  while ahead.pop() is some(next) {
-    invariant every waiting in ahead { waiting.found.covers(kept.values.size, min_size) }
-    invariant every waiting in ahead { are_fitted(waiting.found.segments, fitter, kept) }
+  while ahead.pop() is some(tried) {
+    invariant every waiting in ahead { waiting.is_of(fitter, kept, min_size) }
 
     // The answers so far run end to end up to `from`, where the current one takes over.
     invariant lowest <= from <= highest and has_ranges(answers)
@@ -284,6 +287,7 @@ fn sweep_kept(
     invariant ahead.size <= 1 or current.place() < ahead[ahead.size - 1].place()
     decreases (current.count(), room(current, ahead), nearest(ahead))
 
+    next = comparable(tried, current, fitter, kept, min_size)
     if current.count() <= next.count() {
       current.penalty = next.penalty
       continue
@@ -332,6 +336,30 @@ fn try_penalty(fitter: Model, kept: Kept, min_size: Int, penalty: F64) -> Trial 
   proved require 1 <= min_size <= kept.values.size
 
   Trial { penalty, found: cheapest(fitter, kept, min_size, penalty) }
+}
+
+// A segment is wild if it costs this many times the penalty, since its rounding can then sway a
+// search.
+const wild_ratio = 1e10
+
+// A trial with no fewer segments than the current one shows that the current splits still pay, but
+// only if it has the same wild segments. Rounding may have given a wild value other neighbors, and
+// then this searches the stretches between the current wild segments instead.
+fn comparable(
+  take tried: Trial,
+  current: Trial,
+  fitter: Model,
+  kept: Kept,
+  min_size: Int,
+) -> Trial {
+  proved require 1 <= min_size and current.is_of(fitter, kept, min_size)
+  proved require tried.is_of(fitter, kept, min_size)
+  claim identical(result.penalty, tried.penalty) and result.is_of(fitter, kept, min_size)
+
+  if tried.count() < current.count() { return tried }
+  wild = current.found.segments.filter(piece => piece.cost > wild_ratio * tried.penalty)
+  if wild.is_empty() or apart_from(wild, tried.found).is_empty() { return tried }
+  Trial { ..tried, found: cheapest_around(wild, fitter, kept, min_size, tried.penalty) }
 }
 
 // Between two trials there's a penalty still to try, or else the one at which the second takes
@@ -598,16 +626,65 @@ fn cheapest(fitter: Model, kept: Kept, min_size: Int, penalty: F64) -> Segmentat
   claim are_fitted(result.segments, fitter, kept)
   claim if is_constant(kept.values) { result.segments.size == 1 }
 
+  Segmentation { segments: cheapest_in(fitter, kept, 0, kept.values.size, min_size, penalty) }
+}
+
+// The cheapest of the answers that have these segments.
+fn cheapest_around(
+  held: [Segment],
+  fitter: Model,
+  kept: Kept,
+  min_size: Int,
+  penalty: F64,
+) -> Segmentation {
+  proved require 1 <= min_size <= kept.values.size and are_fitted(held, fitter, kept)
+  proved require leave_room(held, kept.values.size, min_size)
+  claim result.covers(kept.values.size, min_size)
+  claim are_fitted(result.segments, fitter, kept)
+
+  var segments = List<Segment>(), from = 0
+  for done, piece in held {
+    invariant from == if done == 0 { 0 } else { held[done - 1].end }
+    invariant run_from(segments, 0, from, min_size) and are_fitted(segments, fitter, kept)
+
+    if from < piece.start {
+      segments.append(cheapest_in(fitter, kept, from, piece.start, min_size, penalty))
+    }
+
+    segments.push(piece)
+    from = piece.end
+  }
+
+  if from < kept.values.size {
+    segments.append(cheapest_in(fitter, kept, from, kept.values.size, min_size, penalty))
+  }
+
+  Segmentation { segments }
+}
+
+fn cheapest_in(
+  fitter: Model,
+  kept: Kept,
+  start: Int,
+  end: Int,
+  min_size: Int,
+  penalty: F64,
+) -> List<Segment> {
+  proved require 0 <= start and 1 <= min_size <= end - start and end <= kept.values.size
+  proved require is_border(kept.may_start, start) and is_border(kept.may_start, end)
+  claim run_from(result, start, end, min_size) and are_fitted(result, fitter, kept)
+  claim if is_constant(kept.values) { result.size == 1 }
+
   // The cheapest answer is also the cheapest between any two of its splits. So a stretch that one
   // search couldn't see clearly is searched again, without the costs that came before it.
-  var segments = List<Segment>(), from = 0, to = kept.values.size
+  var segments = List<Segment>(), from = start, to = end
   var later_ends = List<Int>()  // Where the stretches after this one end, with the nearest on top.
   loop {
-    invariant run_from(segments, 0, from, min_size) and are_fitted(segments, fitter, kept)
-    invariant every end in later_ends { is_border(kept.may_start, end) }
-    invariant count_down(later_ends, kept.values.size, to, min_size)
+    invariant run_from(segments, start, from, min_size) and are_fitted(segments, fitter, kept)
+    invariant every later in later_ends { is_border(kept.may_start, later) }
+    invariant count_down(later_ends, end, to, min_size)
     invariant if is_constant(kept.values) { segments.is_empty() and later_ends.is_empty() }
-    decreases (kept.values.size - from, to - from)
+    decreases (end - from, to - from)
 
     found = search_once(fitter, kept, from, to, min_size, penalty)
     cuts = cuts_for_searching_again(found, penalty)
@@ -619,7 +696,7 @@ fn cheapest(fitter: Model, kept: Kept, min_size: Int, penalty: F64) -> Segmentat
       later_ends.append(cuts.reversed())
     }
 
-    to = later_ends.pop() else return Segmentation { segments }
+    to = later_ends.pop() else return segments
   }
 }
 
@@ -750,6 +827,21 @@ spec fn are_spaced(splits: [Int], from: Int, to: Int, min_size: Int) -> Bool {
     and (every at in splits { from + min_size <= at <= to - min_size })
     and every j in 0..splits.size {
       every i in 0..j { splits[j] - splits[i] >= min_size }
+    }
+}
+
+// These segments are in order, and each stretch around them is empty or has at least `min_size`
+// values.
+spec fn leave_room(segments: [Segment], size: Int, min_size: Int) -> Bool {
+  (every piece in segments {
+    piece.end - piece.start >= min_size
+      and (piece.start == 0 or piece.start >= min_size)
+      and (piece.end == size or size - piece.end >= min_size)
+  })
+    and every j in 0..segments.size {
+      every i in 0..j {
+        segments[j].start == segments[i].end or segments[j].start - segments[i].end >= min_size
+      }
     }
 }
 
@@ -1023,6 +1115,10 @@ pub spec fn is_first_bad(at: Int, series: [F64], change: Change) -> Bool {
   0 <= at < series.size
     and not is_usable_value(series[at], change)
     and every i in 0..at { is_usable_value(series[i], change) }
+}
+
+spec fn Trial.is_of(self, fitter: Model, kept: Kept, min_size: Int) -> Bool {
+  @found.covers(kept.values.size, min_size) and are_fitted(@found.segments, fitter, kept)
 }
 
 // How far the current trial's penalty can still rise.
