@@ -1,5 +1,7 @@
 // Checks that a line that's straight apart from the rounding of its values is never split.
 import changepoints { segment, survivors, sweep }
+import random
+import ./samples
 
 const nan = F64.nan()
 const tenths = [0.1, 0.2, 0.3, 0.4, 0.5, 0.6, 0.7, 0.8, 0.9, 1.0, 1.1, 1.2]
@@ -23,4 +25,36 @@ test "a small real change in a line is still found" {
 
   large = List.filled_by(12, i => 1e15 + F64(if i >= 6 { i + 10 } else { i }))
   expect segment(large, :slope, 3, 0.0).splits() == [6]
+}
+
+// A line of any size and direction, which may cross 0. It has gaps if the seed is odd.
+fn rounded_line(seed: Int) -> List<F64> {
+  var rng = random.new(seed)
+  (size, unit) = (20 + rng.below(200), 10.0.powi(rng.below(170) - 90))
+  slope = unit * rng.normal()
+  first = [0.0, -slope * F64(size) * rng.float(), unit * 10.0.powi(rng.below(17))][seed % 3]
+  kept = samples.indexes_with_gaps(seed, size)
+  List.filled_by(size, at => if seed % 2 == 0 or kept.has(at) {
+    first + slope * F64(at)
+  } else {
+    nan
+  })
+}
+
+test "no line is split for the rounding of its values" {
+  for seed in 0..600 {
+    series = rounded_line(seed)
+    expect (seed, segment(series, :slope, 1 + seed % 5, 0.0, missing: [nan]).splits()) == (seed, [])
+    expect sweep(series, :slope, 1, 0.0, F64.infinity(), missing: [nan]).size == 1
+  }
+}
+
+test "but any line is split if one reading is 2e-15 of the largest off it" {
+  for seed in 0..600 {
+    var series = rounded_line(seed)
+    kept = List.filled_by(series.size, at => at).filter(at => not series[at].is_nan())
+    largest = kept.map(at => series[at].abs()).max() else panic("some readings are kept")
+    series[kept[kept.size / 2]] += 2e-15 * largest
+    expect segment(series, :slope, 1, 0.0, missing: [nan]).segments.size > 1
+  }
 }
