@@ -27,6 +27,8 @@ None.
     which neighbors share a wild value's segment. How high I sweep doesn't change that.
 13. For slope, adding a straight line to my series changes no split, apart from a tie, and no cost's
     first six digits, while its values stay exact and within README.md's limits.
+14. For slope, a series whose kept readings leave one straight line only by the rounding of the values
+    themselves is never split, even at a penalty of 0. README.md gives the limit.
 
 ## Other rules
 - A spread's segments each keep their own mean, so a shift of level is a split too.

@@ -626,6 +626,10 @@ fn cheapest(fitter: Model, kept: Kept, min_size: Int, penalty: F64) -> Segmentat
   claim are_fitted(result.segments, fitter, kept)
   claim if is_constant(kept.values) { result.segments.size == 1 }
 
+  if fitter.sees_one_line(kept.indexes, kept.values) {
+    return Segmentation { segments: [fitted(fitter, kept, 0, kept.values.size)] }
+  }
+
   Segmentation { segments: cheapest_in(fitter, kept, 0, kept.values.size, min_size, penalty) }
 }
 

@@ -2,7 +2,7 @@
 //
 // The search relies on two things. No cost is negative, and cutting a stretch in two never raises
 // its cost. Both hold because a cost is the misfit of the best parameters from a fixed set.
-part gaps
+part gaps, straight
 
 import ./total { two_sum }
 
