@@ -256,10 +256,10 @@ fn sweep_kept(
 
   fitter = Model(change, kept.values, precision)
   var answers = List<Answer>(), from = lowest
-  var current = try_penalty(fitter, kept, min_size, lowest)
+  var current = try_penalty(fitter, kept, min_size, lowest.ordered_bits())
 
   // Trials at stronger penalties than the current one's, with the nearest on top.
-  var ahead: List<Trial> = [try_penalty(fitter, kept, min_size, highest)]
+  var ahead: List<Trial> = [try_penalty(fitter, kept, min_size, highest.ordered_bits())]
   while ahead.pop() is some(tried) {
     invariant every waiting in ahead { waiting.is_of(fitter, kept, min_size) }
 
@@ -283,20 +283,20 @@ fn sweep_kept(
 
     // Each pass moves to an answer with fewer segments, or to a stronger penalty, or tries a nearer
     // one.
-    invariant every i in 1..ahead.size { ahead[i - 1].place() > ahead[i].place() }
-    invariant ahead.size <= 1 or current.place() < ahead[ahead.size - 1].place()
+    invariant every i in 1..ahead.size { ahead[i - 1].place > ahead[i].place }
+    invariant ahead.size <= 1 or current.place < ahead[ahead.size - 1].place
     decreases (current.count(), room(current, ahead), nearest(ahead))
 
     next = comparable(tried, current, fitter, kept, min_size)
     if current.count() <= next.count() {
-      current.penalty = next.penalty
+      current.place = next.place
       continue
     }
 
     match look_between(fitter, kept, current, next) {
-      :search_at(penalty) => {
+      :search_at(place) => {
         ahead.push(next)
-        ahead.push(try_penalty(fitter, kept, min_size, penalty))
+        ahead.push(try_penalty(fitter, kept, min_size, place))
       }
       :crossing(crossing) => {
         // A tie at the end of the range can put it a rounding error outside.
@@ -324,18 +324,19 @@ fn sweep_kept(
   answers
 }
 
+// A penalty's `ordered_bits`, which is where it comes in the order of all F64s.
+type Place = u64
+
 // A penalty that a sweep has tried, and what the search found there among the kept readings.
-type Trial { penalty: F64, found: Segmentation }
+type Trial { place: Place, found: Segmentation }
 
 fn Trial.count(self) -> Int { @found.segments.size }
+fn Trial.penalty(self) -> F64 { F64.from_ordered_bits(@place) }
 
-// Where its penalty comes in the order of all F64s.
-fn Trial.place(self) -> u64 { @penalty.ordered_bits() }
-
-fn try_penalty(fitter: Model, kept: Kept, min_size: Int, penalty: F64) -> Trial {
+fn try_penalty(fitter: Model, kept: Kept, min_size: Int, place: Place) -> Trial {
   proved require 1 <= min_size <= kept.values.size
 
-  Trial { penalty, found: cheapest(fitter, kept, min_size, penalty) }
+  Trial { place, found: cheapest(fitter, kept, min_size, F64.from_ordered_bits(place)) }
 }
 
 // A segment is wild if it costs this many times the penalty, since its rounding can then sway a
@@ -354,17 +355,17 @@ fn comparable(
 ) -> Trial {
   proved require 1 <= min_size and current.is_of(fitter, kept, min_size)
   proved require tried.is_of(fitter, kept, min_size)
-  claim identical(result.penalty, tried.penalty) and result.is_of(fitter, kept, min_size)
+  claim result.place == tried.place and result.is_of(fitter, kept, min_size)
 
   if tried.count() < current.count() { return tried }
-  wild = current.found.segments.filter(piece => piece.cost > wild_ratio * tried.penalty)
+  wild = current.found.segments.filter(piece => piece.cost > wild_ratio * tried.penalty())
   if wild.is_empty() or apart_from(wild, tried.found).is_empty() { return tried }
-  Trial { ..tried, found: cheapest_around(wild, fitter, kept, min_size, tried.penalty) }
+  Trial { ..tried, found: cheapest_around(wild, fitter, kept, min_size, tried.penalty()) }
 }
 
 // Between two trials there's a penalty still to try, or else the one at which the second takes
 // over.
-type Between = search_at(F64) | crossing(F64)
+type Between = search_at(Place) | crossing(F64)
 
 // Costs are good to 12 digits, so a saving that's this share of them is good to five.
 const least_trusted_saving = 1e-7
@@ -377,38 +378,35 @@ const near_in_bits: u64 = 1 << 36
 const reach = 10.0
 
 fn look_between(fitter: Model, kept: Kept, weaker: Trial, stronger: Trial) -> Between {
-  proved require are_fitted(weaker.found.segments, fitter, kept)
-  proved require weaker.found.covers(kept.values.size, 1)
-  claim if result is :search_at(penalty) {
-    weaker.place() < penalty.ordered_bits() < stronger.place()
-  }
+  proved require weaker.is_of(fitter, kept, 1)
+  claim if result is :search_at(place) { weaker.place < place < stronger.place }
 
   // The two cost the same at this penalty, so any answer between them has to win there.
   extra_splits = weaker.count() - stronger.count()
   own_cost = weaker.found.total_apart_from(stronger.found)
   saving = stronger.found.total_apart_from(weaker.found).minus(own_cost)
-  crossing = max(saving / F64(extra_splits), weaker.penalty)
-  (low, guess, high) = (weaker.place(), crossing.ordered_bits(), stronger.place())
+  crossing = max(saving / F64(extra_splits), weaker.penalty())
+  (low, guess, high) = (weaker.place, crossing.ordered_bits(), stronger.place)
   if saving >= least_trusted_saving * own_cost.value() {
     // The unsplit answer has no rival to tie with.
-    is_in_reach = stronger.count() == 1 or stronger.penalty <= reach * crossing
+    is_in_reach = stronger.count() == 1 or stronger.penalty() <= reach * crossing
     if (extra_splits == 1 and is_in_reach) or not (low < guess < high) {
       return :crossing(crossing)
     }
 
     // What's found at a distant crossing may have to be found again. The next answer takes over by
     // the time that the weakest split stops paying, so a search just past that saves one.
-    if crossing > reach * weaker.penalty {
-      nearer = 2.0 * weaker.found.least_saving(fitter, kept)
-      if low < nearer.ordered_bits() < guess { return :search_at(nearer) }
+    if crossing > reach * weaker.penalty() {
+      nearer = (2.0 * weaker.found.least_saving(fitter, kept)).ordered_bits()
+      if low < nearer < guess { return :search_at(nearer) }
     }
 
-    return :search_at(crossing)
+    return :search_at(guess)
   }
 
   // This saving may be all rounding, as when the two cut around a wild value differently. So the
   // crossing is only a first guess for a bisection, which goes by bits to reach 0 and infinity.
-  if high <= low or high - low <= near_in_bits { return :crossing(stronger.penalty) }
+  if high <= low or high - low <= near_in_bits { return :crossing(stronger.penalty()) }
   middle = if low < guess < high {
     guess
   } else if high == guess {
@@ -417,7 +415,7 @@ fn look_between(fitter: Model, kept: Kept, weaker: Trial, stronger: Trial) -> Be
     low + (high - low) / 2
   }
 
-  :search_at(F64.from_ordered_bits(middle))
+  :search_at(middle)
 }
 
 // The least that any one split saves, if the others stay where they are.
@@ -1127,10 +1125,10 @@ spec fn Trial.is_of(self, fitter: Model, kept: Kept, min_size: Int) -> Bool {
 
 // How far the current trial's penalty can still rise.
 spec fn room(current: Trial, ahead: [Trial]) -> Int {
-  if ahead.is_empty() { 0 } else { (1 << 64) - current.place() }
+  if ahead.is_empty() { 0 } else { (1 << 64) - current.place }
 }
 
-spec fn nearest(ahead: [Trial]) -> Int { ahead.last()?.place() else 0 }
+spec fn nearest(ahead: [Trial]) -> Int { ahead.last()?.place else 0 }
 
 // The rules for one answer, in terms of just the kept readings.
 spec fn Segmentation.keeps_the_rules(
