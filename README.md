@@ -184,16 +184,23 @@ If you list your releases and sweep, `survivors` ranks them.
   your list. Several boundaries in one gap allow the same one split.
 - `min_size` still counts readings, and a cycle still counts in each cost. Whole days have the same
   level, spread and rate, but a line can follow part of a daily cycle, so `:slope` may split every day.
+- **With whole days or weeks as boundaries, a part cycle can look like a change.** In 30 equal days, one
+  with its busy hours missing is split off, and so are 8 more hours at the end. To avoid that, trim the
+  series to whole cycles, and mark all of a cycle as missing if much of it is. Or first subtract from each
+  reading the usual value for its time of day or week, which keeps every reading. That suits every kind
+  but `:rate`, whose counts can't be negative.
 
 ## Speed
-A million values take 1 to 2 seconds and about 240 MB, whether they have a thousand changes or none
+A million values take 1 to 2 seconds and about 250 MB, whether they have a thousand changes or none
 (bench/main.stet). A steady drift takes several times as long, and more if the penalty leaves it only a
-few segments: a ramp of 80,000 values can take 7 seconds. The worst case is still quadratic, as when a
-`min_size` in the thousands meets a penalty that's small enough to split noise. A sweep usually takes up
-to two searches for each answer, and near a penalty of 0 there can be almost an answer for each value.
+few segments: a ramp of 80,000 values can take 7 seconds. **A long drift can take minutes.** The spread of
+0, 1, … 525,599, with a `min_size` of 60 and a penalty of 10,000, takes about 85 seconds. The worst case
+is still quadratic, as when a `min_size` in the thousands meets a penalty that's small enough to split
+noise. A sweep usually takes up to two searches for each answer, and near a penalty of 0 there can be
+almost an answer for each value.
 
 Finding the spikes in a million values adds about 0.15 seconds at a `width` of 100, and a slope with gaps
-takes about 300 MB. That time grows with the width, to 5 seconds at 10,000 and 40 at 100,000.
+takes about 320 MB. That time grows with the width, to 5 seconds at 10,000 and 40 at 100,000.
 
 Boundaries usually save time. A year by the minute, with each midnight listed, takes about 0.1 seconds,
 and 0.6 to 1 with no list.

@@ -108,6 +108,20 @@ test "whole days hide a daily cycle" {
   ]
 }
 
+test "a part day looks like a change, unless it's left out or the usual day is taken off" {
+  usual = List.filled_by(728, at => if 8 <= at % 24 <= 19 { 110.0 } else { 100.0 })
+  midnights = List.filled_by(31, day => 24 * day)
+  var hours = copy usual
+  for edit value in hours[248..260] { value = nan }
+  expect segment(hours, :level, 6, 100.0, none, [nan], none, midnights).splits() == [240, 264, 720]
+
+  unusual = List.filled_by(728, at => hours[at] - usual[at])
+  expect segment(unusual, :level, 6, 100.0, none, [nan], none, midnights).splits() == []
+
+  for edit value in hours[240..264] { value = nan }
+  expect segment(hours[..720], :level, 6, 100.0, none, [nan], none, midnights).splits() == []
+}
+
 test "a boundary outside the series is refused, before any bad value" {
   (series, change) = ([1.0, nan, 2.0, 3.0], each(Change.all))
   listed: List<Int> = each([2, 5], [-1], [Int.min_value()], [Int.max_value(), 2])
