@@ -60,13 +60,14 @@ their noise. If you don't know σ², sweep, and look for an answer that holds ov
   5 or more, since a few values are often close by chance. The floor is q² / 12, where q is the
   `precision`. A segment with less variance costs size × variance / floor.
 - `:slope` fits each segment's line alone, so the lines needn't meet. `first` is the value at `start`.
-  A steep trend changes neither the splits nor the costs nor the time, so long as an F64 holds your
-  values exactly. For whole numbers that's up to 2⁵³, or about 9e15. The one other limit is the next.
+  A steep trend doesn't change its splits, its costs or its time, within two limits. An F64 has to hold
+  your values exactly, as it does whole numbers up to about 9e15, and they have to be further from a
+  straight line than the next rule allows.
 - **A slope is never split if one straight line passes within 1.5 F64 steps of every kept reading.** The
   step is the one at the largest reading, so that's 2e-16 to 3e-16 of it. It covers the rounding of
-  0.1, 0.2, 0.3 and so on, and of any `first + slope * index`. A real change that small is missed too,
-  so past about 1e15 a change of 1 can be. Other series, such as two lines of decimals end to end or a
-  running sum of 0.1, can still be split on their rounding at a penalty near 0.
+  0.1, 0.2, 0.3 and so on, and of `first + slope * index`. A real change that small is missed too, as a
+  change of 1 can be in values past about 1e15. Other series, such as two lines of decimals end to end
+  or a running sum of 0.1, can still be split on their rounding at a penalty near 0.
 - `:rate` takes the count of events in each interval. Counts that come in bursts need more penalty.
 - Totals that agree to about 12 digits are a tie, and a tie goes to fewer segments. But where a segment
   costs some 10¹⁰ times both the penalty and the series' finest detail, rounding can settle a tie for
@@ -253,7 +254,8 @@ answers and their ranges.
   unpruned calculation, also with a precision, gaps, boundaries or large offsets, and between wild
   values. That covers what the proof leaves out: that cutting never raises a real cost, that the search
   is given the right costs and every allowed cut, that its splits are the ones returned, that it's
-  skipped only where no split could pay or a line is straight, and that it's run again wherever wild values drowned a stretch.
+  skipped only where no split could pay or a line is straight, and that it's run again wherever wild
+  values drowned a stretch.
 - With the real costs, ties go to fewer segments. Every kind of change is compared with the unpruned
   calculation on up to a few hundred small counts, and level and slope with every segmentation of short
   series. A slope with gaps is compared on up to 50 small counts, and each kind with boundaries on 60.
@@ -261,8 +263,8 @@ answers and their ranges.
 - The formulas for costs and fitted values, also with large offsets, steep trends and wild values, and
   that `cost()` adds the costs up. That includes a slope across gaps, and its `first` after a leading
   gap.
-- Adding a straight line changes no split of a slope, and no cost's first 12 digits. That's tested on whole
-  values of up to about 1e15, with gaps and without.
+- Adding a straight line changes no split of a slope, and no cost's first six digits. That's tested on
+  whole values of up to about 1e15, with gaps and without.
 - A rounded straight line isn't split, but is once a reading is 2e-15 of the largest off it.
 - A spread's floor is q² / 12 for a given precision, and a precision is raised only if it's under about
   1e-298 of the largest kept reading. A precision moves no split of the other kinds.

@@ -664,6 +664,7 @@ fn cheapest_around(
   Segmentation { segments }
 }
 
+// The cheapest way to cut the kept readings in `start..end`.
 fn cheapest_in(
   fitter: Model,
   kept: Kept,
