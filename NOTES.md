@@ -8,10 +8,14 @@ None.
    reading, and no segment has fewer kept readings than my minimum.
 2. Pruning never gives me a costlier answer than the unpruned calculation, apart from rounding. With
    boundaries, that's the cheapest of the answers that they allow.
-3. A series whose kept readings are all equal is never split, even at a penalty of 0.
+3. A series with no change is never split, even at a penalty of 0. That's one whose kept readings are
+   all equal, or for slope, one whose kept readings leave a straight line only by the rounding of the
+   values themselves. README.md gives the limit.
 4. Of two answers that cost the same, I get the one with fewer segments. Rounding may settle a
    tie only where a segment costs some 10¹⁰ times both the penalty and the series' finest detail.
-5. Over a range of penalties I get each distinct answer once, with the penalties that give it.
+5. Over a range of penalties I get each distinct answer once, with the penalties that give it. At each
+   of those it's as cheap as a search's, apart from a tie and from which neighbors share a wild value's
+   segment. How high I sweep doesn't change that.
 6. Input that has no meaning is refused, and never turned into an answer. A value that I list as
    missing is never refused, and a bad one that I don't list is never taken for a spike.
 7. When I give a precision, a segment's cost depends on just its own kept readings and that precision,
@@ -21,38 +25,22 @@ None.
 9. What's left out has no say. My answer is the same whichever listed value marks a gap, and the same
    if I mark the spikes as missing instead.
 10. When I list boundaries, two kept readings with no boundary between them are always in the same
-    segment.
-11. Listing every index as a boundary gives the same answer as giving no list.
-12. At any penalty in a sweep's range, its answer is as cheap as a search's, apart from a tie and from
-    which neighbors share a wild value's segment. How high I sweep doesn't change that.
-13. For slope, adding a straight line to my series changes no split, apart from a tie, and no cost's
+    segment. Listing every index gives the same answer as giving no list.
+11. For slope, adding a straight line to my series changes no split, apart from a tie, and no cost's
     first six digits, while its values stay exact and within README.md's limits.
-14. For slope, a series whose kept readings leave one straight line only by the rounding of the values
-    themselves is never split, even at a penalty of 0. README.md gives the limit.
 
 ## Other rules
-- A spread's segments each keep their own mean, so a shift of level is a split too.
-- A rate is given as counts, one for each equal interval.
-- A series that's shorter than the minimum, or empty, is refused.
-- Wild values are accepted. Rounding may choose which neighbors share a wild value's segment, but the
-  stretches between such segments are cut in the cheapest way. In a sweep that holds throughout each
-  answer's range.
+- Counts needn't be whole, so weighted counts work.
 - Of tied answers with equally many segments, the one whose last split is earliest wins, and so on
   backward.
-- If a call has several faults, the penalty's is reported first, then the minimum's (which include a
-  series that's too short), then the precision's, then the spikes setting's, then a boundary's, then
-  that of the first bad value, and last that too few readings are kept. In a sweep, a bad penalty comes
-  before a reversed range.
-- A boundary at a reading that's left out still allows its cut. By rule 1 the split is then at the next
-  kept reading, which needn't be in my list. Boundaries with no kept reading between them allow the same
-  one split, and one with no kept reading on one side allows none.
-- Boundaries have no say in which readings are spikes, or in a spread's q.
+- A bad penalty is reported before a reversed range, and a series that's too short counts as a fault of
+  the minimum.
+- A boundary with no kept reading on one side allows no split.
+- A spike's window and the steps that set a spread's guessed q reach across boundaries.
 - 0 and -0 are equal, so listing either as missing leaves out both.
 - A spike's distance from its median is rounded as any F64 subtraction is. So 0.4 is more than 0.3
   above 0.1. An infinite height is accepted, and nothing is then a spike.
-- The list of what's left out is the same for every kind of change, so it accepts a negative count. An
-  empty series gives an empty list.
-- Counts needn't be whole, so weighted counts work.
+- `left_out` gives an empty list for an empty series.
 - Segments before the last add at most about a millionth of the penalty to the margin for a tie (or
   of the least cost of three neighbors, at a penalty near 0). So one wild value doesn't turn every
   later comparison into a tie.
@@ -61,11 +49,10 @@ None.
   is exactly where an answer takes over, that answer is listed, from `highest` to `highest`.
 - Where two answers of a sweep differ in segments that cost over 10⁷ times what one saves, the penalty
   between them is good to about five digits.
-- A spread's q is never taken to be under about 1e-298 of the largest kept reading, even if it's given
-  as the precision.
-- The search keeps fewer digits of a spread's steps that are under that limit, and so may misjudge a
-  cost by up to about 1e-15 for each value. With a precision, the fits and costs that I get back keep
-  those digits.
+- A spread's q is never taken to be under about 1e-298 of the largest kept reading, whether it's guessed
+  or given. The search keeps fewer digits of steps that are under that limit, and so may misjudge a cost
+  by up to about 1e-15 for each value. With a precision, the fits and costs that I get back keep those
+  digits.
 - For level and slope, steps under about 1e-162 cost 0, since an F64 can't hold their squares. So they
   aren't split even at a penalty of 0. The same goes for a spread's steps that are under about 1e-162
   of its precision.
