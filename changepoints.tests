@@ -45,6 +45,19 @@ test "a change of rate" {
   expect found.segments.map(part => (part.start, part.fit)) == [(0, :rate(0.0)), (4, :rate(6.0))]
 }
 
+test "counts needn't be whole" {
+  found = segment([0.5, 1.5, 0.25, 0.75, 6.5, 7.5, 5.5, 8.5], :rate, 2, 3.0)
+  expect found.segments.map(part => (part.start, part.fit, part.cost.to_fixed(4)))
+    == [(0, :rate(0.75), "1.1247"), (4, :rate(7.0), "0.7194")]
+}
+
+test "steps that are too small to square aren't split" {
+  change = each(Change.level, Change.slope)
+  found = segment([0.0, 0.0, 0.0, 1e-170, 1e-170, 1e-170], change, 3, 0.0)
+  expect found.splits() == [] and found.cost() == 0.0
+  expect segment([0.0, 0.0, 0.0, 1e-150, 1e-150, 1e-150], change, 3, 0.0).splits() == [3]
+}
+
 test "a spike can't have a segment shorter than the minimum" {
   series = [0.0, 0.0, 0.0, 9.0, 1.0, 0.0, 0.0]
   expect segment(series, :level, 1, 1.0).splits() == [3, 4]
@@ -145,6 +158,15 @@ test "a sweep gives each answer with its penalties" {
 test "a tie at either end of a sweep goes to fewer segments" {
   expect outline(sweep(stairs, :level, 1, 4.0, 162.0)) == [(4.0, 162.0, [4]), (162.0, 162.0, [])]
   expect outline(sweep(stairs, :level, 1, 4.0, 4.0)) == [(4.0, 4.0, [4])]
+}
+
+test "a sweep of just infinity has the unsplit answer" {
+  infinity = F64.infinity()
+  answers = sweep(stairs, :level, 1, infinity, infinity)
+  expect outline(answers) == [(infinity, infinity, [])]
+  expect answers[0].segmentation.segments.map(part => (part.fit, part.cost.to_fixed(4)))
+    == [(:level(5.5), "166.0000")]
+  expect survivors(answers) == []
 }
 
 test "an answer that only ever ties is left out of a sweep" {

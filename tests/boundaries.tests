@@ -61,6 +61,13 @@ test "a spread is split at a boundary" {
   expect segment(series, :spread, 4, 5.0, precision: 1.0).splits() == [6]
 }
 
+test "a step across a boundary still sets a spread's guessed q" {
+  series = [5.0, 5.0, 5.0, 5.0, 5.25, 6.25, 4.25, 6.25]
+  (precision, cost): (F64?, F64) = each((none, 23.5312), (1.0, 12.4409))
+  found = segment(series, :spread, 3, 1.0, precision, boundaries: [4])
+  expect found.segments.map(piece => (piece.start, piece.cost.round_to(4))) == [(0, 0.0), (4, cost)]
+}
+
 const gapped = [nan, 1.0, 3.0, nan, 2.0, 9.0, 11.0, nan, 10.0, 13.0]
 
 test "boundaries are indexes of the series, and not of the kept readings" {

@@ -1,5 +1,5 @@
 // Checks searches and sweeps that leave readings out.
-import changepoints { Change, Problem, Segment, Segmentation, Spikes }
+import changepoints { Change, Line, Problem, Segment, Segmentation, Spikes }
 
 const nan = F64.nan()
 
@@ -73,6 +73,18 @@ test "a slope is fitted against the original indexes" {
   expect numbers(whole, 6)[0][..2] == [7.384477, 2.904332] and whole.cost().round_to(4) == 254.3718
 }
 
+test "one kept reading has a flat line" {
+  expect changepoints.segment([nan, nan, 7.0, nan], :slope, 1, 0.0, missing: [nan]).segments == [
+    Segment {
+      start: 0,
+      end: 4,
+      readings: 1,
+      fit: :slope(Line { first: 7.0, slope: 0.0 }),
+      cost: 0.0,
+    },
+  ]
+}
+
 test "an outage isn't a run of zeros" {
   series = [4, -1, 4, 4, -1, -1, 4, 0, 0, -1, 0, 1].map(n => F64(n))
   found = changepoints.segment(series, :rate, 2, 5.0, missing: [-1.0])
@@ -113,6 +125,24 @@ test "a spread's size and q come from the kept readings" {
     expect outline(found) == [(0, 8, 6), (8, 15, 6)]
     expect numbers(found) == [[0.0, 0.0, 0.0], [0.0, 1.0, cost]]
   }
+}
+
+test "every setting works at once" {
+  series = [nan, 20.0, 21.0, 20.0, 19.0, 20.0, 90.0, 20.0, -999.0, 20.0].list()
+    + [26.0, 14.0, 25.0, 15.0, nan, 26.0, 14.0, 25.0]
+  (missing, spikes, boundaries) = ([nan, -999.0], Spikes { width: 2, height: 30.0 }, [6, 10, 14])
+  expect changepoints.left_out(series, missing, spikes).map(reading => (reading.at, reading.reason))
+    == [(0, :missing), (6, :spike), (8, :missing), (14, :missing)]
+
+  found = changepoints.segment(series, :spread, 3, 8.0, 1.0, missing, spikes, boundaries)
+  expect outline(found) == [(0, 10, 7), (10, 18, 7)]
+  expect numbers(found) == [[20.0, 0.5345, 15.625], [20.7143, 5.5476, 48.3814]]
+
+  answers =
+    changepoints.sweep(series, :spread, 3, 0.0, F64.infinity(), 1.0, missing, spikes, boundaries)
+  expect answers.map(answer => (answer.penalties.from.round_to(4), answer.segmentation.splits()))
+    == [(0.0, [10, 15]), (0.1573, [10]), (23.2962, [])]
+  expect changepoints.survivors(answers).map(split => split.at) == [10, 15]
 }
 
 test "six months of hourly values have just their two real changes" {

@@ -1,5 +1,5 @@
 // Checks that a line that's straight apart from the rounding of its values is never split.
-import changepoints { segment, survivors, sweep }
+import changepoints { Spikes, segment, survivors, sweep }
 import random
 import ./samples
 
@@ -25,6 +25,28 @@ test "a small real change in a line is still found" {
 
   large = List.filled_by(12, i => 1e15 + F64(if i >= 6 { i + 10 } else { i }))
   expect segment(large, :slope, 3, 0.0).splits() == [6]
+}
+
+test "a bump of 3 F64 steps is still a straight line, and one of 4 isn't" {
+  var series = List.filled_by(9, i => F64((1 << 52) + 10 * i))
+  series[4] += 3.0
+  expect segment(series, :slope, 1, 0.0).segments.map(piece => piece.cost.to_fixed(4)) == ["8.0000"]
+
+  series[4] += 1.0
+  expect segment(series, :slope, 1, 0.0).segments.map(piece => (piece.start, piece.cost))
+    == [(0, 0.0), (3, 0.0), (5, 0.0)]
+}
+
+test "a spike doesn't bend a straight line" {
+  series = tenths.map(value => if value == 0.6 { 50.0 } else { value })
+  spikes = Spikes { width: 2, height: 5.0 }
+  found = segment(series, :slope, 3, 0.0, spikes: spikes, boundaries: [3, 7])
+  expect found.segments.map(piece => piece.readings) == [11]
+  expect found.segments[0].fit is :slope(line)
+    and (line.first.round_to(4), line.slope.round_to(4)) == (0.1, 0.1)
+
+  answers = sweep(series, :slope, 3, 0.0, F64.infinity(), spikes: spikes, boundaries: [3, 7])
+  expect answers.map(answer => answer.segmentation) == [found] and survivors(answers) == []
 }
 
 // A line of any size and direction, which may cross 0. It has gaps if the seed is odd.
