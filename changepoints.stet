@@ -5,12 +5,14 @@ pub module
 must not panic
 must terminate
 
-import ./core/borders { is_border }
-import ./core/kept as kept_readings { Kept, Missing, is_missing, kept_indexes, may_part, values_at }
+import ./core/cutter { Cutter }
+import ./core/kept as kept_readings {
+  Kept, Missing, is_constant, is_missing, kept_indexes, may_part, values_at,
+}
 import ./core/model { Model }
-import ./core/search
+import ./core/pieces { Piece, apart_from }
 import ./core/spikes as spike_rule
-import ./core/total { Total, least_clear_share }
+import ./core/total { Total }
 
 // What to look for: `:level`, `:spread`, `:slope` or `:rate`. README.md gives each one's cost.
 pub type Change = model.Change
@@ -36,22 +38,10 @@ pub fn Segmentation.splits(self) -> List<Int> {
 }
 
 // The sum of the segments' costs, without any penalty.
-pub fn Segmentation.cost(self) -> F64 { total_of(@segments).value() }
-
-// The segments that `other` doesn't have too.
-fn apart_from(segments: [Segment], other: Segmentation) -> List<Segment> {
-  others = Set.of(other.segments.map(piece => (piece.start, piece.end)))
-  segments.filter(piece => not others.has((piece.start, piece.end)))
-}
-
-fn Segmentation.total_apart_from(self, other: Segmentation) -> Total {
-  total_of(apart_from(@segments, other))
-}
-
-fn total_of(segments: [Segment]) -> Total {
+pub fn Segmentation.cost(self) -> F64 {
   var sum = Total.zero()
-  for segment in segments { sum = sum.plus(segment.cost) }
-  sum
+  for segment in @segments { sum = sum.plus(segment.cost) }
+  sum.value()
 }
 
 // The penalties from `from` up to `to`. Only a sweep's last answer, and its splits, include `to`.
@@ -162,9 +152,10 @@ pub fn segment(
 
   check_penalty(penalty)
   kept = checked_readings(series, change, min_size, precision, missing, spikes, boundaries)
-  found = cheapest(Model(change, kept.values, precision), kept, min_size, penalty)
-  proof moving_keeps_the_rules(found, kept, change, min_size, precision)
-  found.in_series(kept)
+  cutter = Cutter(kept, change, min_size, precision)
+  pieces = cutter.cheapest(penalty)
+  proof moving_keeps_the_rules(pieces, cutter, change, precision)
+  segmentation_of(pieces, cutter.kept)
 }
 
 // Returns each distinct answer for the penalties from `lowest` to `highest`, weakest penalty first.
@@ -233,40 +224,40 @@ pub fn sweep(
   check_penalty(highest)
   if lowest > highest { fail :penalties_reversed }
   kept = checked_readings(series, change, min_size, precision, missing, spikes, boundaries)
-  sweep_kept(kept, change, min_size, lowest, highest, precision)
+  sweep_kept(Cutter(kept, change, min_size, precision), change, lowest, highest, precision)
 }
 
 fn sweep_kept(
-  kept: Kept,
+  cutter: Cutter,
   change: Change,
-  min_size: Int,
   lowest: F64,
   highest: F64,
   precision: F64?,
 ) -> List<Answer> {
-  proved require 1 <= min_size <= kept.values.size and lowest <= highest
+  proved require lowest <= highest
+  proved require identical(cutter.model, Model(change, cutter.kept.values, precision))
   claim spans(result, lowest, highest) and has_ranges(result)
   claim every answer in result {
-    answer.segmentation.keeps_the_rules(kept, change, min_size, precision)
+    answer.segmentation.keeps_the_rules(cutter, change, precision)
   }
 
-  claim if is_constant(kept.values) {
+  claim if is_constant(cutter.kept.values) {
     result.size == 1 and result[0].segmentation.segments.size == 1
   }
 
-  fitter = Model(change, kept.values, precision)
   var answers = List<Answer>(), from = lowest
-  var current = try_penalty(fitter, kept, min_size, lowest.ordered_bits())
+  var current = try_penalty(cutter, lowest.ordered_bits())
 
   // Trials at stronger penalties than the current one's, with the nearest on top.
-  var ahead: List<Trial> = [try_penalty(fitter, kept, min_size, highest.ordered_bits())]
+  var ahead: List<Trial> = [try_penalty(cutter, highest.ordered_bits())]
   while ahead.pop() is some(tried) {
-    invariant every waiting in ahead { waiting.is_of(fitter, kept, min_size) }
+    invariant every waiting in ahead { waiting.is_of(cutter) }
 
     // The answers so far run end to end up to `from`, where the current one takes over.
     invariant lowest <= from <= highest and has_ranges(answers)
     invariant if answers.last() is some(last) {
-      answers[0].penalties.from == lowest and follows(last, from, current.found)
+      answers[0].penalties.from == lowest
+        and follows(last, from, segmentation_of(current.found, cutter.kept))
     } else {
       from == lowest
     }
@@ -275,7 +266,7 @@ fn sweep_kept(
       follows(answers[i - 1], answers[i].penalties.from, answers[i].segmentation)
     }
 
-    invariant if is_constant(kept.values) {
+    invariant if is_constant(cutter.kept.values) {
       answers.is_empty()
         and current.count() == 1
         and every waiting in ahead { waiting.count() == 1 }
@@ -287,25 +278,25 @@ fn sweep_kept(
     invariant ahead.size <= 1 or current.place < ahead[ahead.size - 1].place
     decreases (current.count(), room(current, ahead), nearest(ahead))
 
-    next = comparable(tried, current, fitter, kept, min_size)
+    next = comparable(tried, current, cutter)
     if current.count() <= next.count() {
       current.place = next.place
       continue
     }
 
-    match look_between(fitter, kept, current, next) {
+    match look_between(cutter, current, next) {
       :search_at(place) => {
         ahead.push(next)
-        ahead.push(try_penalty(fitter, kept, min_size, place))
+        ahead.push(try_penalty(cutter, place))
       }
       :crossing(crossing) => {
         // A tie at the end of the range can put it a rounding error outside.
         to = min(crossing, highest)
         if from < to {
-          proof moving_keeps_the_rules(current.found, kept, change, min_size, precision)
+          proof moving_keeps_the_rules(current.found, cutter, change, precision)
           answers.push(Answer {
             penalties: Penalties { from, to },
-            segmentation: current.found.in_series(kept),
+            segmentation: segmentation_of(current.found, cutter.kept),
           })
 
           from = to
@@ -319,8 +310,8 @@ fn sweep_kept(
   penalties = Penalties { from, to: highest, includes_to: true }
 
   // The last answer keeps the rules for the same reason as those before it.
-  proof moving_keeps_the_rules(current.found, kept, change, min_size, precision)
-  answers.push(Answer { penalties, segmentation: current.found.in_series(kept) })
+  proof moving_keeps_the_rules(current.found, cutter, change, precision)
+  answers.push(Answer { penalties, segmentation: segmentation_of(current.found, cutter.kept) })
   answers
 }
 
@@ -328,15 +319,13 @@ fn sweep_kept(
 type Place = u64
 
 // A penalty that a sweep has tried, and what the search found there among the kept readings.
-type Trial { place: Place, found: Segmentation }
+type Trial { place: Place, found: List<Piece> }
 
-fn Trial.count(self) -> Int { @found.segments.size }
+fn Trial.count(self) -> Int { @found.size }
 fn Trial.penalty(self) -> F64 { F64.from_ordered_bits(@place) }
 
-fn try_penalty(fitter: Model, kept: Kept, min_size: Int, place: Place) -> Trial {
-  proved require 1 <= min_size <= kept.values.size
-
-  Trial { place, found: cheapest(fitter, kept, min_size, F64.from_ordered_bits(place)) }
+fn try_penalty(cutter: Cutter, place: Place) -> Trial {
+  Trial { place, found: cutter.cheapest(F64.from_ordered_bits(place)) }
 }
 
 // A segment is wild if it costs this many times the penalty, since its rounding can then sway a
@@ -346,21 +335,14 @@ const wild_ratio = 1e10
 // A trial with no fewer segments than the current one shows that the current splits still pay, but
 // only if it has the same wild segments. Rounding may have given a wild value other neighbors, and
 // then this searches the stretches between the current wild segments instead.
-fn comparable(
-  take tried: Trial,
-  current: Trial,
-  fitter: Model,
-  kept: Kept,
-  min_size: Int,
-) -> Trial {
-  proved require 1 <= min_size and current.is_of(fitter, kept, min_size)
-  proved require tried.is_of(fitter, kept, min_size)
-  claim result.place == tried.place and result.is_of(fitter, kept, min_size)
+fn comparable(take tried: Trial, current: Trial, cutter: Cutter) -> Trial {
+  proved require current.is_of(cutter) and tried.is_of(cutter)
+  claim result.place == tried.place and result.is_of(cutter)
 
   if tried.count() < current.count() { return tried }
-  wild = current.found.segments.filter(piece => piece.cost > wild_ratio * tried.penalty())
+  wild = current.found.filter(piece => piece.cost > wild_ratio * tried.penalty())
   if wild.is_empty() or apart_from(wild, tried.found).is_empty() { return tried }
-  Trial { ..tried, found: cheapest_around(wild, fitter, kept, min_size, tried.penalty()) }
+  Trial { ..tried, found: cutter.cheapest_around(wild, tried.penalty()) }
 }
 
 // Between two trials there's a penalty still to try, or else the one at which the second takes
@@ -377,14 +359,14 @@ const near_in_bits: u64 = 1 << 36
 // the cheapest at a weak one. An answer is only used down to its own penalty divided by this.
 const reach = 10.0
 
-fn look_between(fitter: Model, kept: Kept, weaker: Trial, stronger: Trial) -> Between {
-  proved require weaker.is_of(fitter, kept, 1)
+fn look_between(cutter: Cutter, weaker: Trial, stronger: Trial) -> Between {
+  proved require weaker.is_of(cutter)
   claim if result is :search_at(place) { weaker.place < place < stronger.place }
 
   // The two cost the same at this penalty, so any answer between them has to win there.
   extra_splits = weaker.count() - stronger.count()
-  own_cost = weaker.found.total_apart_from(stronger.found)
-  saving = stronger.found.total_apart_from(weaker.found).minus(own_cost)
+  own_cost = total_apart_from(weaker.found, stronger.found)
+  saving = total_apart_from(stronger.found, weaker.found).minus(own_cost)
   crossing = max(saving / F64(extra_splits), weaker.penalty())
   (low, guess, high) = (weaker.place, crossing.ordered_bits(), stronger.place)
   if saving >= least_trusted_saving * own_cost.value() {
@@ -397,7 +379,7 @@ fn look_between(fitter: Model, kept: Kept, weaker: Trial, stronger: Trial) -> Be
     // What's found at a distant crossing may have to be found again. The next answer takes over by
     // the time that the weakest split stops paying, so a search just past that saves one.
     if crossing > reach * weaker.penalty() {
-      nearer = (2.0 * weaker.found.least_saving(fitter, kept)).ordered_bits()
+      nearer = (2.0 * least_saving(cutter, weaker.found)).ordered_bits()
       if low < nearer < guess { return :search_at(nearer) }
     }
 
@@ -418,14 +400,20 @@ fn look_between(fitter: Model, kept: Kept, weaker: Trial, stronger: Trial) -> Be
   :search_at(middle)
 }
 
+fn total_apart_from(pieces: [Piece], others: [Piece]) -> Total {
+  var sum = Total.zero()
+  for piece in apart_from(pieces, others) { sum = sum.plus(piece.cost) }
+  sum
+}
+
 // The least that any one split saves, if the others stay where they are.
-fn Segmentation.least_saving(self, fitter: Model, kept: Kept) -> F64 {
-  proved require are_fitted(@segments, fitter, kept) and @covers(kept.values.size, 1)
+fn least_saving(cutter: Cutter, pieces: [Piece]) -> F64 {
+  proved require cutter.is_cut_into(pieces)
 
   var least = F64.infinity()
-  for i in 1..@segments.size {
-    (left, right) = (@segments[i - 1], @segments[i])
-    least = min(least, fitted(fitter, kept, left.start, right.end).cost - left.cost - right.cost)
+  for i in 1..pieces.size {
+    (left, right) = (pieces[i - 1], pieces[i])
+    least = min(least, cutter.piece(left.start, right.end).cost - left.cost - right.cost)
   }
 
   least
@@ -600,182 +588,32 @@ fn check_values(series: [F64], change: Change, missing: [F64]) fails Problem {
   }
 }
 
-// Moves segments of the kept readings to the indexes that those have in the series.
-fn Segmentation.in_series(self, kept: Kept) -> Segmentation {
-  proved require every piece in @segments { 0 <= piece.start < piece.end <= kept.values.size }
-  claim result.segments.size == @segments.size
-  claim every i, piece in @segments { identical(result.segments[i], piece.in_series(kept)) }
+// Gives pieces of the kept readings the indexes that those have in the series.
+fn segmentation_of(pieces: [Piece], kept: Kept) -> Segmentation {
+  proved require every piece in pieces { 0 <= piece.start < piece.end <= kept.values.size }
+  claim result.segments.size == pieces.size
+  claim every i, piece in pieces { identical(result.segments[i], segment_of(piece, kept)) }
 
-  Segmentation { segments: @segments.map(piece => piece.in_series(kept)) }
+  Segmentation { segments: pieces.map(piece => segment_of(piece, kept)) }
 }
 
-fn Segment.in_series(self, kept: Kept) -> Segment {
-  proved require 0 <= @start < @end <= kept.values.size
+fn segment_of(piece: Piece, kept: Kept) -> Segment {
+  proved require 0 <= piece.start < piece.end <= kept.values.size
 
-  start = kept.border(@start)
-  fit = @fit.after_gap(kept.indexes[@start] - start)
-  Segment { ..self, start, end: kept.border(@end), fit }
-}
-
-// From here down, a segment's `start` and `end` count just the kept readings.
-fn cheapest(fitter: Model, kept: Kept, min_size: Int, penalty: F64) -> Segmentation {
-  proved require 1 <= min_size <= kept.values.size
-  claim result.covers(kept.values.size, min_size)
-  claim are_fitted(result.segments, fitter, kept)
-  claim if is_constant(kept.values) { result.segments.size == 1 }
-
-  if fitter.sees_one_line(kept.indexes, kept.values) {
-    return Segmentation { segments: [fitted(fitter, kept, 0, kept.values.size)] }
-  }
-
-  Segmentation { segments: cheapest_in(fitter, kept, 0, kept.values.size, min_size, penalty) }
-}
-
-// The cheapest of the answers that have these segments.
-fn cheapest_around(
-  held: [Segment],
-  fitter: Model,
-  kept: Kept,
-  min_size: Int,
-  penalty: F64,
-) -> Segmentation {
-  proved require 1 <= min_size <= kept.values.size and are_fitted(held, fitter, kept)
-  proved require leave_room(held, kept.values.size, min_size)
-  claim result.covers(kept.values.size, min_size)
-  claim are_fitted(result.segments, fitter, kept)
-
-  var segments = List<Segment>(), from = 0
-  for done, piece in held {
-    invariant from == if done == 0 { 0 } else { held[done - 1].end }
-    invariant run_from(segments, 0, from, min_size) and are_fitted(segments, fitter, kept)
-
-    if from < piece.start {
-      segments.append(cheapest_in(fitter, kept, from, piece.start, min_size, penalty))
-    }
-
-    segments.push(piece)
-    from = piece.end
-  }
-
-  if from < kept.values.size {
-    segments.append(cheapest_in(fitter, kept, from, kept.values.size, min_size, penalty))
-  }
-
-  Segmentation { segments }
-}
-
-// The cheapest way to cut the kept readings in `start..end`.
-fn cheapest_in(
-  fitter: Model,
-  kept: Kept,
-  start: Int,
-  end: Int,
-  min_size: Int,
-  penalty: F64,
-) -> List<Segment> {
-  proved require 0 <= start and 1 <= min_size <= end - start and end <= kept.values.size
-  proved require is_border(kept.may_start, start) and is_border(kept.may_start, end)
-  claim run_from(result, start, end, min_size) and are_fitted(result, fitter, kept)
-  claim if is_constant(kept.values) { result.size == 1 }
-
-  // The cheapest answer is also the cheapest between any two of its splits. So a stretch that one
-  // search couldn't see clearly is searched again, without the costs that came before it.
-  var segments = List<Segment>(), from = start, to = end
-  var later_ends = List<Int>()  // Where the stretches after this one end, with the nearest on top.
-  loop {
-    invariant run_from(segments, start, from, min_size) and are_fitted(segments, fitter, kept)
-    invariant every later in later_ends { is_border(kept.may_start, later) }
-    invariant count_down(later_ends, end, to, min_size)
-    invariant if is_constant(kept.values) { segments.is_empty() and later_ends.is_empty() }
-    decreases (end - from, to - from)
-
-    found = search_once(fitter, kept, from, to, min_size, penalty)
-    cuts = cuts_for_searching_again(found, penalty)
-    if cuts.is_empty() {
-      segments.append(found)
-      from = to
-    } else {
-      later_ends.push(to)
-      later_ends.append(cuts.reversed())
-    }
-
-    to = later_ends.pop() else return segments
-  }
-}
-
-fn search_once(
-  fitter: Model,
-  kept: Kept,
-  from: Int,
-  to: Int,
-  min_size: Int,
-  penalty: F64,
-) -> List<Segment> {
-  proved require 0 <= from and 1 <= min_size <= to - from and to <= kept.values.size
-  proved require is_border(kept.may_start, from) and is_border(kept.may_start, to)
-  claim run_from(result, from, to, min_size) and are_fitted(result, fitter, kept)
-  claim if is_constant(kept.values) { result.size == 1 }
-
-  // No split can save more than the whole cost. This also keeps a huge penalty out of the sums.
-  (indexes, values) = (kept.indexes[from..to], kept.values[from..to])
-  whole = fitted(fitter, kept, from, to)
-  if values.all(value => value == values[0]) or penalty >= whole.cost { return [whole] }
-
-  may_start = kept.may_start[from..to]
-  borders = search.cheapest_borders(fitter, indexes, values, may_start, min_size, penalty)
-  List.filled_by(
-    borders.size - 1,
-    i => fitted(fitter, kept, from + borders[i], from + borders[i + 1]),
-  )
-}
-
-// A segment is drowned if the costs before it leave too few of a total's digits for its own. If any
-// is, this returns the splits at both ends of all the others, so that searching again can't move
-// them.
-fn cuts_for_searching_again(segments: [Segment], penalty: F64) -> List<Int> {
-  proved require not segments.is_empty()
-
-  spec from = segments[0].start
-  spec to = segments[segments.size - 1].end
-  claim every at in result {
-    any piece in segments { piece.start == at }
-  }
-
-  claim every min_size: Size {
-    if run_from(segments, from, to, min_size) { are_spaced(result, from, to, min_size) }
-  }
-
-  var cuts = List<Int>(), before = segments[0].cost, was_drowned = false, any_drowned = false
-  for done, piece in segments[1..] {
-    invariant every min_size: Size {
-      if run_from(segments, from, to, min_size) {
-        are_spaced(cuts, from, segments[done].end, min_size)
-      }
-    }
-
-    is_drowned = piece.cost + penalty < least_clear_share * before
-    if not (is_drowned and was_drowned) { cuts.push(piece.start) }
-    if is_drowned { any_drowned = true }
-    was_drowned = is_drowned
-    before += piece.cost
-  }
-
-  if any_drowned { cuts } else { [] }
-}
-
-fn fitted(fitter: Model, kept: Kept, start: Int, end: Int) -> Segment {
-  proved require 0 <= start < end <= kept.values.size
-
-  values = kept.values[start..end]
-  (fit, cost) = fitter.for_segment(values).measure(kept.indexes[start..end], values)
-  Segment { start, end, readings: end - start, fit, cost }
+  (start, end) = (kept.border(piece.start), kept.border(piece.end))
+  fit = piece.fit.after_gap(kept.indexes[piece.start] - start)
+  Segment { start, end, readings: piece.end - piece.start, fit, cost: piece.cost }
 }
 
 // The claims above are written in terms of these definitions, which are never compiled.
 
 // The segments run end to end from 0 to `size`, and each has at least `min_size` values.
 pub spec fn Segmentation.covers(self, size: Int, min_size: Int) -> Bool {
-  @segments.size >= 1 and run_from(@segments, 0, size, min_size)
+  @segments.size >= 1
+    and @segments[0].start == 0
+    and @segments[@segments.size - 1].end == size
+    and (every i in 1..@segments.size { @segments[i].start == @segments[i - 1].end })
+    and every piece in @segments { piece.end - piece.start >= min_size }
 }
 
 // Each split is at one of these indexes, and each segment has at least `min_size` of them and says
@@ -814,47 +652,6 @@ spec fn between(indexes: [Int], start: Size, end: Size) -> [Size] {
 
 pub spec fn kept_values(series: [F64], missing: [F64], spikes: Spikes?) -> [F64] {
   values_at(series, kept_indexes(series, missing, spikes))
-}
-
-spec fn run_from(segments: [Segment], from: Int, to: Int, min_size: Int) -> Bool {
-  if segments.is_empty() { return from == to }
-  segments[0].start == from
-    and segments[segments.size - 1].end == to
-    and (every i in 1..segments.size { segments[i].start == segments[i - 1].end })
-    and every piece in segments { piece.end - piece.start >= min_size }
-}
-
-// These splits cut `from..to` into stretches of at least `min_size` values.
-spec fn are_spaced(splits: [Int], from: Int, to: Int, min_size: Int) -> Bool {
-  to - from >= min_size
-    and (every at in splits { from + min_size <= at <= to - min_size })
-    and every j in 0..splits.size {
-      every i in 0..j { splits[j] - splits[i] >= min_size }
-    }
-}
-
-// These segments are in order, and each stretch around them is empty or has at least `min_size`
-// values.
-spec fn leave_room(segments: [Segment], size: Int, min_size: Int) -> Bool {
-  (every piece in segments {
-    piece.end - piece.start >= min_size
-      and (piece.start == 0 or piece.start >= min_size)
-      and (piece.end == size or size - piece.end >= min_size)
-  })
-    and every j in 0..segments.size {
-      every i in 0..j {
-        segments[j].start == segments[i].end or segments[j].start - segments[i].end >= min_size
-      }
-    }
-}
-
-// These go from `size` toward `to`, in steps of at least `min_size`.
-spec fn count_down(ends: [Int], size: Int, to: Int, min_size: Int) -> Bool {
-  (ends.first() else to) == size
-    and (every end in ends { to + min_size <= end <= size })
-    and every j in 0..ends.size {
-      every i in 0..j { ends[i] - ends[j] >= min_size }
-    }
 }
 
 // Each segment has the fit and the cost of its own kept readings, whatever the search worked out
@@ -908,16 +705,6 @@ pub spec fn Segmentation.is_fitted_with(
 // The same for a call that gave no precision either.
 pub spec fn Segmentation.is_fitted(self, series: [F64], change: Change) -> Bool {
   @is_fitted_with(series, change, none)
-}
-
-// Each segment runs from one of the kept readings' borders to another, and has its own fit.
-spec fn are_fitted(segments: [Segment], fitter: Model, kept: Kept) -> Bool {
-  every piece in segments {
-    0 <= piece.start < piece.end <= kept.values.size
-      and is_border(kept.may_start, piece.start)
-      and is_border(kept.may_start, piece.end)
-      and identical(piece, fitted(fitter, kept, piece.start, piece.end))
-  }
 }
 
 spec fn Segment.is_fit_of(self, indexes: [Size], values: [F64], fitter: Model) -> Bool {
@@ -983,10 +770,6 @@ pub spec fn Survivor.outranks(self, next: Survivor, last: Answer) -> Bool {
   if @strongest != next.strongest { return @strongest > next.strongest }
   if last.splits_at(@at) != last.splits_at(next.at) { return last.splits_at(@at) }
   @at < next.at
-}
-
-pub spec fn is_constant(series: [F64]) -> Bool {
-  every value in series { value == series[0] }
 }
 
 pub spec fn is_accepted(
@@ -1120,9 +903,7 @@ pub spec fn is_first_bad(at: Int, series: [F64], change: Change) -> Bool {
     and every i in 0..at { is_usable_value(series[i], change) }
 }
 
-spec fn Trial.is_of(self, fitter: Model, kept: Kept, min_size: Int) -> Bool {
-  @found.covers(kept.values.size, min_size) and are_fitted(@found.segments, fitter, kept)
-}
+spec fn Trial.is_of(self, cutter: Cutter) -> Bool { cutter.is_cut_into(@found) }
 
 // How far the current trial's penalty can still rise.
 spec fn room(current: Trial, ahead: [Trial]) -> Int {
@@ -1134,13 +915,13 @@ spec fn nearest(ahead: [Trial]) -> Int { ahead.last()?.place else 0 }
 // The rules for one answer, in terms of just the kept readings.
 spec fn Segmentation.keeps_the_rules(
   self,
-  kept: Kept,
+  cutter: Cutter,
   change: Change,
-  min_size: Int,
   precision: F64?,
 ) -> Bool {
-  @covers(kept.series_size, min_size)
-    and @counts(kept.indexes, min_size)
+  kept = cutter.kept
+  @covers(kept.series_size, cutter.min_size)
+    and @counts(kept.indexes, cutter.min_size)
     and (every boundaries: List<Int>? {
       if kept.has_boundaries(boundaries) { @keeps_to(boundaries, kept.indexes) }
     })
@@ -1149,22 +930,16 @@ spec fn Segmentation.keeps_the_rules(
     }
 }
 
-// What holds of a segmentation of the kept readings still holds once it has the series' indexes.
-proof fn moving_keeps_the_rules(
-  found: Segmentation,
-  kept: Kept,
-  change: Change,
-  min_size: Int,
-  precision: F64?,
-) {
-  require min_size >= 1, found.covers(kept.values.size, min_size)
-  require every piece in found.segments { 0 <= piece.start < piece.end <= kept.values.size }
-  require are_fitted(found.segments, Model(change, kept.values, precision), kept)
+// What holds of the pieces still holds once they have the series' indexes.
+proof fn moving_keeps_the_rules(pieces: [Piece], cutter: Cutter, change: Change, precision: F64?) {
+  spec kept = cutter.kept
 
-  spec moved = found.in_series(kept)
-  claim moved.keeps_the_rules(kept, change, min_size, precision)
+  require cutter.is_cut_into(pieces), identical(cutter.model, Model(change, kept.values, precision))
 
-  prove every i, piece in found.segments {
+  spec moved = segmentation_of(pieces, kept)
+  claim moved.keeps_the_rules(cutter, change, precision)
+
+  prove every i, piece in pieces {
     own = between(kept.indexes, moved.segments[i].start, moved.segments[i].end)
     identical(own, kept.indexes[piece.start..piece.end])
   } by {
@@ -1174,7 +949,7 @@ proof fn moving_keeps_the_rules(
   prove every series: List<F64> {
     if kept.is_from(series) { moved.is_fitted_to(series, kept.indexes, change, precision) }
   } by {
-    prove every piece in found.segments {
+    prove every piece in pieces {
       identical(
         values_at(series, kept.indexes[piece.start..piece.end]),
         kept.values[piece.start..piece.end],

@@ -164,3 +164,7 @@ pub spec fn values_at(series: [F64], indexes: [Int]) -> [F64] {
 
   indexes.map(at => series[at])
 }
+
+pub spec fn is_constant(values: [F64]) -> Bool {
+  every value in values { value == values[0] }
+}
