@@ -10,8 +10,9 @@ import ./core/kept as kept_readings {
   Kept, Missing, is_constant, is_missing, kept_indexes, may_part, values_at,
 }
 import ./core/model { Model }
-import ./core/pieces { Piece, apart_from }
+import ./core/pieces { Piece }
 import ./core/spikes as spike_rule
+import ./core/sweeper { Stage }
 import ./core/total { Total }
 
 // What to look for: `:level`, `:spread`, `:slope` or `:rate`. README.md gives each one's cost.
@@ -153,9 +154,7 @@ pub fn segment(
   check_penalty(penalty)
   kept = checked_readings(series, change, min_size, precision, missing, spikes, boundaries)
   cutter = Cutter(kept, change, min_size, precision)
-  pieces = cutter.cheapest(penalty)
-  proof moving_keeps_the_rules(pieces, cutter, change, precision)
-  segmentation_of(pieces, cutter.kept)
+  segmentation_of(cutter.cheapest(penalty), cutter)
 }
 
 // Returns each distinct answer for the penalties from `lowest` to `highest`, weakest penalty first.
@@ -224,199 +223,8 @@ pub fn sweep(
   check_penalty(highest)
   if lowest > highest { fail :penalties_reversed }
   kept = checked_readings(series, change, min_size, precision, missing, spikes, boundaries)
-  sweep_kept(Cutter(kept, change, min_size, precision), change, lowest, highest, precision)
-}
-
-fn sweep_kept(
-  cutter: Cutter,
-  change: Change,
-  lowest: F64,
-  highest: F64,
-  precision: F64?,
-) -> List<Answer> {
-  proved require lowest <= highest
-  proved require identical(cutter.model, Model(change, cutter.kept.values, precision))
-  claim spans(result, lowest, highest) and has_ranges(result)
-  claim every answer in result {
-    answer.segmentation.keeps_the_rules(cutter, change, precision)
-  }
-
-  claim if is_constant(cutter.kept.values) {
-    result.size == 1 and result[0].segmentation.segments.size == 1
-  }
-
-  var answers = List<Answer>(), from = lowest
-  var current = try_penalty(cutter, lowest.ordered_bits())
-
-  // Trials at stronger penalties than the current one's, with the nearest on top.
-  var ahead: List<Trial> = [try_penalty(cutter, highest.ordered_bits())]
-  while ahead.pop() is some(tried) {
-    invariant every waiting in ahead { waiting.is_of(cutter) }
-
-    // The answers so far run end to end up to `from`, where the current one takes over.
-    invariant lowest <= from <= highest and has_ranges(answers)
-    invariant if answers.last() is some(last) {
-      answers[0].penalties.from == lowest
-        and follows(last, from, segmentation_of(current.found, cutter.kept))
-    } else {
-      from == lowest
-    }
-
-    invariant every i in 1..answers.size {
-      follows(answers[i - 1], answers[i].penalties.from, answers[i].segmentation)
-    }
-
-    invariant if is_constant(cutter.kept.values) {
-      answers.is_empty()
-        and current.count() == 1
-        and every waiting in ahead { waiting.count() == 1 }
-    }
-
-    // Each pass moves to an answer with fewer segments, or to a stronger penalty, or tries a nearer
-    // one.
-    invariant every i in 1..ahead.size { ahead[i - 1].place > ahead[i].place }
-    invariant ahead.size <= 1 or current.place < ahead[ahead.size - 1].place
-    decreases (current.count(), room(current, ahead), nearest(ahead))
-
-    next = comparable(tried, current, cutter)
-    if current.count() <= next.count() {
-      current.place = next.place
-      continue
-    }
-
-    match look_between(cutter, current, next) {
-      :search_at(place) => {
-        ahead.push(next)
-        ahead.push(try_penalty(cutter, place))
-      }
-      :crossing(crossing) => {
-        // A tie at the end of the range can put it a rounding error outside.
-        to = min(crossing, highest)
-        if from < to {
-          proof moving_keeps_the_rules(current.found, cutter, change, precision)
-          answers.push(Answer {
-            penalties: Penalties { from, to },
-            segmentation: segmentation_of(current.found, cutter.kept),
-          })
-
-          from = to
-        }
-
-        current = next
-      }
-    }
-  }
-
-  penalties = Penalties { from, to: highest, includes_to: true }
-
-  // The last answer keeps the rules for the same reason as those before it.
-  proof moving_keeps_the_rules(current.found, cutter, change, precision)
-  answers.push(Answer { penalties, segmentation: segmentation_of(current.found, cutter.kept) })
-  answers
-}
-
-// A penalty's `ordered_bits`, which is where it comes in the order of all F64s.
-type Place = u64
-
-// A penalty that a sweep has tried, and what the search found there among the kept readings.
-type Trial { place: Place, found: List<Piece> }
-
-fn Trial.count(self) -> Int { @found.size }
-fn Trial.penalty(self) -> F64 { F64.from_ordered_bits(@place) }
-
-fn try_penalty(cutter: Cutter, place: Place) -> Trial {
-  Trial { place, found: cutter.cheapest(F64.from_ordered_bits(place)) }
-}
-
-// A segment is wild if it costs this many times the penalty, since its rounding can then sway a
-// search.
-const wild_ratio = 1e10
-
-// A trial with no fewer segments than the current one shows that the current splits still pay, but
-// only if it has the same wild segments. Rounding may have given a wild value other neighbors, and
-// then this searches the stretches between the current wild segments instead.
-fn comparable(take tried: Trial, current: Trial, cutter: Cutter) -> Trial {
-  proved require current.is_of(cutter) and tried.is_of(cutter)
-  claim result.place == tried.place and result.is_of(cutter)
-
-  if tried.count() < current.count() { return tried }
-  wild = current.found.filter(piece => piece.cost > wild_ratio * tried.penalty())
-  if wild.is_empty() or apart_from(wild, tried.found).is_empty() { return tried }
-  Trial { ..tried, found: cutter.cheapest_around(wild, tried.penalty()) }
-}
-
-// Between two trials there's a penalty still to try, or else the one at which the second takes
-// over.
-type Between = search_at(Place) | crossing(F64)
-
-// Costs are good to 12 digits, so a saving that's this share of them is good to five.
-const least_trusted_saving = 1e-7
-
-// Two penalties whose bits are this close agree to about five digits.
-const near_in_bits: u64 = 1 << 36
-
-// A search's margin for a tie grows with its penalty, so what ties at a strong one can be far from
-// the cheapest at a weak one. An answer is only used down to its own penalty divided by this.
-const reach = 10.0
-
-fn look_between(cutter: Cutter, weaker: Trial, stronger: Trial) -> Between {
-  proved require weaker.is_of(cutter)
-  claim if result is :search_at(place) { weaker.place < place < stronger.place }
-
-  // The two cost the same at this penalty, so any answer between them has to win there.
-  extra_splits = weaker.count() - stronger.count()
-  own_cost = total_apart_from(weaker.found, stronger.found)
-  saving = total_apart_from(stronger.found, weaker.found).minus(own_cost)
-  crossing = max(saving / F64(extra_splits), weaker.penalty())
-  (low, guess, high) = (weaker.place, crossing.ordered_bits(), stronger.place)
-  if saving >= least_trusted_saving * own_cost.value() {
-    // The unsplit answer has no rival to tie with.
-    is_in_reach = stronger.count() == 1 or stronger.penalty() <= reach * crossing
-    if (extra_splits == 1 and is_in_reach) or not (low < guess < high) {
-      return :crossing(crossing)
-    }
-
-    // What's found at a distant crossing may have to be found again. The next answer takes over by
-    // the time that the weakest split stops paying, so a search just past that saves one.
-    if crossing > reach * weaker.penalty() {
-      nearer = (2.0 * least_saving(cutter, weaker.found)).ordered_bits()
-      if low < nearer < guess { return :search_at(nearer) }
-    }
-
-    return :search_at(guess)
-  }
-
-  // This saving may be all rounding, as when the two cut around a wild value differently. So the
-  // crossing is only a first guess for a bisection, which goes by bits to reach 0 and infinity.
-  if high <= low or high - low <= near_in_bits { return :crossing(stronger.penalty()) }
-  middle = if low < guess < high {
-    guess
-  } else if high == guess {
-    high - near_in_bits
-  } else {
-    low + (high - low) / 2
-  }
-
-  :search_at(middle)
-}
-
-fn total_apart_from(pieces: [Piece], others: [Piece]) -> Total {
-  var sum = Total.zero()
-  for piece in apart_from(pieces, others) { sum = sum.plus(piece.cost) }
-  sum
-}
-
-// The least that any one split saves, if the others stay where they are.
-fn least_saving(cutter: Cutter, pieces: [Piece]) -> F64 {
-  proved require cutter.is_cut_into(pieces)
-
-  var least = F64.infinity()
-  for i in 1..pieces.size {
-    (left, right) = (pieces[i - 1], pieces[i])
-    least = min(least, cutter.piece(left.start, right.end).cost - left.cost - right.cost)
-  }
-
-  least
+  cutter = Cutter(kept, change, min_size, precision)
+  answers_of(sweeper.stages(cutter, lowest, highest), cutter)
 }
 
 // Lists each split in the answers of a `sweep`, with those that survive the strongest penalties
@@ -588,13 +396,35 @@ fn check_values(series: [F64], change: Change, missing: [F64]) fails Problem {
   }
 }
 
-// Gives pieces of the kept readings the indexes that those have in the series.
-fn segmentation_of(pieces: [Piece], kept: Kept) -> Segmentation {
-  proved require every piece in pieces { 0 <= piece.start < piece.end <= kept.values.size }
-  claim result.segments.size == pieces.size
-  claim every i, piece in pieces { identical(result.segments[i], segment_of(piece, kept)) }
+// Each stage is freed as it's used, since a sweep from 0 can have very many.
+fn answers_of(take stages: List<Stage>, cutter: Cutter) -> List<Answer> {
+  proved require every stage in stages { cutter.is_cut_into(stage.pieces) }
+  claim result.size == old stages.size
+  claim every i, answer in result { answer.stands_for(old stages, i, cutter) }
 
-  Segmentation { segments: pieces.map(piece => segment_of(piece, kept)) }
+  count = stages.size
+  var answers = List<Answer>()
+  for done, stage in take stages {
+    invariant answers.size == done
+    invariant every i, answer in answers { answer.stands_for(old stages, i, cutter) }
+
+    answers.push(Answer {
+      penalties: Penalties { from: stage.from, to: stage.to, includes_to: done == count - 1 },
+      segmentation: segmentation_of(stage.pieces, cutter),
+    })
+  }
+
+  answers
+}
+
+// Gives pieces of the kept readings the indexes that those have in the series.
+fn segmentation_of(pieces: [Piece], cutter: Cutter) -> Segmentation {
+  proved require cutter.is_cut_into(pieces)
+  claim result.segments.size == pieces.size and result.keeps_the_rules(cutter)
+
+  moved = Segmentation { segments: pieces.map(piece => segment_of(piece, cutter.kept)) }
+  proof moving_keeps_the_rules(pieces, moved, cutter)
+  moved
 }
 
 fn segment_of(piece: Piece, kept: Kept) -> Segment {
@@ -903,22 +733,18 @@ pub spec fn is_first_bad(at: Int, series: [F64], change: Change) -> Bool {
     and every i in 0..at { is_usable_value(series[i], change) }
 }
 
-spec fn Trial.is_of(self, cutter: Cutter) -> Bool { cutter.is_cut_into(@found) }
-
-// How far the current trial's penalty can still rise.
-spec fn room(current: Trial, ahead: [Trial]) -> Int {
-  if ahead.is_empty() { 0 } else { (1 << 64) - current.place }
+// This has the penalties of the stage at `at`, and as many segments.
+spec fn Answer.stands_for(self, stages: [Stage], at: Int, cutter: Cutter) -> Bool {
+  0 <= at < stages.size
+    and identical(@penalties.from, stages[at].from)
+    and identical(@penalties.to, stages[at].to)
+    and @penalties.includes_to == (at == stages.size - 1)
+    and @segmentation.segments.size == stages[at].pieces.size
+    and @segmentation.keeps_the_rules(cutter)
 }
 
-spec fn nearest(ahead: [Trial]) -> Int { ahead.last()?.place else 0 }
-
-// The rules for one answer, in terms of just the kept readings.
-spec fn Segmentation.keeps_the_rules(
-  self,
-  cutter: Cutter,
-  change: Change,
-  precision: F64?,
-) -> Bool {
+// The rules for one answer, for any call that would have made this cutter.
+spec fn Segmentation.keeps_the_rules(self, cutter: Cutter) -> Bool {
   kept = cutter.kept
   @covers(kept.series_size, cutter.min_size)
     and @counts(kept.indexes, cutter.min_size)
@@ -926,18 +752,20 @@ spec fn Segmentation.keeps_the_rules(
       if kept.has_boundaries(boundaries) { @keeps_to(boundaries, kept.indexes) }
     })
     and every series: List<F64> {
-      if kept.is_from(series) { @is_fitted_to(series, kept.indexes, change, precision) }
+      if kept.is_from(series) {
+        @is_fitted_to(series, kept.indexes, cutter.change, cutter.precision)
+      }
     }
 }
 
 // What holds of the pieces still holds once they have the series' indexes.
-proof fn moving_keeps_the_rules(pieces: [Piece], cutter: Cutter, change: Change, precision: F64?) {
+proof fn moving_keeps_the_rules(pieces: [Piece], moved: Segmentation, cutter: Cutter) {
   spec kept = cutter.kept
 
-  require cutter.is_cut_into(pieces), identical(cutter.model, Model(change, kept.values, precision))
+  require cutter.is_cut_into(pieces), moved.segments.size == pieces.size
+  require every i, piece in pieces { identical(moved.segments[i], segment_of(piece, kept)) }
 
-  spec moved = segmentation_of(pieces, kept)
-  claim moved.keeps_the_rules(cutter, change, precision)
+  claim moved.keeps_the_rules(cutter)
 
   prove every i, piece in pieces {
     own = between(kept.indexes, moved.segments[i].start, moved.segments[i].end)
@@ -947,7 +775,9 @@ proof fn moving_keeps_the_rules(pieces: [Piece], cutter: Cutter, change: Change,
   }
 
   prove every series: List<F64> {
-    if kept.is_from(series) { moved.is_fitted_to(series, kept.indexes, change, precision) }
+    if kept.is_from(series) {
+      moved.is_fitted_to(series, kept.indexes, cutter.change, cutter.precision)
+    }
   } by {
     prove every piece in pieces {
       identical(

@@ -10,14 +10,21 @@ import ./search
 import ./total { least_clear_share }
 
 // All that a search needs but its penalty.
-pub type Cutter { pub readonly kept: Kept, pub readonly model: Model, pub readonly min_size: Int }
+pub type Cutter {
+  pub readonly kept: Kept,
+  pub readonly change: Change,
+  pub readonly min_size: Int,
+  pub readonly precision: F64?,
+  model: Model,
+}
   claim 1 <= @min_size <= @kept.values.size
+  claim identical(@model, Model(@change, @kept.values, @precision))
 
 pub fn Cutter.new(take kept: Kept, change: Change, min_size: Int, precision: F64?) -> Cutter {
   proved require 1 <= min_size <= kept.values.size
 
   model = Model(change, kept.values, precision)
-  Cutter { kept, model, min_size }
+  Cutter { kept, change, min_size, precision, model }
 }
 
 pub fn Cutter.size(self) -> Int { @kept.values.size }
