@@ -1,11 +1,13 @@
 // Splits a finished series where its level, spread, slope or event rate changes.
 //
 // This file has the public types and the four calls. Their claims are written in the terms of
-// parts/terms.stet, and the work is done in core/, starting from cutter.stet and sweeper.stet.
+// parts/answer_terms.stet and parts/refusal_terms.stet. The searching is done in core/, starting
+// from cutter.stet and sweeper.stet.
 
 pub module
 
-part parts/answers, parts/checks, parts/lemmas, parts/survivors, parts/terms
+part parts/answers, parts/checks, parts/survivors
+part parts/answer_terms, parts/refusal_terms, parts/lemmas
 
 must not panic
 must terminate
@@ -37,7 +39,7 @@ pub data Segmentation { segments: List<Segment> }
 // The index at which each segment but the first begins.
 pub fn Segmentation.splits(self) -> List<Int> {
   claim every at: Int {
-    result.has(at) == (at > 0 and any piece in @segments { piece.start == at })
+    result.has(at) == (at > 0 and any segment in @segments { segment.start == at })
   }
 
   @segments.map(segment => segment.start).filter(start => start > 0)
@@ -125,39 +127,25 @@ pub fn segment(
   spikes: Spikes? = none,
   boundaries: [Int]? = none,
 ) -> Segmentation fails Problem {
-  claim succeeds
-    == (penalty >= 0.0
-      and is_accepted(series, change, min_size, precision, missing, spikes)
-      and are_usable_boundaries(boundaries, series.size))
+  claim succeeds == is_accepted(
+    series, change, min_size, penalty, penalty, precision, missing, spikes, boundaries,
+  )
   claim if fails problem {
-    if penalty >= 0.0 {
-      is_first_refusal_with(
-        problem, series, change, min_size, precision, missing, spikes, boundaries,
-      )
-    } else {
-      problem is :bad_penalty
-    }
+    is_first_problem(
+      problem, series, change, min_size, penalty, penalty, precision, missing, spikes, boundaries,
+    )
   }
 
+  spec indexes = kept_indexes(series, missing, spikes)
   claim if succeeds { result.covers(series.size, min_size) }
-  claim if succeeds {
-    result.counts(kept_indexes(series, missing, spikes), min_size)
-  }
+  claim if succeeds { result.counts(indexes, min_size) }
+  claim if succeeds { result.keeps_to(boundaries, indexes) }
+  claim if succeeds { result.is_fitted_to(series, indexes, change, precision) }
+  claim if succeeds and is_constant(values_at(series, indexes)) { result.segments.size == 1 }
 
-  claim if succeeds {
-    result.keeps_to(boundaries, kept_indexes(series, missing, spikes))
-  }
-
-  claim if succeeds {
-    result.is_fitted_to(series, kept_indexes(series, missing, spikes), change, precision)
-  }
-
-  claim if succeeds and is_constant(kept_values(series, missing, spikes)) {
-    result.segments.size == 1
-  }
-
-  check_penalty(penalty)
-  kept = checked_readings(series, change, min_size, precision, missing, spikes, boundaries)
+  kept = checked_readings(
+    series, change, min_size, penalty, penalty, precision, missing, spikes, boundaries,
+  )
   cutter = Cutter(kept, change, min_size, precision)
   segmentation_of(cutter.cheapest(penalty), cutter)
 }
@@ -176,58 +164,33 @@ pub fn sweep(
   spikes: Spikes? = none,
   boundaries: [Int]? = none,
 ) -> List<Answer> fails Problem {
-  claim succeeds
-    == (0.0 <= lowest <= highest
-      and is_accepted(series, change, min_size, precision, missing, spikes)
-      and are_usable_boundaries(boundaries, series.size))
+  claim succeeds == is_accepted(
+    series, change, min_size, lowest, highest, precision, missing, spikes, boundaries,
+  )
   claim if fails problem {
-    if not (lowest >= 0.0 and highest >= 0.0) {
-      problem is :bad_penalty
-    } else if lowest > highest {
-      problem is :penalties_reversed
-    } else {
-      is_first_refusal_with(
-        problem, series, change, min_size, precision, missing, spikes, boundaries,
-      )
-    }
+    is_first_problem(
+      problem, series, change, min_size, lowest, highest, precision, missing, spikes, boundaries,
+    )
   }
 
+  spec indexes = kept_indexes(series, missing, spikes)
   claim if succeeds { spans(result, lowest, highest) and has_ranges(result) }
   claim if succeeds {
-    every answer in result { answer.segmentation.covers(series.size, min_size) }
-  }
-
-  claim if succeeds {
     every answer in result {
-      answer.segmentation.counts(kept_indexes(series, missing, spikes), min_size)
+      answer.segmentation.covers(series.size, min_size)
+        and answer.segmentation.counts(indexes, min_size)
+        and answer.segmentation.keeps_to(boundaries, indexes)
+        and answer.segmentation.is_fitted_to(series, indexes, change, precision)
     }
   }
 
-  claim if succeeds {
-    every answer in result {
-      answer.segmentation.keeps_to(boundaries, kept_indexes(series, missing, spikes))
-    }
-  }
-
-  claim if succeeds {
-    every answer in result {
-      answer.segmentation.is_fitted_to(
-        series,
-        kept_indexes(series, missing, spikes),
-        change,
-        precision,
-      )
-    }
-  }
-
-  claim if succeeds and is_constant(kept_values(series, missing, spikes)) {
+  claim if succeeds and is_constant(values_at(series, indexes)) {
     result.size == 1 and result[0].segmentation.segments.size == 1
   }
 
-  check_penalty(lowest)
-  check_penalty(highest)
-  if lowest > highest { fail :penalties_reversed }
-  kept = checked_readings(series, change, min_size, precision, missing, spikes, boundaries)
+  kept = checked_readings(
+    series, change, min_size, lowest, highest, precision, missing, spikes, boundaries,
+  )
   cutter = Cutter(kept, change, min_size, precision)
   answers_of(sweeper.stages(cutter, lowest, highest), cutter)
 }
@@ -264,9 +227,13 @@ pub fn survivors(answers: [Answer]) -> List<Survivor> {
 // Lists the readings that `segment` and `sweep` leave out with these settings, in order.
 pub fn left_out(series: [F64], missing: [F64] = [], spikes: Spikes? = none) -> List<LeftOut>
     fails Problem {
-  claim succeeds == (is_usable_spikes(spikes) and are_usable(excused(series, missing), :level))
+  claim succeeds == (is_usable_spikes(spikes) and are_usable_values(series, :level, missing))
   claim if fails problem {
-    is_first_refusal_of_readings(problem, series, :level, missing, spikes)
+    if is_usable_spikes(spikes) {
+      names_first_bad_value(problem, series, :level, missing)
+    } else {
+      problem is :bad_spikes
+    }
   }
 
   // The list has each index that isn't kept, once and in order, with its reason.
