@@ -7,7 +7,6 @@ import ./kept { Kept, is_constant }
 import ./model { Change, Model }
 import ./pieces { Piece, run_from }
 import ./search
-import ./total { least_clear_share }
 
 // All that a search needs but its penalty.
 pub type Cutter {
@@ -48,7 +47,7 @@ pub fn Cutter.cheapest(self, penalty: F64) -> List<Piece> {
 
 // The cheapest of the answers that have these pieces.
 pub fn Cutter.cheapest_around(self, held: [Piece], penalty: F64) -> List<Piece> {
-  proved require @are_fitted(held) and leave_room(held, @size(), @min_size)
+  proved require @are_fitted(held) and @leaves_room(held)
   claim @is_cut_into(result)
 
   var pieces = List<Piece>(), from = 0
@@ -111,9 +110,8 @@ fn Cutter.search_once(self, from: Int, to: Int, penalty: F64) -> List<Piece> {
   List.filled_by(borders.size - 1, i => @piece(from + borders[i], from + borders[i + 1]))
 }
 
-// A piece is drowned if the costs before it leave too few of a total's digits for its own. If any
-// is, this returns the splits at both ends of all the others, so that searching again can't move
-// them.
+// If any piece is drowned, this returns the splits at both ends of all the others, so that
+// searching again can't move them.
 fn splits_for_searching_again(pieces: [Piece], penalty: F64) -> List<Int> {
   proved require not pieces.is_empty()
 
@@ -135,7 +133,7 @@ fn splits_for_searching_again(pieces: [Piece], penalty: F64) -> List<Int> {
       }
     }
 
-    is_drowned = piece.cost + penalty < least_clear_share * before
+    is_drowned = piece.is_drowned(penalty, before)
     if not (is_drowned and was_drowned) { splits.push(piece.start) }
     if is_drowned { any_drowned = true }
     was_drowned = is_drowned

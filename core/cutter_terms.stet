@@ -35,15 +35,15 @@ spec fn are_spaced(splits: [Int], from: Int, to: Int, min_size: Int) -> Bool {
 
 // These pieces are in order, and each stretch around them is empty or has at least `min_size`
 // readings.
-pub spec fn leave_room(pieces: [Piece], size: Int, min_size: Int) -> Bool {
+pub spec fn Cutter.leaves_room(self, pieces: [Piece]) -> Bool {
   (every piece in pieces {
-    piece.end - piece.start >= min_size
-      and (piece.start == 0 or piece.start >= min_size)
-      and (piece.end == size or size - piece.end >= min_size)
+    piece.end - piece.start >= @min_size
+      and (piece.start == 0 or piece.start >= @min_size)
+      and (piece.end == @size() or @size() - piece.end >= @min_size)
   })
     and every j in 0..pieces.size {
       every i in 0..j {
-        pieces[j].start == pieces[i].end or pieces[j].start - pieces[i].end >= min_size
+        pieces[j].start == pieces[i].end or pieces[j].start - pieces[i].end >= @min_size
       }
     }
 }

@@ -1,4 +1,14 @@
-// Finds each distinct way to cut the kept readings over a range of penalties.
+// Finds each distinct way to cut the kept readings over a range of penalties, by the method of
+// CROPS (Haynes, Eckley and Fearnhead, 2017).
+//
+// An answer's total is a line in the penalty, and a stronger penalty never gives more pieces. So
+// the sweep searches at both ends of the range, and then where those two answers' lines cross. That
+// either finds a new answer between them, which is treated the same way, or shows that the stronger
+// one takes over there.
+//
+// That would be all in exact arithmetic. sweeper_guards.stet has three guards against rounding.
+part sweeper_guards, sweeper_terms
+
 import ./cutter { Cutter }
 import ./kept { is_constant }
 import ./pieces { Piece, apart_from }
@@ -41,18 +51,19 @@ pub fn stages(cutter: Cutter, lowest: F64, highest: F64) -> List<Stage> {
     invariant ahead.size <= 1 or current.place < ahead[ahead.size - 1].place
     decreases (current.count(), room(current, ahead), nearest(ahead))
 
-    next = comparable(tried, current, cutter)
+    // If the stronger penalty removes no split, the current answer holds as far as that.
+    next = search_again_if_wild_moved(cutter, current, tried)
     if current.count() <= next.count() {
       current.place = next.place
       continue
     }
 
-    match look_between(cutter, current, next) {
+    match next_step(cutter, current, next) {
       :search_at(place) => {
         ahead.push(next)
         ahead.push(try_penalty(cutter, place))
       }
-      :crossing(crossing) => {
+      :take_over_at(crossing) => {
         // A tie at the end of the range can put it a rounding error outside.
         to = min(crossing, highest)
         if from < to {
@@ -82,76 +93,32 @@ fn try_penalty(cutter: Cutter, place: Place) -> Trial {
   Trial { place, found: cutter.cheapest(F64.from_ordered_bits(place)) }
 }
 
-// A segment is wild if it costs this many times the penalty, since its rounding can then sway a
-// search.
-const wild_ratio = 1e10
-
-// A trial with no fewer segments than the current one shows that the current splits still pay, but
-// only if it has the same wild segments. Rounding may have given a wild value other neighbors, and
-// then this searches the stretches between the current wild segments instead.
-fn comparable(take tried: Trial, current: Trial, cutter: Cutter) -> Trial {
-  proved require current.is_of(cutter) and tried.is_of(cutter)
-  claim result.place == tried.place and result.is_of(cutter)
-
-  if tried.count() < current.count() { return tried }
-  wild = current.found.filter(piece => piece.cost > wild_ratio * tried.penalty())
-  if wild.is_empty() or apart_from(wild, tried.found).is_empty() { return tried }
-  Trial { ..tried, found: cutter.cheapest_around(wild, tried.penalty()) }
-}
-
-// Between two trials there's a penalty still to try, or else the one at which the second takes
+// Between two trials there's a penalty still to try, or else the one at which the stronger takes
 // over.
-type Between = search_at(Place) | crossing(F64)
+type Step = search_at(Place) | take_over_at(F64)
 
-// Costs are good to 12 digits, so a saving that's this share of them is good to five.
-const least_trusted_saving = 1e-7
-
-// Two penalties whose bits are this close agree to about five digits.
-const near_in_bits: u64 = 1 << 36
-
-// A search's margin for a tie grows with its penalty, so what ties at a strong one can be far from
-// the cheapest at a weak one. An answer is only used down to its own penalty divided by this.
-const reach = 10.0
-
-fn look_between(cutter: Cutter, weaker: Trial, stronger: Trial) -> Between {
+// The stronger trial has to have fewer pieces.
+fn next_step(cutter: Cutter, weaker: Trial, stronger: Trial) -> Step {
   proved require weaker.is_of(cutter)
   claim if result is :search_at(place) { weaker.place < place < stronger.place }
 
-  // The two cost the same at this penalty, so any answer between them has to win there.
-  extra_splits = weaker.count() - stronger.count()
-  own_cost = total_apart_from(weaker.found, stronger.found)
-  saving = total_apart_from(stronger.found, weaker.found).minus(own_cost)
-  crossing = max(saving / F64(extra_splits), weaker.penalty())
-  (low, guess, high) = (weaker.place, crossing.ordered_bits(), stronger.place)
-  if saving >= least_trusted_saving * own_cost.value() {
-    // The unsplit answer has no rival to tie with.
-    is_in_reach = stronger.count() == 1 or stronger.penalty() <= reach * crossing
-    if (extra_splits == 1 and is_in_reach) or not (low < guess < high) {
-      return :crossing(crossing)
-    }
-
-    // What's found at a distant crossing may have to be found again. The next answer takes over by
-    // the time that the weakest split stops paying, so a search just past that saves one.
-    if crossing > reach * weaker.penalty() {
-      nearer = (2.0 * least_saving(cutter, weaker.found)).ordered_bits()
-      if low < nearer < guess { return :search_at(nearer) }
-    }
-
-    return :search_at(guess)
-  }
-
-  // This saving may be all rounding, as when the two cut around a wild value differently. So the
-  // crossing is only a first guess for a bisection, which goes by bits to reach 0 and infinity.
-  if high <= low or high - low <= near_in_bits { return :crossing(stronger.penalty()) }
-  middle = if low < guess < high {
-    guess
-  } else if high == guess {
-    high - near_in_bits
+  crossing = Crossing(weaker, stronger)
+  if crossing.is_trusted() {
+    step_by_crossing(cutter, weaker, crossing.penalty, stronger)
   } else {
-    low + (high - low) / 2
+    step_by_bisection(weaker, crossing.penalty, stronger)
   }
+}
 
-  :search_at(middle)
+// Where two trials' totals are equal. `own_cost` is that of the pieces that only the weaker has,
+// and `saving` is how much more the stronger's own pieces cost.
+type Crossing { penalty: F64, own_cost: F64, saving: F64 }
+
+fn Crossing.new(weaker: Trial, stronger: Trial) -> Crossing {
+  own = total_apart_from(weaker.found, stronger.found)
+  saving = total_apart_from(stronger.found, weaker.found).minus(own)
+  penalty = max(saving / F64(weaker.count() - stronger.count()), weaker.penalty())
+  Crossing { penalty, own_cost: own.value(), saving }
 }
 
 fn total_apart_from(pieces: [Piece], others: [Piece]) -> Total {
@@ -160,36 +127,17 @@ fn total_apart_from(pieces: [Piece], others: [Piece]) -> Total {
   sum
 }
 
-// The least that any one split saves, if the others stay where they are.
-fn least_saving(cutter: Cutter, pieces: [Piece]) -> F64 {
-  proved require cutter.is_cut_into(pieces)
+// Any answer between two trials has to win at their crossing, so that's where to search. There's no
+// need to if the crossing is one of their own penalties, or no number of pieces is between theirs.
+fn step_by_crossing(cutter: Cutter, weaker: Trial, crossing: F64, stronger: Trial) -> Step {
+  proved require weaker.is_of(cutter)
 
-  var least = F64.infinity()
-  for i in 1..pieces.size {
-    (left, right) = (pieces[i - 1], pieces[i])
-    least = min(least, cutter.piece(left.start, right.end).cost - left.cost - right.cost)
+  place = crossing.ordered_bits()
+  is_untried = weaker.place < place < stronger.place
+  has_room_between = weaker.count() - stronger.count() > 1
+  if is_untried and (has_room_between or not stronger.holds_down_to(crossing)) {
+    :search_at(nearer_place(cutter, weaker, crossing) else place)
+  } else {
+    :take_over_at(crossing)
   }
-
-  least
 }
-
-// The terms for the claims above. None of this is compiled.
-
-// The stages run end to end from `lowest`, and each has fewer pieces than the one before it.
-pub spec fn are_chained(chain: [Stage], lowest: F64) -> Bool {
-  (chain.is_empty() or chain[0].from == lowest)
-    and every i in 1..chain.size { chain[i - 1].leads_to(chain[i].from, chain[i].pieces) }
-}
-
-pub spec fn Stage.leads_to(self, from: F64, pieces: [Piece]) -> Bool {
-  @from < from and @to == from and pieces.size < @pieces.size
-}
-
-spec fn Trial.is_of(self, cutter: Cutter) -> Bool { cutter.is_cut_into(@found) }
-
-// How far the current trial's penalty can still rise.
-spec fn room(current: Trial, ahead: [Trial]) -> Int {
-  if ahead.is_empty() { 0 } else { (1 << 64) - current.place }
-}
-
-spec fn nearest(ahead: [Trial]) -> Int { ahead.last()?.place else 0 }
