@@ -2,7 +2,7 @@
 // but it takes none where no split could pay, and more where rounding spoiled the first.
 part cutter_terms
 
-import ./borders { is_border }
+import ./boundaries { is_boundary }
 import ./kept { Kept, is_constant }
 import ./model { Change, Model }
 import ./pieces { Piece, run_from }
@@ -76,7 +76,7 @@ fn Cutter.cheapest_in(self, start: Int, end: Int, penalty: F64) -> List<Piece> {
   var later_ends = List<Int>()  // Where the stretches after this one end, with the nearest on top.
   loop {
     invariant run_from(pieces, start, from, @min_size) and @are_fitted(pieces)
-    invariant every later in later_ends { is_border(@kept.may_start, later) }
+    invariant every later in later_ends { is_boundary(@kept.may_start, later) }
     invariant count_down(later_ends, end, to, @min_size)
     invariant if is_constant(@kept.values) { pieces.is_empty() and later_ends.is_empty() }
     decreases (end - from, to - from)
@@ -106,8 +106,8 @@ fn Cutter.search_once(self, from: Int, to: Int, penalty: F64) -> List<Piece> {
   if values.all(value => value == values[0]) or penalty >= whole.cost { return [whole] }
 
   may_start = @kept.may_start[from..to]
-  borders = search.cheapest_borders(@model, indexes, values, may_start, @min_size, penalty)
-  List.filled_by(borders.size - 1, i => @piece(from + borders[i], from + borders[i + 1]))
+  cuts = search.cheapest_cuts(@model, indexes, values, may_start, @min_size, penalty)
+  List.filled_by(cuts.size - 1, i => @piece(from + cuts[i], from + cuts[i + 1]))
 }
 
 // If any piece is drowned, this returns the splits at both ends of all the others, so that

@@ -10,8 +10,8 @@ pub spec fn Cutter.is_cut_into(self, pieces: [Piece]) -> Bool {
 pub spec fn Cutter.are_fitted(self, pieces: [Piece]) -> Bool {
   every piece in pieces {
     0 <= piece.start < piece.end <= @size()
-      and is_border(@kept.may_start, piece.start)
-      and is_border(@kept.may_start, piece.end)
+      and is_boundary(@kept.may_start, piece.start)
+      and is_boundary(@kept.may_start, piece.end)
       and identical(piece, @piece(piece.start, piece.end))
   }
 }
@@ -20,8 +20,8 @@ pub spec fn Cutter.are_fitted(self, pieces: [Piece]) -> Bool {
 spec fn Cutter.may_cut_out(self, start: Int, end: Int) -> Bool {
   0 <= start
     and start + @min_size <= end <= @size()
-    and is_border(@kept.may_start, start)
-    and is_border(@kept.may_start, end)
+    and is_boundary(@kept.may_start, start)
+    and is_boundary(@kept.may_start, end)
 }
 
 // These splits cut `from..to` into stretches of at least `min_size` readings.

@@ -92,7 +92,7 @@ pub fn Kept.split_only_at(edit self, boundaries: [Int]) {
 
 // Where the series is cut for a segment that begins with this reading, or ends before it. So a gap
 // belongs to the segment before it, and a leading gap to the first.
-pub fn Kept.border(self, reading: Int) -> Int {
+pub fn Kept.cut_in_series(self, reading: Int) -> Int {
   proved require 0 <= reading <= @indexes.size
 
   if reading == 0 { 0 } else { @indexes.get(reading) else @series_size }

@@ -21,7 +21,7 @@ Lookup is Costs {
 }
 
 // Returns 0, then each split, and then the size.
-pub fn exact_borders(puzzle: Puzzle) -> List<Int> {
+pub fn exact_cuts(puzzle: Puzzle) -> List<Int> {
   proved require cutting_never_costs_more(puzzle)
 
   // Pruning changes nothing.
@@ -38,7 +38,7 @@ pub fn exact_borders(puzzle: Puzzle) -> List<Int> {
     unpruned.none_beats_the_best(puzzle, other, other.size - 1)
   }
 
-  search.pruned_borders(
+  search.pruned_cuts(
     Lookup { table: puzzle.table },
     List.filled(puzzle.size, 0.0),
     puzzle.may_start,

@@ -17,16 +17,16 @@ fn random_table(edit rng: random.Rng, size: Size) -> Table {
   Table { rows }
 }
 
-// Tries every start. The borders come last first, so that comparing them follows the rule for ties.
-fn unpruned_borders(table: Table, may_start: [Bool], min_size: Int, penalty: Int) -> List<Int> {
+// Tries every start. The cuts come last first, so that comparing them follows the rule for ties.
+fn unpruned_cuts(table: Table, may_start: [Bool], min_size: Int, penalty: Int) -> List<Int> {
   size = may_start.size
   var best = List<(Int, Int, List<Int>)>()
   for end in 0..=size {
     var winner: (Int, Int, List<Int>) = (table.cost(0, end), 1, [end, 0])
     for start in min_size..end - min_size + 1 {
       if not may_start[start] { continue }
-      (total, segments, borders) = best[start]
-      rival = (total + penalty + table.cost(start, end), segments + 1, [end].list() + borders)
+      (total, segments, cuts) = best[start]
+      rival = (total + penalty + table.cost(start, end), segments + 1, [end].list() + cuts)
       if rival < winner { winner = rival }
     }
 
@@ -46,8 +46,8 @@ test "on exact costs, the search gives the unpruned calculation's answer" {
     for share in [1.0, 0.8, 0.4, 0.1] {
       may_start = samples.starts(round, size, share)
       for penalty in 0..4 {
-        expect exact_borders(Puzzle { table, size, may_start, min_size, penalty })
-          == unpruned_borders(table, may_start, min_size, penalty)
+        expect exact_cuts(Puzzle { table, size, may_start, min_size, penalty })
+          == unpruned_cuts(table, may_start, min_size, penalty)
       }
     }
   }

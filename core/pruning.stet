@@ -28,7 +28,7 @@ pub spec fn are_hopeless(puzzle: Puzzle, first: Int, split: Int) -> Bool {
 // A start that costs more than a fresh split stays behind that split.
 pub proof fn overtaken_is_hopeless(puzzle: Puzzle, first: Int, split: Int) {
   require cutting_never_costs_more(puzzle), are_hopeless(puzzle, first, split)
-  require puzzle.min_size <= first < split, puzzle.is_border(split)
+  require puzzle.min_size <= first < split, puzzle.is_boundary(split)
   require puzzle.starting_at(first, split).total > puzzle.best(split).total + puzzle.penalty
   claim are_hopeless(puzzle, first + 1, split)
 

@@ -8,14 +8,14 @@
 //   records its best total once. That floor, plus the cost of the values since, is a lower bound
 //   for all of its starts, and a block whose bound loses is skipped.
 //
-// A segment runs from one border to another. So nothing is chosen at any other end, and a block
-// with no border is skipped.
+// A segment runs from one boundary to another. So nothing is chosen at any other end, and a block
+// with no boundary is skipped.
 //
 // The claims that begin `if @exact` say that pruning loses nothing. They only apply to the exact
 // costs in core/proved.stet, so `stet prove` notes that they're empty for the package's own.
 part search_terms
 
-import ./borders { Borders, Everywhere, Marked, are_marked_by, is_border }
+import ./boundaries { Boundaries, Everywhere, Marked, are_marked_by, is_boundary }
 import ./choice { Choice, Score }
 import ./costs { Costs, largest_whole }
 import ./model { Gapped, Model, Stretch, Summary, points }
@@ -26,19 +26,19 @@ import ./unpruned { Puzzle, best_is_best }
 // A floor covers this many values from its block's last start, or `min_size` if that's less. The
 // bound gets a free cut there, which gains a lot if it's far from the block and the series drifts.
 // Right at the block it would gain a lot too, since one or two values have almost no spread.
-// It then goes on to the next border, since a cut inside a daily cycle would gain a lot as well.
+// It then goes on to the next boundary, since a cut inside a daily cycle would gain a lot as well.
 const floor_reach = 8
 
-type Search<C: Costs + Copy + Owned, B: Borders + Owned> {
+type Search<C: Costs + Copy + Owned, B: Boundaries + Owned> {
   min_size: Size,
   penalty: F64,
   history_cap: F64,
-  borders: B,
+  boundaries: B,
   tails: C,
   // The same costs, but only as far as the newest floors reach.
   floor_tails: C,
   // The best choice for each number of values. Those for fewer than `min_size` are never followed.
-  // Between borders, it repeats the last border's.
+  // Between boundaries, it repeats the last boundary's.
   best: List<Choice>,
   // For each number of values, the first start after 0 that hadn't yet been overtaken.
   first_hopeful: List<Size>,
@@ -48,19 +48,19 @@ type Search<C: Costs + Copy + Owned, B: Borders + Owned> {
   // What the search is solving, if its costs are exact.
   exact: ProofOnly<Puzzle?>,
 }
-  claim 1 <= @min_size <= @floors.size == @borders.size()
+  claim 1 <= @min_size <= @floors.size == @boundaries.size()
   claim every end, chosen in @best {
-    is_allowed(chosen, end, @min_size) and @borders.has(chosen.start)
+    is_allowed(chosen, end, @min_size) and @boundaries.has(chosen.start)
   }
   claim every end, first in @first_hopeful {
     @min_size <= first <= max(@min_size, end - @min_size + 1)
   }
   claim if @exact is some(puzzle) {
     is_posed(puzzle, @tails, @floors.size, @min_size, @penalty, @history_cap)
-      and are_marked_by(@borders, puzzle.may_start)
+      and are_marked_by(@boundaries, puzzle.may_start)
       and identical(@floor_tails.table(), @tails.table())
       and (every end, chosen in @best {
-        if @borders.has(end) { chosen.has_score(puzzle.best(end)) }
+        if @boundaries.has(end) { chosen.has_score(puzzle.best(end)) }
       })
       and (every split, first in @first_hopeful { are_hopeless(puzzle, first, split) })
       and every middle, floor in @floors { is_block_floor(puzzle, floor, middle) }
@@ -71,24 +71,24 @@ type Level = Int where 0 <= it <= 56
 
 fn Search.new(
   costs: C,
-  take borders: B,
+  take boundaries: B,
   size: Size,
   min_size: Int,
   penalty: F64,
   history_cap: F64,
   exact: ProofOnly<Puzzle?>,
 ) -> Search<C, B> {
-  proved require 1 <= min_size <= size == borders.size() and borders.has(0)
+  proved require 1 <= min_size <= size == boundaries.size() and boundaries.has(0)
   proved require if exact is some(puzzle) {
     is_posed(puzzle, costs, size, min_size, penalty, history_cap)
-      and are_marked_by(borders, puzzle.may_start)
+      and are_marked_by(boundaries, puzzle.may_start)
   }
 
   Search {
     min_size,
     penalty,
     history_cap,
-    borders,
+    boundaries,
     tails: costs,
     floor_tails: costs,
     best: [Choice.unsplit(0.0)],
@@ -98,16 +98,16 @@ fn Search.new(
   }
 }
 
-fn Search.is_border(self, at: Int) -> Bool {
+fn Search.is_boundary(self, at: Int) -> Bool {
   proved require 0 <= at <= @floors.size
-  claim result == @borders.has(at)
+  claim result == @boundaries.has(at)
 
-  @borders.next(at) == at
+  @boundaries.next(at) == at
 }
 
 // The choice to start a segment at `start`, with the split paid for but none of its values yet.
 fn Search.opening(self, start: Int) -> Choice {
-  proved require 0 <= start < @best.size and @borders.has(start)
+  proved require 0 <= start < @best.size and @boundaries.has(start)
   claim result.start == start and result.segments == @best[start].segments + 1
   claim if @exact is some(puzzle) {
     result.is_whole() and result.score().total == puzzle.best(start).total + puzzle.penalty
@@ -121,7 +121,7 @@ fn Search.opening(self, start: Int) -> Choice {
 fn Search.starting_at(edit self, start: Int) -> Choice {
   proved require 0 < start < @best.size
     and start < @tails.size() <= @floors.size
-    and @borders.has(start)
+    and @boundaries.has(start)
   claim @tails.size() == old @tails.size()
   claim result.start == start and result.segments <= start + 1 and @is_right(result, @tails.size())
 
@@ -146,7 +146,7 @@ fn Search.advance(edit self, series: [C.Reading]) {
 
   if newest >= @min_size { @record_floors(@first_hopeful[newest], newest + 1) }
 
-  if not @is_border(end) {
+  if not @is_boundary(end) {
     @best.push(@best[end - 1])
     @first_hopeful.push(@first_hopeful[end - 1])
     return
@@ -180,7 +180,7 @@ fn Search.advance(edit self, series: [C.Reading]) {
 }
 
 fn Search.try_start(edit self, start: Int, edit winner: Choice) {
-  proved require @is_choosing() and @allows(start) and @borders.has(start) and @may_win(winner)
+  proved require @is_choosing() and @allows(start) and @boundaries.has(start) and @may_win(winner)
   claim @is_choosing() and @may_win(winner)
   claim @has_tried(start, start + 1, old winner, winner)
 
@@ -196,13 +196,13 @@ fn Search.try_start(edit self, start: Int, edit winner: Choice) {
 // Tries the starts in the block that ends before `to`, apart from those before `first`.
 fn Search.try_block(edit self, first: Int, to: Int, level: Level, edit winner: Choice) {
   proved require @is_choosing() and @min_size <= first < to and @allows(to - 1)
-  proved require level <= to.trailing_zeros() and @borders.has(@best.size) and @may_win(winner)
+  proved require level <= to.trailing_zeros() and @boundaries.has(@best.size) and @may_win(winner)
   claim @is_choosing() and @may_win(winner)
   claim @has_tried(max(first, to - (1 << level)), to, old winner, winner)
   decreases level
 
   from = to - (1 << level)
-  if @borders.next(from) >= to { return }
+  if @boundaries.next(from) >= to { return }
   if level == 0 {
     if from != winner.start { @try_start(from, edit winner) }
     return
@@ -227,18 +227,21 @@ fn Search.reach(self) -> Int { min(@min_size, floor_reach) }
 fn Search.floor_end(self, last_start: Int) -> Int {
   proved require -@reach() <= last_start <= @floors.size - @min_size
 
-  @borders.next(last_start + @reach())
+  @boundaries.next(last_start + @reach())
 }
 
 fn Search.floor_from(edit self, start: Int) -> Choice {
-  proved require @is_choosing() and @allows(start) and @borders.has(start)
+  proved require @is_choosing() and @allows(start) and @boundaries.has(start)
   claim @is_choosing() and result.start == start and @is_right(result, @floor_tails.size())
 
   @opening(start).extended(@floor_tails.cost_from(start))
 }
 
 fn Search.lower_bound(edit self, middle: Int, to: Int) -> Choice {
-  proved require @is_choosing() and @borders.has(@best.size) and 0 < middle < to and @allows(to - 1)
+  proved require @is_choosing()
+    and @boundaries.has(@best.size)
+    and 0 < middle < to
+    and @allows(to - 1)
   proved require to - middle == 1 << middle.trailing_zeros()
   claim @is_choosing()
   claim if @exact is some(puzzle) {
@@ -266,7 +269,7 @@ fn Search.record_floors(edit self, first: Int, to: Int) {
   claim @is_choosing() and @floors.size == old @floors.size
 
   if to % 2 == 1 { return }
-  var floor: Choice? = if @is_border(to - 1) { @floor_from(to - 1) } else { none }
+  var floor: Choice? = if @is_boundary(to - 1) { @floor_from(to - 1) } else { none }
   for level in 0..to.trailing_zeros() {
     invariant @is_choosing() and @floors.size == old @floors.size
     invariant @is_below(floor, max(first, to - (1 << level)), to)
@@ -277,7 +280,7 @@ fn Search.record_floors(edit self, first: Int, to: Int) {
     for start in reverse max(first, middle - half)..middle {
       invariant @is_choosing() and @is_below(floor, start, to)
 
-      if not @is_border(start) { continue }
+      if not @is_boundary(start) { continue }
       rival = @floor_from(start)
       floor = floor?.best_of_both(rival) else rival
     }
@@ -292,7 +295,7 @@ fn Search.record_floors(edit self, first: Int, to: Int) {
 // A start that costs more than a fresh split at `end` can never catch up with that split. This is
 // the rule of PELT (Killick, 2012), applied to the oldest starts.
 fn Search.discard_overtaken(edit self, end: Int) {
-  proved require @is_at(end, end) and 1 <= end == @first_hopeful.size and @borders.has(end)
+  proved require @is_at(end, end) and 1 <= end == @first_hopeful.size and @boundaries.has(end)
   claim @is_at(end, end) and @first_hopeful.size == end + 1
 
   fresh = @opening(end)
@@ -301,8 +304,8 @@ fn Search.discard_overtaken(edit self, end: Int) {
     invariant @is_at(end, end)
     invariant if @exact is some(puzzle) { are_hopeless(puzzle, first, end) }
 
-    if @is_border(first) and not @starting_at(first).is_behind(fresh, @history_cap) { break }
-    proof if @exact is some(puzzle) and @borders.has(first) {
+    if @is_boundary(first) and not @starting_at(first).is_behind(fresh, @history_cap) { break }
+    proof if @exact is some(puzzle) and @boundaries.has(first) {
       pruning.overtaken_is_hopeless(puzzle, first, end)
     }
 
@@ -313,8 +316,8 @@ fn Search.discard_overtaken(edit self, end: Int) {
 }
 
 // Returns 0, then each split, and then the number of values. They're at these indexes of the
-// series, but the borders count just the values. A split is only at a value that `may_start` marks.
-pub fn cheapest_borders(
+// series, but the cuts count just the values. A split is only at a value that `may_start` marks.
+pub fn cheapest_cuts(
   model: Model,
   indexes: [Int],
   values: [F64],
@@ -325,16 +328,16 @@ pub fn cheapest_borders(
   proved require 1 <= min_size <= values.size == indexes.size and may_start.size == values.size
   claim result.size >= 2 and result[0] == 0 and result[result.size - 1] == values.size
   claim every i in 1..result.size { result[i] - result[i - 1] >= min_size }
-  claim every at in result { is_border(may_start, at) }
+  claim every at in result { is_boundary(may_start, at) }
 
   if model.sees_gaps(indexes) {
-    borders_as<Gapped>(model, points(indexes, values), may_start, min_size, penalty)
+    cuts_as<Gapped>(model, points(indexes, values), may_start, min_size, penalty)
   } else {
-    borders_as<Summary>(model, values, may_start, min_size, penalty)
+    cuts_as<Summary>(model, values, may_start, min_size, penalty)
   }
 }
 
-fn borders_as<S: Stretch>(
+fn cuts_as<S: Stretch>(
   model: Model,
   series: [S.Reading],
   may_start: [Bool],
@@ -344,22 +347,14 @@ fn borders_as<S: Stretch>(
   proved require 1 <= min_size <= series.size == may_start.size
   claim result.size >= 2 and result[0] == 0 and result[result.size - 1] == series.size
   claim every i in 1..result.size { result[i] - result[i - 1] >= min_size }
-  claim every at in result { is_border(may_start, at) }
+  claim every at in result { is_boundary(may_start, at) }
 
   history_cap = 1e6 * (penalty + model.finest_cost<S>(series))
-  pruned_borders(
-    Tails<S>(model),
-    series,
-    may_start,
-    min_size,
-    penalty,
-    history_cap,
-    proof_only(none),
-  )
+  pruned_cuts(Tails<S>(model), series, may_start, min_size, penalty, history_cap, proof_only(none))
 }
 
 // The same for any costs, which mustn't have been given a value yet.
-internal fn pruned_borders<C: Costs + Copy + Owned>(
+internal fn pruned_cuts<C: Costs + Copy + Owned>(
   costs: C,
   series: [C.Reading],
   may_start: [Bool],
@@ -377,10 +372,10 @@ internal fn pruned_borders<C: Costs + Copy + Owned>(
   claim if exact is some(puzzle) { puzzle.is_solved_by(result) }
   claim result.size >= 2 and result[0] == 0 and result[result.size - 1] == series.size
   claim every i in 1..result.size { result[i] - result[i - 1] >= min_size }
-  claim every at in result { is_border(may_start, at) }
+  claim every at in result { is_boundary(may_start, at) }
 
   if may_start.all(may => may) {
-    borders_among(
+    cuts_among(
       costs,
       series,
       Everywhere { count: series.size },
@@ -390,11 +385,11 @@ internal fn pruned_borders<C: Costs + Copy + Owned>(
       exact,
     )
   } else {
-    borders_among(costs, series, Marked(may_start), min_size, penalty, history_cap, exact)
+    cuts_among(costs, series, Marked(may_start), min_size, penalty, history_cap, exact)
   }
 }
 
-fn borders_among<C: Costs + Copy + Owned, B: Borders + Owned>(
+fn cuts_among<C: Costs + Copy + Owned, B: Boundaries + Owned>(
   costs: C,
   series: [C.Reading],
   take allowed: B,
@@ -420,29 +415,29 @@ fn borders_among<C: Costs + Copy + Owned, B: Borders + Owned>(
   for done in 0..series.size {
     invariant search.is_at(done, done) and search.first_hopeful.size == done + 1
     invariant search.min_size == min_size and search.floors.size == series.size
-    invariant identical(search.exact, exact) and identical(search.borders, given)
+    invariant identical(search.exact, exact) and identical(search.boundaries, given)
 
     search.advance(series)
   }
 
-  var borders: List<Int> = [series.size], end = series.size
+  var cuts: List<Int> = [series.size], end = series.size
   for at in reverse 0..series.size {
-    invariant borders.size >= 1 and borders[0] == series.size and borders[borders.size - 1] == end
-    invariant at <= end <= series.size and every border in borders { given.has(border) }
+    invariant cuts.size >= 1 and cuts[0] == series.size and cuts[cuts.size - 1] == end
+    invariant at <= end <= series.size and every cut in cuts { given.has(cut) }
     invariant end == 0 or (min_size <= end and search.best[end].start < at)
 
-    // The borders are found last first, and each step back is a segment that was allowed.
-    invariant every i in 1..borders.size { borders[i - 1] - borders[i] >= min_size }
-    invariant every i in 1..borders.size {
-      0 <= borders[i - 1] <= series.size and borders[i] == search.best[borders[i - 1]].start
+    // The cuts are found last first, and each step back is a segment that was allowed.
+    invariant every i in 1..cuts.size { cuts[i - 1] - cuts[i] >= min_size }
+    invariant every i in 1..cuts.size {
+      0 <= cuts[i - 1] <= series.size and cuts[i] == search.best[cuts[i - 1]].start
     }
 
     if at == search.best[end].start {
-      borders.push(at)
+      cuts.push(at)
       end = at
     }
   }
 
-  borders.reverse()
-  borders
+  cuts.reverse()
+  cuts
 }

@@ -34,7 +34,7 @@ test "skipping large blocks costs nothing" {
     series = samples.shifting(min_size + seed, 700)
     (model, may_start) = (Model(change, series), samples.starts(seed, 700, share))
     penalty = 3.0.powi(seed + 1)
-    splits = borders_as<Summary>(model, series, may_start, min_size, penalty)
+    splits = cuts_as<Summary>(model, series, may_start, min_size, penalty)
       .filter(at => 0 < at < series.size)
     expect splits.all(at => may_start[at])
     least = unpruned_total<Summary>(model, series, may_start, min_size, penalty)
@@ -51,11 +51,11 @@ test "nor does it for a slope across gaps" {
     values = indexes.map(index => series[index])
     (model, penalty) = (Model(:slope, values), 3.0.powi(seed + 1))
     may_start = samples.starts(seed, values.size, share)
-    borders = cheapest_borders(model, indexes, values, may_start, min_size, penalty)
+    cuts = cheapest_cuts(model, indexes, values, may_start, min_size, penalty)
 
-    var total = penalty * F64(borders.size - 2)
-    for i in 1..borders.size {
-      (start, end) = (borders[i - 1], borders[i])
+    var total = penalty * F64(cuts.size - 2)
+    for i in 1..cuts.size {
+      (start, end) = (cuts[i - 1], cuts[i])
       total += plain.line(indexes[start..end], values[start..end]).1
     }
 

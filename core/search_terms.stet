@@ -45,7 +45,7 @@ spec fn is_block_floor(puzzle: Puzzle, floor: Choice, middle: Int) -> Bool {
 
   if not (0 < middle <= puzzle.size) { return true }
   half = 1 << middle.trailing_zeros()
-  floor_end = puzzle.next_border(middle + half - 1 + min(puzzle.min_size, floor_reach))
+  floor_end = puzzle.next_boundary(middle + half - 1 + min(puzzle.min_size, floor_reach))
   floor.is_whole()
     and floor.score().total <= 3 * largest_whole
     and is_floor(puzzle, floor.score(), middle - half, middle + half, floor_end)
@@ -60,7 +60,7 @@ spec fn Search.is_right(self, chosen: Choice, end: Int) -> Bool {
 // This is an allowed way to cut the values so far, and its score is right.
 spec fn Search.may_win(self, winner: Choice) -> Bool {
   is_allowed(winner, @best.size, @min_size)
-    and @borders.has(winner.start)
+    and @boundaries.has(winner.start)
     and @is_right(winner, @best.size)
 }
 
@@ -74,10 +74,10 @@ spec fn Search.has_tried(self, from: Int, to: Int, before: Choice, winner: Choic
 // As far as the newest floors reach, this is no worse in any way than the starts in `from..to`.
 spec fn Search.is_below(self, lowest: Choice?, from: Int, to: Int) -> Bool {
   puzzle = @exact else return true
-  floor = lowest else return every start in from..to { not puzzle.is_border(start) }
+  floor = lowest else return every start in from..to { not puzzle.is_boundary(start) }
   end = @floor_tails.size()
   floor.is_whole() and floor.score().total <= 3 * largest_whole and every start in from..to {
-    if puzzle.is_border(start) {
+    if puzzle.is_boundary(start) {
       0 < start < end and is_no_worse(floor.score(), puzzle.starting_at(start, end))
     }
   }

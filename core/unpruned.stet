@@ -1,6 +1,6 @@
 // The unpruned calculation in exact arithmetic, and why it finds the cheapest segmentation. Its
 // functions are only for proofs.
-import ./borders { is_border }
+import ./boundaries { is_boundary }
 import ./choice { Score }
 import ./costs { Table, Whole, largest_whole }
 
@@ -8,15 +8,15 @@ import ./costs { Table, Whole, largest_whole }
 pub data Puzzle { table: Table, size: Size, may_start: List<Bool>, min_size: Size, penalty: Whole }
   where 1 <= min_size <= size == may_start.size
 
-pub spec fn Puzzle.is_border(self, at: Int) -> Bool { is_border(@may_start, at) }
+pub spec fn Puzzle.is_boundary(self, at: Int) -> Bool { is_boundary(@may_start, at) }
 
-// The first border from `at` on. Past the series' end, that's `at` itself.
-pub spec fn Puzzle.next_border(self, at: Int) -> Int {
-  claim at <= result and (result >= @size or @is_border(result))
-  claim every i in at..result { i < @size and not @is_border(i) }
+// The first boundary from `at` on. Past the series' end, that's `at` itself.
+pub spec fn Puzzle.next_boundary(self, at: Int) -> Int {
+  claim at <= result and (result >= @size or @is_boundary(result))
+  claim every i in at..result { i < @size and not @is_boundary(i) }
   decreases @size - at
 
-  if at >= @size or @is_border(at) { at } else { @next_border(at + 1) }
+  if at >= @size or @is_boundary(at) { at } else { @next_boundary(at + 1) }
 }
 
 pub spec fn Puzzle.cost(self, start: Int, end: Int) -> Int {
@@ -27,7 +27,7 @@ pub spec fn Puzzle.cost(self, start: Int, end: Int) -> Int {
 
 // Whether a last segment may run from `start` to `end`. It has to leave room for one before it.
 pub spec fn Puzzle.allows(self, start: Int, end: Int) -> Bool {
-  start == 0 or (@min_size <= start <= end - @min_size and @is_border(start))
+  start == 0 or (@min_size <= start <= end - @min_size and @is_boundary(start))
 }
 
 // The best way to cut the first `end` values.
@@ -46,7 +46,7 @@ spec fn Puzzle.best_up_to(self, last: Int, end: Int) -> Score {
 
   if last < @min_size { return @starting_at(0, end) }
   (rival, winner) = (@starting_at(last, end), @best_up_to(last - 1, end))
-  if @is_border(last) and rival.beats(winner) { rival } else { winner }
+  if @is_boundary(last) and rival.beats(winner) { rival } else { winner }
 }
 
 // The best of those whose last segment starts at `start`.
@@ -87,49 +87,49 @@ proof fn best_so_far(puzzle: Puzzle, start: Int, last: Int, end: Int) {
   if last >= puzzle.min_size { best_so_far(puzzle, start, last - 1, end) }
 }
 
-// The borders are 0, then each split, and then the size, with no segment under the minimum and no
-// split where the puzzle has no border.
-pub spec fn Puzzle.is_cut_by(self, borders: [Int]) -> Bool {
-  borders.size >= 2
-    and borders[0] == 0
-    and borders[borders.size - 1] == @size
-    and (every i in 1..borders.size { borders[i] - borders[i - 1] >= @min_size })
-    and every at in borders { @is_border(at) }
+// The cuts are 0, then each split, and then the size, with no segment under the minimum and no
+// split where the puzzle has no boundary.
+pub spec fn Puzzle.is_cut_by(self, cuts: [Int]) -> Bool {
+  cuts.size >= 2
+    and cuts[0] == 0
+    and cuts[cuts.size - 1] == @size
+    and (every i in 1..cuts.size { cuts[i] - cuts[i - 1] >= @min_size })
+    and every at in cuts { @is_boundary(at) }
 }
 
 // The costs of the first `count` segments, and a penalty for each split between them.
-pub spec fn Puzzle.total(self, borders: [Int], count: Int) -> Int {
-  if not (1 <= count < borders.size) { return 0 }
-  cost = @cost(borders[count - 1], borders[count])
-  if count == 1 { cost } else { @total(borders, count - 1) + @penalty + cost }
+pub spec fn Puzzle.total(self, cuts: [Int], count: Int) -> Int {
+  if not (1 <= count < cuts.size) { return 0 }
+  cost = @cost(cuts[count - 1], cuts[count])
+  if count == 1 { cost } else { @total(cuts, count - 1) + @penalty + cost }
 }
 
-pub spec fn Puzzle.score(self, borders: [Int], count: Int) -> Score {
-  require 1 <= count < borders.size
+pub spec fn Puzzle.score(self, cuts: [Int], count: Int) -> Score {
+  require 1 <= count < cuts.size
 
-  Score { total: @total(borders, count), segments: count, start: borders[count - 1] }
+  Score { total: @total(cuts, count), segments: count, start: cuts[count - 1] }
 }
 
-// These are the borders that the unpruned calculation finds.
-pub spec fn Puzzle.is_solved_by(self, borders: [Int]) -> Bool {
-  @is_cut_by(borders) and every i in 1..borders.size { borders[i - 1] == @best(borders[i]).start }
+// These are the cuts that the unpruned calculation finds.
+pub spec fn Puzzle.is_solved_by(self, cuts: [Int]) -> Bool {
+  @is_cut_by(cuts) and every i in 1..cuts.size { cuts[i - 1] == @best(cuts[i]).start }
 }
 
-pub proof fn none_beats_the_best(puzzle: Puzzle, borders: [Int], count: Int) {
-  require puzzle.is_cut_by(borders), 1 <= count < borders.size
-  claim borders[count] >= puzzle.min_size
-  claim not puzzle.score(borders, count).beats(puzzle.best(borders[count]))
+pub proof fn none_beats_the_best(puzzle: Puzzle, cuts: [Int], count: Int) {
+  require puzzle.is_cut_by(cuts), 1 <= count < cuts.size
+  claim cuts[count] >= puzzle.min_size
+  claim not puzzle.score(cuts, count).beats(puzzle.best(cuts[count]))
   decreases count
 
-  if count > 1 { none_beats_the_best(puzzle, borders, count - 1) }
-  best_is_best(puzzle, borders[count - 1], borders[count])
+  if count > 1 { none_beats_the_best(puzzle, cuts, count - 1) }
+  best_is_best(puzzle, cuts[count - 1], cuts[count])
 }
 
-pub proof fn solution_is_the_best(puzzle: Puzzle, borders: [Int], count: Int) {
-  require puzzle.is_solved_by(borders), 1 <= count < borders.size
-  claim borders[count] > 0 and puzzle.score(borders, count) == puzzle.best(borders[count])
+pub proof fn solution_is_the_best(puzzle: Puzzle, cuts: [Int], count: Int) {
+  require puzzle.is_solved_by(cuts), 1 <= count < cuts.size
+  claim cuts[count] > 0 and puzzle.score(cuts, count) == puzzle.best(cuts[count])
   decreases count
 
-  if count > 1 { solution_is_the_best(puzzle, borders, count - 1) }
-  best_is_best(puzzle, 0, borders[count])
+  if count > 1 { solution_is_the_best(puzzle, cuts, count - 1) }
+  best_is_best(puzzle, 0, cuts[count])
 }

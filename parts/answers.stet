@@ -35,7 +35,7 @@ fn segmentation_of(pieces: [Piece], cutter: Cutter) -> Segmentation {
 fn segment_of(piece: Piece, kept: Kept) -> Segment {
   proved require 0 <= piece.start < piece.end <= kept.values.size
 
-  (start, end) = (kept.border(piece.start), kept.border(piece.end))
+  (start, end) = (kept.cut_in_series(piece.start), kept.cut_in_series(piece.end))
   fit = piece.fit.after_gap(kept.indexes[piece.start] - start)
   Segment { start, end, readings: piece.end - piece.start, fit, cost: piece.cost }
 }

@@ -39,7 +39,7 @@ proof fn moving_keeps_the_rules(pieces: [Piece], moved: Segmentation, cutter: Cu
     own = between(kept.indexes, moved.segments[i].start, moved.segments[i].end)
     identical(own, kept.indexes[piece.start..piece.end])
   } by {
-    borders_enclose(kept, piece.start, piece.end)
+    cuts_enclose(kept, piece.start, piece.end)
   }
 
   prove every series: List<F64> {
@@ -56,12 +56,15 @@ proof fn moving_keeps_the_rules(pieces: [Piece], moved: Segmentation, cutter: Cu
   }
 }
 
-proof fn borders_enclose(kept: Kept, from: Int, to: Int) {
+proof fn cuts_enclose(kept: Kept, from: Int, to: Int) {
   require 0 <= from < to <= kept.indexes.size
-  claim identical(between(kept.indexes, kept.border(from), kept.border(to)), kept.indexes[from..to])
+  claim identical(
+    between(kept.indexes, kept.cut_in_series(from), kept.cut_in_series(to)),
+    kept.indexes[from..to],
+  )
 
-  spec start = kept.border(from)
-  spec end = kept.border(to)
+  spec start = kept.cut_in_series(from)
+  spec end = kept.cut_in_series(to)
   filter_none(kept.indexes[..from], at => start <= at < end)
   filter_all(kept.indexes[from..to], at => start <= at < end)
   filter_none(kept.indexes[to..], at => start <= at < end)

@@ -1,27 +1,28 @@
-// Where the search may begin or end a segment. The two ends of the series are always borders.
+// A boundary is a place where a cut is allowed, and a cut is one that the search chose. Here both
+// count the values that the search is given, whose two ends are always boundaries.
 
-pub trait Borders {
+pub trait Boundaries {
   // How many values the series has.
   spec size(self) -> Int
 
   spec has(self, at: Int) -> Bool
 
-  // The first border from `at` on.
+  // The first boundary from `at` on.
   next(self, at: Int) -> Int
     proved require 0 <= at <= @size()
     claim at <= result <= @size() and @has(result) and every i in at..result { not @has(i) }
 }
 
-// A border at every value. It has a type of its own, so that such a search looks nothing up.
+// A boundary at every value. It has a type of its own, so that such a search looks nothing up.
 pub data Everywhere { count: Size }
 
-pub Everywhere is Borders {
+pub Everywhere is Boundaries {
   spec fn size(self) -> Int { @count }
   spec fn has(self, at: Int) -> Bool { 0 <= at <= @count }
   fn next(self, at: Int) -> Int { at }
 }
 
-// `nexts[at]` is the first border from `at` on.
+// `nexts[at]` is the first boundary from `at` on.
 pub type Marked { nexts: List<Int> }
   claim every at, next in @nexts {
     at <= next < @nexts.size and every i in at..=next { @nexts[i] == next }
@@ -38,17 +39,17 @@ pub fn Marked.new(may_start: [Bool]) -> Marked {
   Marked { nexts }
 }
 
-pub Marked is Borders {
+pub Marked is Boundaries {
   spec fn size(self) -> Int { @nexts.size - 1 }
   spec fn has(self, at: Int) -> Bool { 0 <= at < @nexts.size and @nexts[at] == at }
   fn next(self, at: Int) -> Int { @nexts[at] }
 }
 
-pub spec fn is_border(may_start: [Bool], at: Int) -> Bool {
+pub spec fn is_boundary(may_start: [Bool], at: Int) -> Bool {
   at == 0 or at == may_start.size or (0 < at < may_start.size and may_start[at])
 }
 
-pub spec fn are_marked_by<B: Borders>(borders: B, may_start: [Bool]) -> Bool {
-  borders.size() == may_start.size
-    and every at in 0..=may_start.size { borders.has(at) == is_border(may_start, at) }
+pub spec fn are_marked_by<B: Boundaries>(boundaries: B, may_start: [Bool]) -> Bool {
+  boundaries.size() == may_start.size
+    and every at in 0..=may_start.size { boundaries.has(at) == is_boundary(may_start, at) }
 }
