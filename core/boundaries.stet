@@ -49,6 +49,16 @@ pub spec fn is_boundary(may_start: [Bool], at: Int) -> Bool {
   at == 0 or at == may_start.size or (0 < at < may_start.size and may_start[at])
 }
 
+// The cuts are 0, then each split, and then the number of values. Each is at a boundary, and no
+// segment is under the minimum.
+pub spec fn are_allowed_cuts(cuts: [Int], may_start: [Bool], min_size: Int) -> Bool {
+  cuts.size >= 2
+    and cuts[0] == 0
+    and cuts[cuts.size - 1] == may_start.size
+    and (every i in 1..cuts.size { cuts[i] - cuts[i - 1] >= min_size })
+    and every at in cuts { is_boundary(may_start, at) }
+}
+
 pub spec fn are_marked_by<B: Boundaries>(boundaries: B, may_start: [Bool]) -> Bool {
   boundaries.size() == may_start.size
     and every at in 0..=may_start.size { boundaries.has(at) == is_boundary(may_start, at) }

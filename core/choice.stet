@@ -4,6 +4,15 @@ import ./total { Total, is_whole, largest_exact, whole }
 // Two totals are tied if they differ by less than this share of their size.
 const tie_share = 1e-12
 
+// A total's earlier segments count toward a tie's margin only up to this many penalties. With
+// `tie_share`, they then add at most a millionth of the penalty to it.
+const most_penalties_of_history = 1e6
+
+// The series' finest cost stands in for a penalty near 0, which would leave them no margin at all.
+pub fn history_cap_for(penalty: F64, finest_cost: F64) -> F64 {
+  most_penalties_of_history * (penalty + finest_cost)
+}
+
 // One way to cut the values so far, whose last segment begins at `start`.
 pub data Choice { start: Int, segments: Int, total: Total, last_cost: F64 }
 

@@ -38,7 +38,7 @@ pub fn exact_cuts(puzzle: Puzzle) -> List<Int> {
     unpruned.none_beats_the_best(puzzle, other, other.size - 1)
   }
 
-  search.pruned_cuts(
+  search.cuts_for_costs(
     Lookup { table: puzzle.table },
     List.filled(puzzle.size, 0.0),
     puzzle.may_start,

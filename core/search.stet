@@ -15,10 +15,10 @@
 // costs in core/proved.stet, so `stet prove` notes that they're empty for the package's own.
 part search_terms
 
-import ./boundaries { Boundaries, Everywhere, Marked, are_marked_by, is_boundary }
-import ./choice { Choice, Score }
+import ./boundaries { Boundaries, Everywhere, Marked, are_allowed_cuts, are_marked_by }
+import ./choice { Choice, Score, history_cap_for }
 import ./costs { Costs, largest_whole }
-import ./model { Gapped, Model, Stretch, Summary, points }
+import ./model { Gapped, Model, Summary, points }
 import ./pruning { are_hopeless, cutting_never_costs_more, is_floor, is_no_worse }
 import ./tails { Tails }
 import ./unpruned { Puzzle, best_is_best }
@@ -28,6 +28,61 @@ import ./unpruned { Puzzle, best_is_best }
 // Right at the block it would gain a lot too, since one or two values have almost no spread.
 // It then goes on to the next boundary, since a cut inside a daily cycle would gain a lot as well.
 const floor_reach = 8
+
+// Returns 0, then each split, and then the number of values, for the model's own costs. The values
+// are at these indexes of the series, but the cuts count just the values. A split is only at a
+// value that `may_start` marks.
+pub fn cheapest_cuts(
+  model: Model,
+  indexes: [Int],
+  values: [F64],
+  may_start: [Bool],
+  min_size: Int,
+  penalty: F64,
+) -> List<Int> {
+  proved require 1 <= min_size <= values.size == indexes.size and may_start.size == values.size
+  claim are_allowed_cuts(result, may_start, min_size)
+
+  if model.sees_gaps(indexes) {
+    (costs, series) = (Tails<Gapped>(model), points(indexes, values))
+    cap = history_cap_for(penalty, model.finest_cost<Gapped>(series))
+    cuts_for_costs(costs, series, may_start, min_size, penalty, cap, proof_only(none))
+  } else {
+    costs = Tails<Summary>(model)
+    cap = history_cap_for(penalty, model.finest_cost<Summary>(values))
+    cuts_for_costs(costs, values, may_start, min_size, penalty, cap, proof_only(none))
+  }
+}
+
+// The same for any costs, which mustn't have been given a value yet.
+internal fn cuts_for_costs<C: Costs + Copy + Owned>(
+  costs: C,
+  series: [C.Reading],
+  may_start: [Bool],
+  min_size: Int,
+  penalty: F64,
+  history_cap: F64,
+  exact: ProofOnly<Puzzle?>,
+) -> List<Int> {
+  proved require 1 <= min_size <= series.size == may_start.size and costs.size() == 0
+  proved require if exact is some(puzzle) {
+    is_posed(puzzle, costs, series.size, min_size, penalty, history_cap)
+      and identical(puzzle.may_start, may_start)
+  }
+
+  claim are_allowed_cuts(result, may_start, min_size)
+  claim if exact is some(puzzle) { puzzle.is_solved_by(result) }
+
+  size = series.size
+  if may_start.all(may => may) {
+    everywhere = Everywhere { count: size }
+    Search<C, Everywhere>(costs, everywhere, size, min_size, penalty, history_cap, exact)
+      .run(series)
+  } else {
+    marked = Marked(may_start)
+    Search<C, Marked>(costs, marked, size, min_size, penalty, history_cap, exact).run(series)
+  }
+}
 
 type Search<C: Costs + Copy + Owned, B: Boundaries + Owned> {
   min_size: Size,
@@ -126,6 +181,56 @@ fn Search.starting_at(edit self, start: Int) -> Choice {
   claim result.start == start and result.segments <= start + 1 and @is_right(result, @tails.size())
 
   @opening(start).extended(@tails.cost_from(start))
+}
+
+// Goes through the whole series, and returns the cheapest cuts.
+fn Search.run(take self, series: [C.Reading]) -> List<Int> {
+  proved require @is_at(0, 0) and @first_hopeful.size == 1 and series.size == @floors.size
+  proved require @boundaries.has(series.size)
+  claim every may_start: List<Bool> {
+    if are_marked_by(old @boundaries, may_start) {
+      are_allowed_cuts(result, may_start, old @min_size)
+    }
+  }
+
+  claim if old @exact is some(puzzle) { puzzle.is_solved_by(result) }
+
+  for done in 0..series.size {
+    invariant @is_at(done, done) and @first_hopeful.size == done + 1
+    invariant @min_size == old @min_size and @floors.size == series.size
+    invariant identical(@exact, old @exact) and identical(@boundaries, old @boundaries)
+
+    @advance(series)
+  }
+
+  @trace_back()
+}
+
+// Follows the best choices back from the end of the series.
+fn Search.trace_back(self) -> List<Int> {
+  proved require @best.size == @floors.size + 1 and @boundaries.has(@floors.size)
+
+  size = @floors.size
+  var cuts: List<Int> = [size], end = size
+  for at in reverse 0..size {
+    invariant cuts.size >= 1 and cuts[0] == size and cuts[cuts.size - 1] == end
+    invariant at <= end <= size and every cut in cuts { @boundaries.has(cut) }
+    invariant end == 0 or (@min_size <= end and @best[end].start < at)
+
+    // The cuts are found last first, and each step back is a segment that was allowed.
+    invariant every i in 1..cuts.size { cuts[i - 1] - cuts[i] >= @min_size }
+    invariant every i in 1..cuts.size {
+      0 <= cuts[i - 1] <= size and cuts[i] == @best[cuts[i - 1]].start
+    }
+
+    if at == @best[end].start {
+      cuts.push(at)
+      end = at
+    }
+  }
+
+  cuts.reverse()
+  cuts
 }
 
 // Finds the best choice for one more of the series' values.
@@ -313,131 +418,4 @@ fn Search.discard_overtaken(edit self, end: Int) {
   }
 
   @first_hopeful.push(first)
-}
-
-// Returns 0, then each split, and then the number of values. They're at these indexes of the
-// series, but the cuts count just the values. A split is only at a value that `may_start` marks.
-pub fn cheapest_cuts(
-  model: Model,
-  indexes: [Int],
-  values: [F64],
-  may_start: [Bool],
-  min_size: Int,
-  penalty: F64,
-) -> List<Int> {
-  proved require 1 <= min_size <= values.size == indexes.size and may_start.size == values.size
-  claim result.size >= 2 and result[0] == 0 and result[result.size - 1] == values.size
-  claim every i in 1..result.size { result[i] - result[i - 1] >= min_size }
-  claim every at in result { is_boundary(may_start, at) }
-
-  if model.sees_gaps(indexes) {
-    cuts_as<Gapped>(model, points(indexes, values), may_start, min_size, penalty)
-  } else {
-    cuts_as<Summary>(model, values, may_start, min_size, penalty)
-  }
-}
-
-fn cuts_as<S: Stretch>(
-  model: Model,
-  series: [S.Reading],
-  may_start: [Bool],
-  min_size: Int,
-  penalty: F64,
-) -> List<Int> {
-  proved require 1 <= min_size <= series.size == may_start.size
-  claim result.size >= 2 and result[0] == 0 and result[result.size - 1] == series.size
-  claim every i in 1..result.size { result[i] - result[i - 1] >= min_size }
-  claim every at in result { is_boundary(may_start, at) }
-
-  history_cap = 1e6 * (penalty + model.finest_cost<S>(series))
-  pruned_cuts(Tails<S>(model), series, may_start, min_size, penalty, history_cap, proof_only(none))
-}
-
-// The same for any costs, which mustn't have been given a value yet.
-internal fn pruned_cuts<C: Costs + Copy + Owned>(
-  costs: C,
-  series: [C.Reading],
-  may_start: [Bool],
-  min_size: Int,
-  penalty: F64,
-  history_cap: F64,
-  exact: ProofOnly<Puzzle?>,
-) -> List<Int> {
-  proved require 1 <= min_size <= series.size == may_start.size and costs.size() == 0
-  proved require if exact is some(puzzle) {
-    is_posed(puzzle, costs, series.size, min_size, penalty, history_cap)
-      and identical(puzzle.may_start, may_start)
-  }
-
-  claim if exact is some(puzzle) { puzzle.is_solved_by(result) }
-  claim result.size >= 2 and result[0] == 0 and result[result.size - 1] == series.size
-  claim every i in 1..result.size { result[i] - result[i - 1] >= min_size }
-  claim every at in result { is_boundary(may_start, at) }
-
-  if may_start.all(may => may) {
-    cuts_among(
-      costs,
-      series,
-      Everywhere { count: series.size },
-      min_size,
-      penalty,
-      history_cap,
-      exact,
-    )
-  } else {
-    cuts_among(costs, series, Marked(may_start), min_size, penalty, history_cap, exact)
-  }
-}
-
-fn cuts_among<C: Costs + Copy + Owned, B: Boundaries + Owned>(
-  costs: C,
-  series: [C.Reading],
-  take allowed: B,
-  min_size: Int,
-  penalty: F64,
-  history_cap: F64,
-  exact: ProofOnly<Puzzle?>,
-) -> List<Int> {
-  proved require 1 <= min_size <= series.size == allowed.size() and costs.size() == 0
-  proved require allowed.has(0) and allowed.has(series.size)
-  proved require if exact is some(puzzle) {
-    is_posed(puzzle, costs, series.size, min_size, penalty, history_cap)
-      and are_marked_by(allowed, puzzle.may_start)
-  }
-
-  claim if exact is some(puzzle) { puzzle.is_solved_by(result) }
-  claim result.size >= 2 and result[0] == 0 and result[result.size - 1] == series.size
-  claim every i in 1..result.size { result[i] - result[i - 1] >= min_size }
-  claim every at in result { (old allowed).has(at) }
-
-  spec given = allowed
-  var search = Search<C, B>(costs, allowed, series.size, min_size, penalty, history_cap, exact)
-  for done in 0..series.size {
-    invariant search.is_at(done, done) and search.first_hopeful.size == done + 1
-    invariant search.min_size == min_size and search.floors.size == series.size
-    invariant identical(search.exact, exact) and identical(search.boundaries, given)
-
-    search.advance(series)
-  }
-
-  var cuts: List<Int> = [series.size], end = series.size
-  for at in reverse 0..series.size {
-    invariant cuts.size >= 1 and cuts[0] == series.size and cuts[cuts.size - 1] == end
-    invariant at <= end <= series.size and every cut in cuts { given.has(cut) }
-    invariant end == 0 or (min_size <= end and search.best[end].start < at)
-
-    // The cuts are found last first, and each step back is a segment that was allowed.
-    invariant every i in 1..cuts.size { cuts[i - 1] - cuts[i] >= min_size }
-    invariant every i in 1..cuts.size {
-      0 <= cuts[i - 1] <= series.size and cuts[i] == search.best[cuts[i - 1]].start
-    }
-
-    if at == search.best[end].start {
-      cuts.push(at)
-      end = at
-    }
-  }
-
-  cuts.reverse()
-  cuts
 }

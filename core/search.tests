@@ -1,6 +1,6 @@
 import ../tests/plain
 import ../tests/samples
-import ./model { Change }
+import ./model { Change, Stretch }
 
 // Tries every start. It shares the package's costs, so it can take longer series than plain.tests.
 fn unpruned_total<S: Stretch>(
@@ -34,7 +34,8 @@ test "skipping large blocks costs nothing" {
     series = samples.shifting(min_size + seed, 700)
     (model, may_start) = (Model(change, series), samples.starts(seed, 700, share))
     penalty = 3.0.powi(seed + 1)
-    splits = cuts_as<Summary>(model, series, may_start, min_size, penalty)
+    indexes = List.filled_by(series.size, at => at)
+    splits = cheapest_cuts(model, indexes, series, may_start, min_size, penalty)
       .filter(at => 0 < at < series.size)
     expect splits.all(at => may_start[at])
     least = unpruned_total<Summary>(model, series, may_start, min_size, penalty)

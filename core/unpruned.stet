@@ -1,6 +1,6 @@
 // The unpruned calculation in exact arithmetic, and why it finds the cheapest segmentation. Its
 // functions are only for proofs.
-import ./boundaries { is_boundary }
+import ./boundaries { are_allowed_cuts, is_boundary }
 import ./choice { Score }
 import ./costs { Table, Whole, largest_whole }
 
@@ -87,14 +87,8 @@ proof fn best_so_far(puzzle: Puzzle, start: Int, last: Int, end: Int) {
   if last >= puzzle.min_size { best_so_far(puzzle, start, last - 1, end) }
 }
 
-// The cuts are 0, then each split, and then the size, with no segment under the minimum and no
-// split where the puzzle has no boundary.
 pub spec fn Puzzle.is_cut_by(self, cuts: [Int]) -> Bool {
-  cuts.size >= 2
-    and cuts[0] == 0
-    and cuts[cuts.size - 1] == @size
-    and (every i in 1..cuts.size { cuts[i] - cuts[i - 1] >= @min_size })
-    and every at in cuts { @is_boundary(at) }
+  are_allowed_cuts(cuts, @may_start, @min_size)
 }
 
 // The costs of the first `count` segments, and a penalty for each split between them.
