@@ -11,7 +11,7 @@ pub fn points(indexes: [Int], values: [F64]) -> List<Point> {
 }
 
 // Whether readings at these rising indexes need a Gapped.
-pub fn Model.sees_gaps(self, indexes: [Int]) -> Bool { @change is :slope and has_gaps(indexes) }
+pub fn Model.sees_gaps(self, indexes: [Int]) -> Bool { self is :slope and has_gaps(indexes) }
 
 fn has_gaps(indexes: [Int]) -> Bool {
   for i in 1..indexes.size {
@@ -61,11 +61,12 @@ pub Gapped is Stretch {
     index_squares = @index_squares + later.index_squares + between_weight
     index_offset = @index_offset + distance * right_share
 
-    values = if @common_slope(later) is some((trend, slope)) {
-      Summary { ..@values, size, trend, mean_offset: slope * index_offset, slope }
+    values = if @common_slope(later) is some((trend, slope_offset)) {
+      Summary { ..@values, size, trend, mean_offset: slope_offset * index_offset, slope_offset }
     } else {
-      (left, right) = on_one_trend(@values, @index_offset, later.values, later.index_offset, apart)
-      step = right.mean_offset - left.mean_offset
+      (trend, left, right) =
+        on_one_trend(@values, @index_offset, later.values, later.index_offset, apart)
+      step = right.mean - left.mean
       between = step / distance
       (left_bend, right_bend) = (left.slope - between, right.slope - between)
       bend = (@index_squares * left_bend + later.index_squares * right_bend) / index_squares
@@ -74,11 +75,12 @@ pub Gapped is Stretch {
         + between_weight * square(bend)
 
       Summary {
-        ..left,
         size,
-        mean_offset: left.mean_offset + step * right_share,
-        slope: between + bend,
-        misfit: left.misfit + right.misfit + added,
+        first: @values.first,
+        trend,
+        mean_offset: left.mean + step * right_share,
+        slope_offset: between + bend,
+        misfit: @values.misfit + later.values.misfit + added,
       }
     }
 
@@ -88,17 +90,21 @@ pub Gapped is Stretch {
   fn fit(self, _model: Model) -> Fit { :slope(@values.line(@index_offset)) }
 }
 
-// The trend and the rest of the slope of the line that goes through every reading of both, if there
-// is one. Uneven indexes have rounded means, which would give such a line a tiny cost, and a
-// penalty of 0 would split it.
+// The trend and the slope's offset of the line that goes through every reading of both, if there is
+// one. Uneven indexes have rounded means, which would give such a line a tiny cost, and a penalty
+// of 0 would split it.
 inline fn Gapped.common_slope(self, right: Gapped) -> (F64, F64)? {
   if @values.misfit > 0.0 or right.values.misfit > 0.0 { return none }
   distance = right.first_index - @first_index
   trend = (right.values.first - @values.first) / distance
-  rest = height_above(@values.first, trend, distance, right.values.first) / distance
-  if @allows_slope(trend, rest) and right.allows_slope(trend, rest) { (trend, rest) } else { none }
+  offset = height_above(@values.first, trend, distance, right.values.first) / distance
+  if @allows_slope(trend, offset) and right.allows_slope(trend, offset) {
+    (trend, offset)
+  } else {
+    none
+  }
 }
 
-fn Gapped.allows_slope(self, trend: F64, rest: F64) -> Bool {
-  @values.size == 1 or (@values.trend == trend and @values.slope == rest)
+fn Gapped.allows_slope(self, trend: F64, offset: F64) -> Bool {
+  @values.size == 1 or (@values.trend == trend and @values.slope_offset == offset)
 }

@@ -54,7 +54,7 @@ test "values of very different sizes have a finite cost" {
   expect 0.0 < cost_of(each(Change.all), values) < F64.infinity()
 }
 
-fn gapped(points: [Point]) -> Gapped { Model { change: :slope }.summarize<Gapped>(points) }
+fn gapped(points: [Point]) -> Gapped { Model.slope.summarize<Gapped>(points) }
 
 // Each step is a gap, and the value after it.
 fn points_of(steps: [(u8, u8)]) -> List<Point> {
@@ -69,7 +69,7 @@ fn points_of(steps: [(u8, u8)]) -> List<Point> {
 
 test "stretches with gaps join to the textbook's line" (left: [(u8, u8)], right: [(u8, u8)]) {
   if left.is_empty() or right.is_empty() { return }
-  (points, model) = (points_of(left + right), Model { change: :slope })
+  (points, model) = (points_of(left + right), Model.slope)
   (first, second) = (gapped(points[..left.size]), gapped(points[left.size..]))
   joined = first.joined(second, model)
   (line, cost) = plain.line(points.map(point => point.index), points.map(point => point.value))

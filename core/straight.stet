@@ -13,7 +13,7 @@ const most_tilt = 8.0
 pub fn Model.sees_one_line(self, indexes: [Int], values: [F64]) -> Bool {
   proved require 0 < indexes.size == values.size
 
-  if @change is not :slope { return false }
+  if self is not :slope { return false }
   if values.size == 1 { return true }
 
   // These are the heights above the line through the two ends, in those steps.
