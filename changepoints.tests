@@ -143,7 +143,7 @@ test "the penalty's and the minimum's faults come before the precision's" {
   expect sweep(series, change, 4, 1.0, 2.0, precision: 0.0) fails :series_too_short
 }
 
-fn outline(answers: [Answer]) -> List<(F64, F64, List<Int>)> {
+fn ranges_and_splits(answers: [Answer]) -> List<(F64, F64, List<Int>)> {
   answers.map(answer => (answer.penalties.from, answer.penalties.to, answer.segmentation.splits()))
 }
 
@@ -151,19 +151,20 @@ fn outline(answers: [Answer]) -> List<(F64, F64, List<Int>)> {
 const stairs = [0.0, 0.0, 2.0, 2.0, 10.0, 10.0, 10.0, 10.0]
 
 test "a sweep gives each answer with its penalties" {
-  expect outline(sweep(stairs, :level, 1, 0.0, F64.infinity()))
+  expect ranges_and_splits(sweep(stairs, :level, 1, 0.0, F64.infinity()))
     == [(0.0, 4.0, [2, 4]), (4.0, 162.0, [4]), (162.0, F64.infinity(), [])]
 }
 
 test "a tie at either end of a sweep goes to fewer segments" {
-  expect outline(sweep(stairs, :level, 1, 4.0, 162.0)) == [(4.0, 162.0, [4]), (162.0, 162.0, [])]
-  expect outline(sweep(stairs, :level, 1, 4.0, 4.0)) == [(4.0, 4.0, [4])]
+  expect ranges_and_splits(sweep(stairs, :level, 1, 4.0, 162.0))
+    == [(4.0, 162.0, [4]), (162.0, 162.0, [])]
+  expect ranges_and_splits(sweep(stairs, :level, 1, 4.0, 4.0)) == [(4.0, 4.0, [4])]
 }
 
 test "a sweep of just infinity has the unsplit answer" {
   infinity = F64.infinity()
   answers = sweep(stairs, :level, 1, infinity, infinity)
-  expect outline(answers) == [(infinity, infinity, [])]
+  expect ranges_and_splits(answers) == [(infinity, infinity, [])]
   expect answers[0].segmentation.segments.map(part => (part.fit, part.cost.to_fixed(4)))
     == [(:level(5.5), "166.0000")]
   expect survivors(answers) == []
@@ -171,12 +172,13 @@ test "a sweep of just infinity has the unsplit answer" {
 
 test "an answer that only ever ties is left out of a sweep" {
   series = [0.0, 2.0, 100.0, 102.0]
-  expect outline(sweep(series, :level, 1, 0.0, 9.0)) == [(0.0, 2.0, [1, 2, 3]), (2.0, 9.0, [2])]
+  expect ranges_and_splits(sweep(series, :level, 1, 0.0, 9.0))
+    == [(0.0, 2.0, [1, 2, 3]), (2.0, 9.0, [2])]
 }
 
 test "a wild value doesn't blur the penalties of a sweep" {
   series = [3.4e38, 0.0, 0.0, 0.0, 2.0, 2.0, 10.0, 10.0, 10.0, 10.0]
-  expect outline(sweep(series, :level, 2, 1.0, 200.0))
+  expect ranges_and_splits(sweep(series, :level, 2, 1.0, 200.0))
     == [(1.0, 4.0, [2, 4, 6]), (4.0, 162.0, [2, 6]), (162.0, 200.0, [2])]
 }
 

@@ -12,14 +12,14 @@ fn frames(count: Size, ticks_a_second: Int, frames_a_second: Int) -> List<F64> {
 
 fn an_hour() -> List<F64> { frames(108_000, 1_000_000_000, 30) }
 
-fn outline(found: Segmentation) -> List<(Int, Text)> {
+fn starts_and_costs(found: Segmentation) -> List<(Int, Text)> {
   found.segments.map(piece => (piece.start, piece.cost.to_fixed(1)))
 }
 
 test "an hour of steady frames in nanoseconds is one segment" {
   set_time_limit(120s)
   penalty = each(4.0, 50.0, 90_000.0, 1_000_000.0)
-  expect outline(segment(an_hour(), :slope, 10, penalty)) == [(0, "8000.0")]
+  expect starts_and_costs(segment(an_hour(), :slope, 10, penalty)) == [(0, "8000.0")]
 }
 
 test "so it is with some of them missing" {
@@ -27,11 +27,12 @@ test "so it is with some of them missing" {
   var series = an_hour()
   for at in 99..series.size by 100 { series[at] = nan }
   penalty = each(4.0, 50.0, 90_000.0, 1_000_000.0)
-  expect outline(segment(series, :slope, 10, penalty, missing: [nan])) == [(0, "7920.0")]
+  expect starts_and_costs(segment(series, :slope, 10, penalty, missing: [nan])) == [(0, "7920.0")]
 }
 
 test "so is an hour at three frames a second" {
-  expect outline(segment(frames(10_800, 1_000_000_000, 3), :slope, 10, 5.0)) == [(0, "800.0")]
+  expect starts_and_costs(segment(frames(10_800, 1_000_000_000, 3), :slope, 10, 5.0))
+    == [(0, "800.0")]
 }
 
 test "a delay of one nanosecond is the only survivor" {
@@ -46,7 +47,7 @@ test "a change from 30 frames a second to 24 is the only split" {
   set_time_limit(120s)
   series = frames(54_000, 1_000_000_000, 30)
     + frames(54_000, 1_000_000_000, 24).map(time => 1_801_000_000_000.0 + time)
-  expect outline(segment(series, :slope, 10, 50.0)) == [(0, "4000.0"), (54_000, "4000.0")]
+  expect starts_and_costs(segment(series, :slope, 10, 50.0)) == [(0, "4000.0"), (54_000, "4000.0")]
 }
 
 // The values at these indexes, with the others missing.

@@ -1,9 +1,9 @@
-// Checks searches and sweeps that leave readings out.
+// Worked examples of searches and sweeps that leave readings out.
 import changepoints { Change, Line, Problem, Segment, Segmentation, Spikes }
 
 const nan = F64.nan()
 
-fn outline(found: Segmentation) -> List<(Int, Int, Int)> {
+fn ends_and_readings(found: Segmentation) -> List<(Int, Int, Int)> {
   found.segments.map(piece => (piece.start, piece.end, piece.readings))
 }
 
@@ -27,14 +27,14 @@ fn level_of_outages(min_size: Int) -> Segmentation {
 }
 
 test "a gap belongs to the segment before it, and a leading gap to the first" {
-  expect outline(level_of_outages(2)) == [(0, 6, 3), (6, 12, 5)]
+  expect ends_and_readings(level_of_outages(2)) == [(0, 6, 3), (6, 12, 5)]
   expect numbers(level_of_outages(2)) == [[2.0, 2.0], [11.2, 12.8]]
 }
 
 test "the minimum counts kept readings" {
-  expect outline(level_of_outages(4)) == [(0, 7, 4), (7, 12, 4)]
+  expect ends_and_readings(level_of_outages(4)) == [(0, 7, 4), (7, 12, 4)]
   expect numbers(level_of_outages(4)) == [[3.75, 38.75], [11.75, 6.75]]
-  expect outline(level_of_outages(5)) == [(0, 12, 8)]
+  expect ends_and_readings(level_of_outages(5)) == [(0, 12, 8)]
   expect numbers(level_of_outages(5)) == [[7.75, 173.5]]
 }
 
@@ -65,11 +65,11 @@ test "a slope is fitted against the original indexes" {
     46.0,
   ]
   found = changepoints.segment(series, :slope, 3, 1.0, missing: [nan])
-  expect outline(found) == [(0, 11, 6), (11, 16, 4)]
+  expect ends_and_readings(found) == [(0, 11, 6), (11, 16, 4)]
   expect numbers(found, 12) == [[10.0, 2.0, 0.0], [50.0, -1.0, 0.0]]
 
   whole = changepoints.segment(series, :slope, 3, 1000.0, missing: [nan])
-  expect outline(whole) == [(0, 16, 10)]
+  expect ends_and_readings(whole) == [(0, 16, 10)]
   expect numbers(whole, 6)[0][..2] == [7.384477, 2.904332] and whole.cost().round_to(4) == 254.3718
 }
 
@@ -88,7 +88,7 @@ test "one kept reading has a flat line" {
 test "an outage isn't a run of zeros" {
   series = [4, -1, 4, 4, -1, -1, 4, 0, 0, -1, 0, 1].map(n => F64(n))
   found = changepoints.segment(series, :rate, 2, 5.0, missing: [-1.0])
-  expect outline(found) == [(0, 7, 4), (7, 12, 4)]
+  expect ends_and_readings(found) == [(0, 7, 4), (7, 12, 4)]
   expect numbers(found) == [[4.0, 0.0], [0.25, 2.7726]]
 
   spikes: Spikes? = each(none, Spikes { width: 1, height: 2.0 })
@@ -98,7 +98,7 @@ test "an outage isn't a run of zeros" {
 test "spikes don't make splits" {
   series = [90, 10, 11, 10, 9, 70, 80, 10, 11, 10, 30, 31, 29, 30, -40, 30, 31, 30].map(n => F64(n))
   found = changepoints.segment(series, :level, 3, 20.0, spikes: Spikes { width: 2, height: 5.0 })
-  expect outline(found) == [(0, 10, 7), (10, 18, 7)]
+  expect ends_and_readings(found) == [(0, 10, 7), (10, 18, 7)]
   expect numbers(found, 6) == [[10.142857, 2.857143], [30.142857, 2.857143]]
   expect changepoints.segment(series, :level, 3, 20.0).splits() == [4, 7, 12, 15]
 }
@@ -107,7 +107,7 @@ test "equal readings around a spike aren't split" {
   series = [5.0, 5.0, nan, 9.0, nan, 5.0, 5.0, 5.0]
   found =
     changepoints.segment(series, :level, 1, 0.0, none, [nan], Spikes { width: 1, height: 3.0 })
-  expect outline(found) == [(0, 8, 5)]
+  expect ends_and_readings(found) == [(0, 8, 5)]
 
   no_spike = each(Spikes { width: 1, height: 4.0 }, Spikes { width: 3, height: 3.0 })
   expect changepoints.segment(series, :level, 1, 0.0, none, [nan], no_spike).splits() == [3, 5]
@@ -122,7 +122,7 @@ test "a spread's size and q come from the kept readings" {
   cases: List<(F64?, F64)> = [(none, 20.9094), (0.1, 48.5405)]
   for (precision, cost) in cases {
     found = changepoints.segment(series, :spread, 3, 5.0, precision, missing, spikes)
-    expect outline(found) == [(0, 8, 6), (8, 15, 6)]
+    expect ends_and_readings(found) == [(0, 8, 6), (8, 15, 6)]
     expect numbers(found) == [[0.0, 0.0, 0.0], [0.0, 1.0, cost]]
   }
 }
@@ -135,7 +135,7 @@ test "every setting works at once" {
     == [(0, :missing), (6, :spike), (8, :missing), (14, :missing)]
 
   found = changepoints.segment(series, :spread, 3, 8.0, 1.0, missing, spikes, boundaries)
-  expect outline(found) == [(0, 10, 7), (10, 18, 7)]
+  expect ends_and_readings(found) == [(0, 10, 7), (10, 18, 7)]
   expect numbers(found) == [[20.0, 0.5345, 15.625], [20.7143, 5.5476, 48.3814]]
 
   answers =
@@ -155,7 +155,7 @@ test "six months of hourly values have just their two real changes" {
   spikes = Spikes { width: 3, height: 10.0 }
   expect changepoints.left_out(series, [nan], spikes).count(reading => reading.reason is :spike)
     == 22
-  expect outline(changepoints.segment(series, :level, 24, 100.0, none, [nan], spikes))
+  expect ends_and_readings(changepoints.segment(series, :level, 24, 100.0, none, [nan], spikes))
     == [(0, 1510, 1482), (1510, 3000, 1483), (3000, 4320, 1313)]
   expect changepoints.segment(series, :level, 24, 100.0, missing: [nan]).splits().size == 46
 }
@@ -189,7 +189,7 @@ const faulty = [1.0, nan, F64.infinity(), 2.0]
 
 expect any_call(faulty, 1, [nan]) fails :not_finite(2)
 expect any_call(faulty, 4, [nan]) fails :not_finite(2)
-expect outline(any_call(faulty, 2, [nan, F64.infinity()])) == [(0, 4, 2)]
+expect ends_and_readings(any_call(faulty, 2, [nan, F64.infinity()])) == [(0, 4, 2)]
 expect any_call(faulty, 3, [nan, F64.infinity()]) fails :too_few_readings
 expect any_call(faulty, 5, [nan, F64.infinity()]) fails :series_too_short
 expect any_call([nan, nan], 1, [nan]) fails :too_few_readings

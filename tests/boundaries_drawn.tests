@@ -1,4 +1,5 @@
-// Checks answers with boundaries against the unpruned calculation over the cuts that they allow.
+// Draws series and boundaries, and checks the answers against the unpruned calculation over the
+// cuts that those allow.
 import changepoints { Change, Segmentation, Spikes, segment, sweep }
 import random
 import ./plain

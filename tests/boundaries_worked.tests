@@ -5,7 +5,7 @@ const nan = F64.nan()
 const stepped = [1.0, 3.0, 2.0, 9.0, 11.0, 10.0, 13.0, 13.0]
 
 // Each segment's indexes, fit and cost, rounded.
-fn outline(found: Segmentation) -> List<Text> {
+fn descriptions(found: Segmentation) -> List<Text> {
   found.segments.map(piece => {
     fit = match piece.fit {
       :level(mean) | :rate(mean) => mean.to_fixed(6)
@@ -20,14 +20,14 @@ fn outline(found: Segmentation) -> List<Text> {
 test "a level is split at the best of the boundaries" {
   expect segment(stepped, :level, 2, 20.0).splits() == [3]
   found = segment(stepped, :level, 2, 20.0, boundaries: [2, 4, 6])
-  expect outline(found) == ["0..4: 3.750000, cost 38.7500", "4..8: 11.750000, cost 6.7500"]
+  expect descriptions(found) == ["0..4: 3.750000, cost 38.7500", "4..8: 11.750000, cost 6.7500"]
   expect segment(stepped, :level, 2, 20.0, boundaries: [6, 4, 2, 4, 0, 8]) == found
   expect segment(stepped, :level, 1, 20.0, boundaries: [0, 1, 2, 3, 4, 5, 6, 7, 8]).splits() == [3]
 }
 
 test "an empty list allows no split, and nor do the ends" {
   found = segment(stepped, :level, 2, 20.0, boundaries: [])
-  expect outline(found) == ["0..8: 7.750000, cost 173.5000"]
+  expect descriptions(found) == ["0..8: 7.750000, cost 173.5000"]
   expect segment(stepped, :level, 2, 20.0, boundaries: [0, 8]) == found
   expect sweep(stepped, :level, 2, 0.0, 200.0, boundaries: []).map(a => a.segmentation) == [found]
 }
@@ -43,20 +43,20 @@ test "a sweep and its survivors rank the boundaries" {
 test "a slope is split at a boundary" {
   series = [0.0, 1.0, 2.0, 3.0, 4.0, 10.0, 8.0, 6.0, 4.0, 2.0, 0.0, -2.0]
   expect segment(series, :slope, 3, 5.0, boundaries: [5, 8]).splits() == [5]
-  expect outline(segment(series, :slope, 3, 5.0, boundaries: [4, 8]))
+  expect descriptions(segment(series, :slope, 3, 5.0, boundaries: [4, 8]))
     == ["0..8: 0.000000 by 1.214286, cost 23.5714", "8..12: 4.000000 by -2.000000, cost 0.0000"]
 }
 
 test "a rate is split at a boundary" {
   counts = [4.0, 4.0, 4.0, 4.0, 4.0, 0.0, 0.0, 1.0, 0.0, 0.0, 0.0, 1.0]
-  expect outline(segment(counts, :rate, 3, 5.0, boundaries: [3, 6, 9]))
+  expect descriptions(segment(counts, :rate, 3, 5.0, boundaries: [3, 6, 9]))
     == ["0..6: 3.333333, cost 7.2929", "6..12: 0.333333, cost 4.3944"]
   expect segment(counts, :rate, 3, 5.0).splits() == [5]
 }
 
 test "a spread is split at a boundary" {
   series = [1.0, -1.0, 1.0, -1.0, 1.0, -1.0, 9.0, -9.0, 9.0, -9.0, 9.0, -9.0]
-  expect outline(segment(series, :spread, 4, 5.0, precision: 1.0, boundaries: [4, 8]))
+  expect descriptions(segment(series, :spread, 4, 5.0, precision: 1.0, boundaries: [4, 8]))
     == ["0..4: 1.000000, cost 13.9396", "4..12: 7.810250, cost 60.7662"]
   expect segment(series, :spread, 4, 5.0, precision: 1.0).splits() == [6]
 }
@@ -73,7 +73,7 @@ const gapped = [nan, 1.0, 3.0, nan, 2.0, 9.0, 11.0, nan, 10.0, 13.0]
 test "boundaries are indexes of the series, and not of the kept readings" {
   found = segment(gapped, :level, 2, 20.0, missing: [nan], boundaries: [4, 8])
   expect found.segments.map(piece => piece.readings) == [2, 3, 2]
-  expect outline(found) == [
+  expect descriptions(found) == [
     "0..4: 2.000000, cost 2.0000",
     "4..8: 7.333333, cost 44.6667",
     "8..10: 11.500000, cost 4.5000",
@@ -108,7 +108,7 @@ test "whole days hide a daily cycle" {
 
   // Days that are alike save nothing by a split, so they stay together even with no penalty.
   midnights = List.filled_by(181, day => 24 * day)
-  expect outline(segment(hours, :level, 6, each(100.0, 0.0), boundaries: midnights)) == [
+  expect descriptions(segment(hours, :level, 6, each(100.0, 0.0), boundaries: midnights)) == [
     "0..1440: 105.000000, cost 36000.0000",
     "1440..3000: 111.000000, cost 39000.0000",
     "3000..4320: 108.000000, cost 33000.0000",

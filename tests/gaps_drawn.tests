@@ -1,4 +1,5 @@
-// Checks that what's left out has no say, and that the old rules hold of the kept readings.
+// Draws series with gaps and spikes. It checks that what's left out has no say, and that the kept
+// readings are cut in the cheapest way.
 import changepoints { Change, Spikes }
 import random
 import ./plain
