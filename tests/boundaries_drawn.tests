@@ -13,12 +13,9 @@ data Case { series: List<F64>, change: Change, min_size: Int, boundaries: List<I
 // It has gaps if the seed is odd. The boundaries are in no order, and may repeat.
 fn Case.of(values: [F64], change: Change, min_size: Int, seed: Int) -> Case {
   var rng = random.new(seed)
-  kept = samples.indexes_with_gaps(seed, values.size)
-  series =
-    List.filled_by(values.size, at => if seed % 2 == 0 or kept.has(at) { values[at] } else { nan })
   count = values.size / [1, 3, 10][seed % 3]
   Case {
-    series,
+    series: samples.gapped_if_odd(seed, values),
     change,
     min_size,
     boundaries: List.filled_by(count, _ => rng.below(values.size + 1)),

@@ -3,16 +3,9 @@
 import changepoints { Change, Spikes }
 import random
 import ./plain
-import ./samples
+import ./samples { keeping }
 
 const nan = F64.nan()
-
-// The series with `marker` everywhere but at these indexes.
-fn keeping(series: [F64], indexes: [Int], marker: F64 = nan) -> List<F64> {
-  var marked = List.filled(series.size, marker)
-  for at in indexes { marked[at] = series[at] }
-  marked
-}
 
 // A shifting series with gaps, and about one spike in 20.
 fn dirty(seed: Int, size: Size, marker: F64) -> List<F64> {

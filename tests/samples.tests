@@ -29,6 +29,18 @@ pub fn indexes_with_gaps(seed: Int, size: Size) -> List<Int> {
   indexes
 }
 
+// The series with `marker` everywhere but at these indexes.
+pub fn keeping(series: [F64], indexes: [Int], marker: F64 = F64.nan()) -> List<F64> {
+  var marked = List.filled(series.size, marker)
+  for at in indexes { marked[at] = series[at] }
+  marked
+}
+
+// The series, with gaps of NaN if the seed is odd.
+pub fn gapped_if_odd(seed: Int, series: [F64]) -> List<F64> {
+  if seed % 2 == 0 { series } else { keeping(series, indexes_with_gaps(seed, series.size)) }
+}
+
 // Marks about this share of the values as ones at which a segment may start.
 pub fn starts(seed: Int, size: Size, share: F64) -> List<Bool> {
   var rng = random.new(seed)

@@ -50,13 +50,6 @@ test "a change from 30 frames a second to 24 is the only split" {
   expect starts_and_costs(segment(series, :slope, 10, 50.0)) == [(0, "4000.0"), (54_000, "4000.0")]
 }
 
-// The values at these indexes, with the others missing.
-fn with_gaps(indexes: [Int], values: [F64]) -> List<F64> {
-  var series = List.filled(indexes[indexes.size - 1] + 1, nan)
-  for i, at in indexes { series[at] = values[i] }
-  series
-}
-
 // Every value is whole and under 2^50, so it stays exact.
 test "adding a straight line of any steepness changes no split and no cost" {
   set_time_limit(120s)
@@ -70,15 +63,18 @@ test "adding a straight line of any steepness changes no split and no cost" {
     }
 
     // With gaps, the slope is a number of thirds. Some series have a steep bend of their own.
-    indexes = places.map(place => if has_gaps { 3 * place } else { place })
+    stride = if has_gaps { 3 } else { 1 }
+    indexes = places.map(place => stride * place)
+    size = indexes[indexes.size - 1] + 1
     (noise, bend) = (samples.shifting(seed, 300), F64(rng.below(2) * rng.below(1 << seed)))
-    values = places.map(place => noise[place].round() + bend * F64(max(place - 150, 0)))
+    values =
+      List.filled_by(size, at => noise[at / stride].round() + bend * F64(max(at / stride - 150, 0)))
     rise = rng.below(16 << seed) / 2 - (4 << seed)
     offset = rng.below(1 << 48) * rng.below(2)
-    tilted = List.filled_by(places.size, i => values[i] + F64(offset + rise * places[i]))
+    tilted = List.filled_by(size, at => values[at] + F64(offset + rise * (at / stride)))
 
-    expected = segment(with_gaps(indexes, values), :slope, min_size, penalty, missing: [nan])
-    found = segment(with_gaps(indexes, tilted), :slope, min_size, penalty, missing: [nan])
+    expected = segment(samples.keeping(values, indexes), :slope, min_size, penalty, missing: [nan])
+    found = segment(samples.keeping(tilted, indexes), :slope, min_size, penalty, missing: [nan])
     expect (seed, found.splits()) == (seed, expected.splits())
     for i, piece in expected.segments {
       expect found.segments[i].cost.is_near(piece.cost, 1e-12 * piece.cost)

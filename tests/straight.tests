@@ -55,12 +55,7 @@ fn rounded_line(seed: Int) -> List<F64> {
   (size, unit) = (20 + rng.below(200), 10.0.powi(rng.below(170) - 90))
   slope = unit * rng.normal()
   first = [0.0, -slope * F64(size) * rng.float(), unit * 10.0.powi(rng.below(17))][seed % 3]
-  kept = samples.indexes_with_gaps(seed, size)
-  List.filled_by(size, at => if seed % 2 == 0 or kept.has(at) {
-    first + slope * F64(at)
-  } else {
-    nan
-  })
+  samples.gapped_if_odd(seed, List.filled_by(size, at => first + slope * F64(at)))
 }
 
 test "no line is split for the rounding of its values" {
