@@ -39,7 +39,7 @@ test "skipping large blocks costs nothing" {
       .filter(at => 0 < at < series.size)
     expect splits.all(at => may_start[at])
     least = unpruned_total<Summary>(model, series, may_start, min_size, penalty)
-    expect plain.is_close(plain.total(series, change, splits, penalty), least)
+    expect plain.is_close(plain.Case { series, change, min_size }.total(splits, penalty), least)
   }
 }
 

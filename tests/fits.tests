@@ -22,7 +22,8 @@ test "each segment has the textbook's fit and cost" {
           expect plain.is_close(scatter.deviation, deviation)
         }
         :slope(line) => {
-          expect change is :slope and plain.is_close(line.slope, plain.slope_of(values))
+          (textbook, _) = plain.line(List.filled_by(values.size, at => at), values)
+          expect change is :slope and plain.is_close(line.slope, textbook.slope)
           expect plain.is_close(line.first + line.slope * (size - 1.0) / 2.0, mean)
         }
       }

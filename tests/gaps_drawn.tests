@@ -2,7 +2,8 @@
 // readings are cut in the cheapest way.
 import changepoints { Change, Spikes }
 import random
-import ./plain
+import ./compare
+import ./plain { Case }
 import ./samples { keeping }
 
 const nan = F64.nan()
@@ -61,27 +62,6 @@ test "but for a slope, the answer is that of the kept readings by themselves" {
   }
 }
 
-// Tries every start for every end, and returns the least total and its splits. Totals within `tie`
-// go to fewer segments, and then to the earlier start.
-fn plain_slopes(series: [F64], min_size: Int, penalty: F64, tie: F64 = 0.0) -> (F64, List<Int>) {
-  indexes = List.filled_by(series.size, at => at).filter(at => not series[at].is_nan())
-  values = indexes.map(at => series[at])
-  var best = List.filled(values.size + 1, (F64.infinity(), List<Int>()))
-  for end in min_size..=values.size {
-    best[end] = (plain.line(indexes[..end], values[..end]).1, [])
-    for start in min_size..end - min_size + 1 {
-      total = best[start].0 + penalty + plain.line(indexes[start..end], values[start..end]).1
-      splits = best[start].1 + [indexes[start]]
-      saving = best[end].0 - total
-      if saving > tie or (saving > -tie and splits.size < best[end].1.size) {
-        best[end] = (total, splits)
-      }
-    }
-  }
-
-  best[values.size]
-}
-
 test "a slope's segments have the textbook's lines, and are the cheapest" {
   set_time_limit(120s)
   (min_size, offset) = (each(1, 2, 3, 7), each(0.0, 1e12))
@@ -90,8 +70,7 @@ test "a slope's segments have the textbook's lines, and are the cheapest" {
     series = keeping(samples.shifting(seed, 90).map(x => x + offset), indexes)
     penalty = [0.0, 0.7, 4.0, 30.0][seed % 4]
     found = changepoints.segment(series, :slope, min_size, penalty, missing: [nan])
-    least = plain_slopes(series, min_size, penalty).0
-    expect plain.is_close(found.cost() + penalty * F64(found.splits().size), least)
+    compare.expect_cheapest(Case { series, change: :slope, min_size }, found, penalty)
 
     for piece in found.segments {
       own = indexes.filter(at => piece.start <= at < piece.end)
@@ -114,7 +93,7 @@ test "a slope's ties go to fewer segments, and then to the earliest split" {
     series = keeping(counts, samples.indexes_with_gaps(round, 50))
     for penalty in [0.0, 1.0 / 6.0, 0.5, 9.0 / 14.0, 2.0 / 3.0] {
       expect changepoints.segment(series, :slope, min_size, penalty, missing: [nan]).splits()
-        == plain_slopes(series, min_size, penalty, tie: 1e-10).1
+        == Case { series, change: :slope, min_size }.unpruned(penalty, tie: 1e-10).splits
     }
   }
 }

@@ -1,6 +1,7 @@
 // Checks which readings are left out.
 import changepoints { Problem, Reason, Spikes }
 import random
+import ./plain
 
 const nan = F64.nan()
 
@@ -85,7 +86,7 @@ test "a bad value is never taken for a spike" {
 
 // Sorts each window afresh.
 fn plain_spikes(series: [F64], width: Int, height: F64) -> List<Int> {
-  present = List.filled_by(series.size, at => at).filter(at => not series[at].is_nan())
+  present = plain.present(series)
   size = 2 * width + 1
   if present.size < size { return [] }
 

@@ -3,18 +3,23 @@ import ../core/model { Change, Line }
 
 pub fn is_close(a: F64, b: F64) -> Bool { (a - b).abs() <= 1e-10 * (1.0 + a.abs() + b.abs()) }
 
+// The indexes of the values that aren't NaN.
+pub fn present(series: [F64]) -> List<Int> {
+  List.filled_by(series.size, at => at).filter(at => not series[at].is_nan())
+}
+
 // The cost of `series[start..end]` as one segment.
 pub fn cost(series: [F64], change: Change, start: Int, end: Int, precision: F64? = none) -> F64 {
-  cost_of(series[start..end], change, least_variance(series, precision))
+  indexes = List.filled_by(end - start, i => start + i)
+  cost_of(indexes, series[start..end], change, precision else smallest_step(series))
 }
 
-fn least_variance(series: [F64], precision: F64?) -> F64 {
-  if precision is some(q) { return q * q / 12.0 }
-  steps = List.filled_by(series.size - 1, at => (series[at + 1] - series[at]).abs())
-  (steps.filter(step => step > 0.0).min() else 1.0).powi(2) / 12.0
+fn smallest_step(values: [F64]) -> F64 {
+  steps = List.filled_by(values.size - 1, at => (values[at + 1] - values[at]).abs())
+  steps.filter(step => step > 0.0).min() else 1.0
 }
 
-fn cost_of(stretch: [F64], change: Change, least: F64) -> F64 {
+fn cost_of(indexes: [Int], stretch: [F64], change: Change, q: F64) -> F64 {
   // Measuring from the first value keeps a large offset out of the sums.
   values = stretch.map(x => x - stretch[0])
   size = F64(values.size)
@@ -23,29 +28,13 @@ fn cost_of(stretch: [F64], change: Change, least: F64) -> F64 {
     :level => values.sum(x => (x - mean) * (x - mean))
     :spread => {
       squares = values.sum(x => (x - mean) * (x - mean))
+      least = q * q / 12.0
       variance = max(squares / size, least)
       size * (variance / least).ln() + squares / variance
     }
-    :slope => {
-      (middle, slope) = ((size - 1.0) / 2.0, slope_of(values))
-      var squares = 0.0
-      for at, x in values { squares += (x - mean - slope * (F64(at) - middle)).powi(2) }
-      squares
-    }
+    :slope => line(indexes, stretch).1
     :rate => stretch.sum(count => deviance(count, stretch[0] + mean))
   }
-}
-
-// The slope of the least-squares line.
-pub fn slope_of(values: [F64]) -> F64 {
-  (middle, mean) = (F64(values.size - 1) / 2.0, values.sum() / F64(values.size))
-  var across = 0.0, along = 0.0
-  for at, x in values {
-    across += (F64(at) - middle) * (x - mean)
-    along += (F64(at) - middle) * (F64(at) - middle)
-  }
-
-  if values.size == 1 { 0.0 } else { across / along }
 }
 
 // The least-squares line through values at these indexes, and their squared distances from it.
@@ -70,53 +59,68 @@ fn deviance(count: F64, rate: F64) -> F64 {
   2.0 * (count * log_ratio - excess)
 }
 
-// The cost of the cheapest segmentation with its penalties, from trying every start for every end.
-pub fn unpruned_total(
-  series: [F64],
+// A series in which NaN is missing, and how it may be cut.
+pub data Case {
+  series: List<F64>,
   change: Change,
   min_size: Int,
-  penalty: F64,
   precision: F64? = none,
-) -> F64 {
-  unpruned_part(series, 0, series.size, change, min_size, penalty, precision)
+  boundaries: List<Int>? = none,
 }
 
-// The same for `series[from..to]` alone, though the floor of a spread is still the whole series'.
-pub fn unpruned_part(
-  series: [F64],
-  from: Int,
-  to: Int,
-  change: Change,
-  min_size: Int,
-  penalty: F64,
-  precision: F64? = none,
-) -> F64 {
-  least = least_variance(series, precision)
-  var totals = List.filled(to + 1, F64.infinity())
-  for end in from + min_size..=to {
-    totals[end] = cost_of(series[from..end], change, least)
-    for start in from + min_size..end - min_size + 1 {
-      split = totals[start] + penalty + cost_of(series[start..end], change, least)
-      totals[end] = min(totals[end], split)
+// Whether the readings at these two indexes may be in different segments.
+pub fn Case.may_part(self, before: Int, after: Int) -> Bool {
+  listed = @boundaries else return true
+  listed.any(at => before < at <= after)
+}
+
+fn Case.q(self) -> F64 {
+  @precision else smallest_step(@series.filter(x => not x.is_nan()))
+}
+
+// The same for `series[from..to]` alone, though a spread's q is still the whole series'.
+pub fn Case.between(self, from: Int, to: Int) -> Case {
+  series = List.filled_by(@series.size, at => if from <= at < to { @series[at] } else { F64.nan() })
+  Case { ..self, series, precision: @q() }
+}
+
+// What the segmentation with these splits costs, with its penalties.
+pub fn Case.total(self, splits: [Int], penalty: F64) -> F64 {
+  q = @q()
+  stretches = present(@series).chunks_by(at => splits.count(split => split <= at))
+  costs = stretches.map(indexes => cost_of(indexes, indexes.map(at => @series[at]), @change, q))
+  costs.sum() + penalty * F64(splits.size)
+}
+
+pub data Cheapest { total: F64, splits: List<Int> }
+
+// Tries every allowed start for every end. Totals within `tie` go to fewer segments, and then to
+// the earlier start.
+pub fn Case.unpruned(self, penalty: F64, tie: F64 = 0.0) -> Cheapest {
+  (indexes, q) = (present(@series), @q())
+  values = indexes.map(at => @series[at])
+  starts =
+    List.filled_by(values.size, i => i).filter(i => i == 0 or @may_part(indexes[i - 1], indexes[i]))
+
+  var best = List.filled(values.size + 1, Cheapest { total: F64.infinity(), splits: [] })
+  for end in starts + [values.size] {
+    for start in starts.filter(start => end - start >= @min_size) {
+      own = cost_of(indexes[start..end], values[start..end], @change, q)
+      rival = if start == 0 {
+        Cheapest { total: own, splits: [] }
+      } else {
+        Cheapest {
+          total: best[start].total + penalty + own,
+          splits: best[start].splits + [indexes[start]],
+        }
+      }
+
+      saving = best[end].total - rival.total
+      if saving > tie or (saving > -tie and rival.splits.size < best[end].splits.size) {
+        best[end] = rival
+      }
     }
   }
 
-  totals[to]
-}
-
-// What a segmentation costs with its penalties.
-pub fn total(
-  series: [F64],
-  change: Change,
-  splits: [Int],
-  penalty: F64,
-  precision: F64? = none,
-) -> F64 {
-  var sum = 0.0, start = 0
-  for end in splits {
-    sum += cost(series, change, start, end, precision) + penalty
-    start = end
-  }
-
-  sum + cost(series, change, start, series.size, precision)
+  best[values.size]
 }

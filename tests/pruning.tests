@@ -1,21 +1,12 @@
 // Checks the pruned search against the unpruned calculation.
 import changepoints { Change }
 import random
-import ./plain
+import ./compare { expect_cheapest_around_wild }
+import ./plain { Case }
 import ./samples
 
-fn expect_cheapest(
-  series: [F64],
-  change: Change,
-  min_size: Int,
-  penalty: F64,
-  precision: F64? = none,
-) {
-  found = changepoints.segment(series, change, min_size, penalty, precision)
-  splits = found.splits()
-  least = plain.unpruned_total(series, change, min_size, penalty, precision)
-  expect plain.is_close(plain.total(series, change, splits, penalty, precision), least)
-  expect plain.is_close(found.cost() + penalty * F64(splits.size), least)
+fn expect_cheapest_search(given: Case, penalty: F64) {
+  compare.expect_cheapest(given, compare.search(given, penalty), penalty)
 }
 
 // The plain version takes cubic time.
@@ -24,7 +15,7 @@ type Counts = List<u8> where it.size <= 100
 test "pruning costs nothing on any counts" (counts: Counts, change: Change, pick: u8, penalty: u8) {
   if counts.is_empty() { return }
   min_size = 1 + Int(pick) % min(counts.size, 6)
-  expect_cheapest(counts.map(n => F64(n)), change, min_size, F64(penalty))
+  expect_cheapest_search(Case { series: counts.map(n => F64(n)), change, min_size }, F64(penalty))
 }
 
 test "pruning costs nothing on series that shift" {
@@ -33,7 +24,7 @@ test "pruning costs nothing on series that shift" {
   for seed in 0..20 {
     series = samples.shifting(100 * min_size + seed, 60 + 5 * seed)
     for penalty in [0.0, 0.7, 4.0, 15.0, 80.0] {
-      expect_cheapest(series, change, min_size, penalty)
+      expect_cheapest_search(Case { series, change, min_size }, penalty)
     }
   }
 }
@@ -44,7 +35,7 @@ test "pruning costs nothing at a precision that's finer or coarser than the step
   for seed in 0..12 {
     series = samples.shifting(seed, 80)
     for penalty in [0.0, 4.0, 20.0] {
-      expect_cheapest(series, :spread, min_size, penalty, precision)
+      expect_cheapest_search(Case { series, change: :spread, min_size, precision }, penalty)
     }
   }
 }
@@ -57,7 +48,9 @@ test "pruning costs nothing under a large offset" {
     offset = 10.0.powi(if change is :rate { 4 + seed / 2 } else { 9 + seed / 2 })
     scale = if change is :rate { offset.sqrt() } else { 1.0 }
     series = samples.shifting(seed, 70).map(x => offset + scale * x)
-    for penalty in [0.0, 4.0, 20.0] { expect_cheapest(series, change, min_size, penalty) }
+    for penalty in [0.0, 4.0, 20.0] {
+      expect_cheapest_search(Case { series, change, min_size }, penalty)
+    }
   }
 }
 
@@ -67,25 +60,9 @@ test "pruning costs nothing when the offset jumps" {
   for seed in 0..14 {
     var series = samples.shifting(seed, 70)
     for edit x in series[15 + 3 * seed..] { x += 10.0.powi(2 + seed) }
-    for penalty in [0.0, 4.0, 20.0] { expect_cheapest(series, change, min_size, penalty) }
-  }
-}
-
-fn is_wild(value: F64) -> Bool { value > 1e3 }
-
-// A wild value's cost would hide any error in the total. But an answer that's the cheapest is also
-// the cheapest between any two of its splits, so this checks each run of segments that has none.
-fn expect_cheapest_around_wild(series: [F64], change: Change, min_size: Int, penalty: F64) {
-  found = changepoints.segment(series, change, min_size, penalty)
-  least = plain.unpruned_total(series, change, min_size, penalty)
-  expect plain.is_close(plain.total(series, change, found.splits(), penalty), least)
-
-  for run in found.segments.split_where(piece => series[piece.start..piece.end].any(is_wild)) {
-    if run.is_empty() { continue }
-    (from, to) = (run[0].start, run[run.size - 1].end)
-    costs = run.sum(piece => plain.cost(series, change, piece.start, piece.end))
-    least_there = plain.unpruned_part(series, from, to, change, min_size, penalty)
-    expect plain.is_close(costs + penalty * F64(run.size - 1), least_there)
+    for penalty in [0.0, 4.0, 20.0] {
+      expect_cheapest_search(Case { series, change, min_size }, penalty)
+    }
   }
 }
 
@@ -99,7 +76,7 @@ test "pruning costs nothing around fill values" {
     }
 
     for penalty in [0.0, 4.0, 20.0] {
-      expect_cheapest_around_wild(series, change, min_size, penalty)
+      expect_cheapest_around_wild(Case { series, change, min_size }, penalty)
     }
   }
 }
@@ -111,7 +88,7 @@ test "pruning costs nothing around wild values of different sizes" {
     var rng = random.new(seed), series = samples.shifting(seed, 80)
     for _ in 0..=rng.below(6) { series[rng.below(80)] = 10.0.powi(4 + rng.below(96)) }
     for penalty in [0.0, 4.0, 20.0] {
-      expect_cheapest_around_wild(series, change, min_size, penalty)
+      expect_cheapest_around_wild(Case { series, change, min_size }, penalty)
     }
   }
 }
@@ -141,7 +118,7 @@ test "searching again doesn't move a wild value's segment away from the splits c
   series = before.bytes.map(digit => F64(digit - '0'))
     + [1e21]
     + after.bytes.map(digit => F64(digit - '0'))
-  expect_cheapest_around_wild(series, :rate, 7, 0.0)
+  expect_cheapest_around_wild(Case { series, change: :rate, min_size: 7 }, 0.0)
 }
 
 test "pruning costs nothing around a wild value among flat runs" {
@@ -154,6 +131,6 @@ test "pruning costs nothing around a wild value among flat runs" {
     }
 
     series[rng.below(50)] = 10.0.powi(20 + rng.below(80))
-    expect_cheapest_around_wild(series, change, min_size, 0.0)
+    expect_cheapest_around_wild(Case { series, change, min_size }, 0.0)
   }
 }

@@ -1,7 +1,8 @@
 // Checks sweeps of series in which one change, or one wild value, dwarfs the rest.
 import changepoints { Answer, Change, Segmentation, segment, survivors, sweep }
 import random
-import ./plain
+import ./compare
+import ./plain { Case }
 import ./samples
 
 const infinity = F64.infinity()
@@ -85,18 +86,14 @@ test "a fill value doesn't make noise far from it last as long as a real shift" 
   expect found.any(split => split.at == 11 and split.strongest > 100.0)
 }
 
-// A wild value's cost would hide any error in the total, so this checks each run of segments that
-// has none. Beside such a cost, the end of a range is only good to about five digits.
-fn expect_cheapest_around_wild(series: [F64], change: Change, min_size: Int, highest: F64) {
+// Beside a wild value's cost, the end of a range is only good to about five digits.
+fn expect_sweep_around_wild(series: [F64], change: Change, min_size: Int, highest: F64) {
+  given = Case { series, change, min_size }
   for answer in sweep(series, change, min_size, 0.1, highest) {
-    segments = answer.segmentation.segments
-    for run in segments.split_where(piece => series[piece.start..piece.end].any(x => x > 1e3)) {
-      if run.is_empty() { continue }
-      (from, to) = (run[0].start, run[run.size - 1].end)
-      costs = run.sum(piece => plain.cost(series, change, piece.start, piece.end))
+    for (stretch, run) in compare.stretches_between_wild(given, answer.segmentation) {
       for penalty in finite_ends(answer) {
-        least = plain.unpruned_part(series, from, to, change, min_size, penalty)
-        expect costs + penalty * F64(run.size - 1) <= least + 2e-5 * penalty
+        least = stretch.unpruned(penalty).total
+        expect stretch.total(compare.splits_within(run), penalty) <= least + 2e-5 * penalty
       }
     }
   }
@@ -104,7 +101,7 @@ fn expect_cheapest_around_wild(series: [F64], change: Change, min_size: Int, hig
 
 test "nor does it keep a weak split of counts past its penalty" {
   series = numbers("0 1 0 3 5 12 12 11 14 14 15 12 11 12 1e34 14 9 10 11 9 9 9 9")
-  expect_cheapest_around_wild(series, :rate, 4, 1e6)
+  expect_sweep_around_wild(series, :rate, 4, 1e6)
 }
 
 test "the stretches between wild values are cut in the cheapest way throughout each range" {
@@ -116,6 +113,6 @@ test "the stretches between wild values are cut in the cheapest way throughout e
       series[rng.below(60)] = [4294967295.0, 1e20, 3.4e38, 10.0.powi(4 + rng.below(96))][seed % 4]
     }
 
-    expect_cheapest_around_wild(series, change, min_size, highest)
+    expect_sweep_around_wild(series, change, min_size, highest)
   }
 }

@@ -1,6 +1,7 @@
 // Checks that a line that's straight apart from the rounding of its values is never split.
 import changepoints { Spikes, segment, survivors, sweep }
 import random
+import ./plain
 import ./samples
 
 const nan = F64.nan()
@@ -69,7 +70,7 @@ test "no line is split for the rounding of its values" {
 test "but any line is split if one reading is 2e-15 of the largest off it" {
   for seed in 0..600 {
     var series = rounded_line(seed)
-    kept = List.filled_by(series.size, at => at).filter(at => not series[at].is_nan())
+    kept = plain.present(series)
     largest = kept.map(at => series[at].abs()).max() else panic("some readings are kept")
     series[kept[kept.size / 2]] += 2e-15 * largest
     expect segment(series, :slope, 1, 0.0, missing: [nan]).segments.size > 1

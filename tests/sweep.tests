@@ -1,31 +1,14 @@
 import changepoints { Change }
 import random
-import ./plain
+import ./compare { expect_complete_sweep }
+import ./plain { Case }
 import ./samples
-
-// An answer's total is a line in the penalty, and the least total is concave. So an answer that's
-// cheapest at both ends of its range is cheapest all through it, and none can have been missed.
-fn expect_complete(series: [F64], change: Change, min_size: Int, precision: F64? = none) {
-  for answer in changepoints.sweep(series, change, min_size, 0.0, 1e7, precision) {
-    (from, to) = (answer.penalties.from, answer.penalties.to)
-    splits = answer.segmentation.splits()
-    for penalty in [from, to] {
-      least = plain.unpruned_total(series, change, min_size, penalty, precision)
-      expect plain.is_close(plain.total(series, change, splits, penalty, precision), least)
-    }
-
-    for penalty in [from, (from + to) / 2.0] {
-      expect changepoints.segment(series, change, min_size, penalty, precision)
-        == answer.segmentation
-    }
-  }
-}
 
 test "a sweep misses no answer on series that shift" {
   set_time_limit(120s)
   (change, min_size) = (each(Change.all), each(1, 2, 5))
   for seed in 0..15 {
-    expect_complete(samples.shifting(seed, 40), change, min_size)
+    expect_complete_sweep(Case { series: samples.shifting(seed, 40), change, min_size })
   }
 }
 
@@ -33,7 +16,8 @@ test "a sweep misses no answer at a given precision" {
   set_time_limit(120s)
   (precision, min_size) = (each(1e-9, 0.1, 1.0, 4.0, 30.0), each(1, 2, 5))
   for seed in 0..10 {
-    expect_complete(samples.shifting(seed, 40), :spread, min_size, precision)
+    series = samples.shifting(seed, 40)
+    expect_complete_sweep(Case { series, change: :spread, min_size, precision })
   }
 }
 
@@ -42,7 +26,8 @@ type Count = u8 where it <= 4
 type Counts = List<Count> where 1 <= it.size <= 30
 
 test "a sweep misses no answer on any small counts" (counts: Counts, change: Change, pick: u8) {
-  expect_complete(counts.map(n => F64(n)), change, 1 + Int(pick) % min(counts.size, 4))
+  min_size = 1 + Int(pick) % min(counts.size, 4)
+  expect_complete_sweep(Case { series: counts.map(n => F64(n)), change, min_size })
 }
 
 test "a split's ranges are the penalties that give it" (counts: Counts, change: Change) {
@@ -80,7 +65,8 @@ test "a sweep misses no answer under a large offset" {
   for seed in 0..6 {
     // Large counts have a noise of about their square root.
     (offset, scale) = if change is :rate { (1e8, 1e4) } else { (1e12, 1.0) }
-    expect_complete(samples.shifting(seed, 40).map(x => offset + scale * x), change, min_size)
+    series = samples.shifting(seed, 40).map(x => offset + scale * x)
+    expect_complete_sweep(Case { series, change, min_size })
   }
 }
 
