@@ -33,8 +33,6 @@ None.
 - Counts needn't be whole, so weighted counts work.
 - Of tied answers with equally many segments, the one whose last split is earliest wins, and so on
   backward.
-- A bad penalty is reported before a reversed range, and a series that's too short counts as a fault of
-  the minimum.
 - A boundary with no kept reading on one side allows no split.
 - A spike's window and the steps that set a spread's guessed q reach across boundaries.
 - 0 and -0 are equal, so listing either as missing leaves out both.
