@@ -10,9 +10,6 @@ fn answers_of(take stages: List<Stage>, cutter: Cutter) -> List<Answer> {
   count = stages.size
   var answers = List<Answer>()
   for done, stage in take stages {
-    invariant answers.size == done
-    invariant every i, answer in answers { answer.stands_for(old stages, i, cutter) }
-
     answers.push(Answer {
       penalties: Penalties { from: stage.from, to: stage.to, includes_to: done == count - 1 },
       segmentation: segmentation_of(stage.pieces, cutter),

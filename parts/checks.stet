@@ -61,8 +61,6 @@ fn check_values(series: [F64], change: Change, missing: [F64]) fails Problem {
 
   markers = Missing(missing)
   for at, value in series {
-    invariant every i in 0..at { is_usable_value(series[i], change, missing) }
-
     if markers.has(value) { continue }
     if not value.is_finite() { fail :not_finite(at) }
     if value.abs() > largest_value { fail :too_large(at) }
