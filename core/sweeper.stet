@@ -51,8 +51,9 @@ pub fn stages(cutter: Cutter, lowest: F64, highest: F64) -> List<Stage> {
     invariant ahead.size <= 1 or current.place < ahead[ahead.size - 1].place
     decreases (current.count(), room(current, ahead), nearest(ahead))
 
+    next = search_again_if_wild_moved(cutter, current, tried)  // Guard 3.
+
     // If the stronger penalty removes no split, the current answer holds as far as that.
-    next = search_again_if_wild_moved(cutter, current, tried)
     if current.count() <= next.count() {
       current.place = next.place
       continue
@@ -106,7 +107,7 @@ fn next_step(cutter: Cutter, weaker: Trial, stronger: Trial) -> Step {
   if crossing.is_trusted() {
     step_by_crossing(cutter, weaker, crossing.penalty, stronger)
   } else {
-    step_by_bisection(weaker, crossing.penalty, stronger)
+    step_by_bisection(weaker, crossing.penalty, stronger)  // Guard 2.
   }
 }
 
@@ -129,6 +130,7 @@ fn total_apart_from(pieces: [Piece], others: [Piece]) -> Total {
 
 // Any answer between two trials has to win at their crossing, so that's where to search. There's no
 // need to if the crossing is one of their own penalties, or no number of pieces is between theirs.
+// `holds_down_to` and `nearer_place` are guard 1, and can be ignored on a first reading.
 fn step_by_crossing(cutter: Cutter, weaker: Trial, crossing: F64, stronger: Trial) -> Step {
   proved require weaker.is_of(cutter)
 
